@@ -1,0 +1,57 @@
+// Works out how much of the weekly benefit is left after a week's other income.
+import ./money { Money, Percent, left_after, percent_of, whole_dollars }
+
+// How a program reduces a week's payment.
+pub data Reductions {
+  // The greatest of these three is the part of a week's earnings that doesn't count.
+  disregard: Money = 0,
+  disregard_percent_of_benefit: Percent = 0,
+  disregard_percent_of_earnings: Percent = 0,
+
+  // The share of the other earnings that's deducted.
+  deduct_percent: Percent,
+
+  // Earnings of this much or more leave nothing to pay, whatever the deduction would be.
+  earnings_cutoff: Money? = none,
+  round_down_to_dollar: Bool = false,
+}
+
+// How a week's benefit was reduced. `due` is what the week is worth if nothing else stops it.
+pub data Worksheet { for_earnings: Money, for_rounding: Money, due: Money }
+
+fn Reductions.disregarded(self, benefit: Money, earnings: Money) -> Money {
+  of_benefit = percent_of(benefit, @disregard_percent_of_benefit)
+  of_earnings = percent_of(earnings, @disregard_percent_of_earnings)
+  max(@disregard, max(of_benefit, of_earnings))
+}
+
+fn Reductions.earnings_deduction(self, benefit: Money, earnings: Money) -> Money {
+  if @earnings_cutoff is some(cutoff) and earnings > 0 and earnings >= cutoff { return benefit }
+  counted = left_after(earnings, @disregarded(benefit, earnings))
+  min(benefit, percent_of(counted, @deduct_percent))
+}
+
+pub fn Reductions.apply(self, benefit: Money, earnings: Money) -> Worksheet {
+  // Every cent of the benefit is either due or explained.
+  claim result.due + result.for_earnings + result.for_rounding == benefit
+
+  // Nothing is deducted beyond what was earned, unless the earnings reach the cutoff.
+  claim result.for_earnings <= earnings or (@earnings_cutoff is some(cutoff) and earnings >= cutoff)
+  claim result.for_rounding < 1
+
+  for_earnings = @earnings_deduction(benefit, earnings)
+  exact = left_after(benefit, for_earnings)
+  due = if @round_down_to_dollar { whole_dollars(exact) } else { exact }
+  Worksheet { for_earnings, for_rounding: exact - due, due }
+}
+
+pub proof fn earning_more_never_pays_more(
+  rules: Reductions,
+  benefit: Money,
+  less: Money,
+  more: Money,
+) {
+  require less <= more
+
+  claim rules.apply(benefit, more).due <= rules.apply(benefit, less).due
+}
