@@ -1,0 +1,23 @@
+// The terms that most tests start from: $400 a week for up to 26 weeks, after one waiting week.
+import time { Date }
+import ./payment { Reductions }
+import ./terms { Award, Rules }
+
+pub fn day(text: Str) -> Date { Date.parse(text) else panic("a test's dates are valid") }
+
+pub fn usual_rules() -> Rules {
+  Rules {
+    benefit_year_weeks: 52,
+    waiting_weeks: 1,
+    reductions: Reductions { disregard: 50, deduct_percent: 100 },
+  }
+}
+
+pub fn usual_award() -> Award {
+  Award { starts: day("2026-01-04"), weekly_benefit: 400, total: 10_400 }
+}
+
+// Returns the Saturday that ends a week of the usual award.
+pub fn week_ending(number: Int) -> Date {
+  day("2026-01-03").plus_days(7 * number) else panic("a test's weeks are on the calendar")
+}
