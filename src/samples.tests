@@ -1,5 +1,6 @@
 // The terms that most tests start from: $400 a week for up to 26 weeks, after one waiting week.
 import time { Date }
+import ./history { Case, WeeklyClaim }
 import ./payment { Reductions }
 import ./terms { Award, Rules }
 
@@ -20,4 +21,14 @@ pub fn usual_award() -> Award {
 // Returns the Saturday that ends a week of the usual award.
 pub fn week_ending(number: Int) -> Date {
   day("2026-01-03").plus_days(7 * number) else panic("a test's weeks are on the calendar")
+}
+
+// Returns a case in which each week so far was claimed.
+pub fn claimed_through(last_week: Int) -> Case {
+  Case {
+    rules: usual_rules(),
+    award: usual_award(),
+    as_of: week_ending(last_week),
+    claims: List.filled_by(last_week, index => WeeklyClaim { week_ending: week_ending(index + 1) }),
+  }
 }

@@ -11,3 +11,17 @@ pub data Rules { benefit_year_weeks: PositiveCount, waiting_weeks: Count, reduct
 // `starts` is the first day of week 1, so it also says on which weekday each week begins.
 pub data Award { starts: Date, weekly_benefit: Money, total: Money }
   where weekly_benefit > 0, "weekly_benefit must be more than 0"
+
+// A date before the award starts is in week 0 or a negative one.
+pub fn Award.week_of(self, date: Date) -> Int { time.days_between(@starts, date).floor_div(7) + 1 }
+
+// Returns none if the week ends outside the years 0 to 9999.
+pub fn Award.last_day_of(self, week: Int) -> Date? {
+  days = try week.checked_mul(7)
+  @starts.plus_days(days - 1)
+}
+
+// Counts the claim's weeks that have ended by the end of this day.
+pub fn Award.weeks_ended_by(self, date: Date) -> Count {
+  max(0, (time.days_between(@starts, date) + 1) / 7)
+}

@@ -1,0 +1,22 @@
+// The library's entry point: replays a worker's case, and says where the claim stands.
+import time { Date }
+import ./history { Case }
+import ./ledger { Ledger }
+import ./timeline { Timeline }
+
+// The ledger has each week that had ended by `as_of`.
+pub data Statement { as_of: Date, claim_ends: Date, ledger: Ledger }
+
+// Fails with a `history.Mistake` if the case contradicts itself.
+pub fn replay(case: Case) -> Statement {
+  // So all that's proved of a ledger is about this case's award and rules.
+  claim if succeeds {
+    result.ledger.award == case.award and identical(result.ledger.rules, case.rules)
+  }
+
+  timeline = Timeline(case)
+  var ledger = Ledger(case.rules, case.award)
+  for week in 1..=case.award.weeks_ended_by(case.as_of) { ledger.add_week(timeline.facts(week)) }
+
+  Statement { as_of: case.as_of, claim_ends: timeline.claim_ends, ledger }
+}

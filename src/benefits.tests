@@ -1,0 +1,56 @@
+import ./history { Earning, WeeklyClaim }
+import ./ledger { Outcome }
+import ./money { Money, Usd }
+import ./samples { claimed_through, day, week_ending }
+
+fn outcomes(case: Case) -> List<Outcome> { replay(case).ledger.weeks.map(week => week.outcome) }
+fn payments(case: Case) -> List<Money> { replay(case).ledger.weeks.map(week => week.paid) }
+
+test "the claim ends on the last day of its last week" {
+  expect replay(claimed_through(1)).claim_ends == day("2027-01-02")
+}
+
+test "only weeks that have ended are replayed, whether or not they were claimed" {
+  case = claimed_through(1)
+  expect outcomes(Case { ..case, claims: [], as_of: day("2026-01-04") }) == []
+  expect outcomes(Case { ..case, as_of: day("2026-01-16") }) == [:waiting_week]
+  expect outcomes(Case { ..case, as_of: day("2026-01-17") })
+    == [:waiting_week, :unpayable(:unclaimed)]
+}
+
+test "earnings from Sunday to Saturday are added up, in any order" {
+  earnings: List<Earning> = [
+    Earning { date: day("2026-01-17"), amount: 100 },
+    Earning { date: day("2026-01-18"), amount: 60 },
+    Earning { date: day("2026-01-03"), amount: 900 },
+    Earning { date: day("2026-01-11"), amount: 25.50 },
+  ]
+  expect payments(Case { ..claimed_through(3), earnings }) == [0, 324.50, 390]
+}
+
+fn with_claim(date: Str) -> Case {
+  var case = claimed_through(2)
+  case.claims.push(WeeklyClaim { week_ending: day(date) })
+  case
+}
+
+test "a claim that doesn't fit the calendar is refused" {
+  expect replay(with_claim("2026-01-03")) fails :claim_before_award(_)
+  expect replay(with_claim("2026-01-09")) fails :not_a_week_end(_)
+  expect replay(with_claim("2026-01-10")) fails :claimed_twice(_)
+  expect replay(with_claim("2026-01-24")) fails :after_as_of(_)
+}
+
+test "dates and sums that can't be worked with are refused" {
+  var case = claimed_through(1)
+  expect replay(Case { ..case, as_of: day("2026-01-03") }) fails :as_of_before_award
+
+  future = Earning { date: day("2026-01-11"), amount: 1 }
+  expect replay(Case { ..case, earnings: [future] }) fails :after_as_of(_)
+
+  huge = Earning { date: week_ending(1), amount: Usd.units(Int.max_value()) }
+  expect replay(Case { ..case, earnings: [huge, huge] }) fails :earnings_too_large(_)
+
+  case.rules.benefit_year_weeks = each(420_000, Int.max_value() / 7, Int.max_value())
+  expect replay(case) fails :year_too_long
+}

@@ -1,0 +1,48 @@
+// What an adviser supplies about one worker, and the mistakes for which it's refused. No list here
+// has to be in any order.
+import time { Date }
+import ./money { Money }
+import ./terms { Award, Rules }
+
+// The history is complete up to and including the day `as_of`.
+pub data Case {
+  rules: Rules,
+  award: Award,
+  as_of: Date,
+  claims: List<WeeklyClaim> = [],
+  earnings: List<Earning> = [],
+}
+
+pub data WeeklyClaim { week_ending: Date, available: Bool = true }
+
+// `date` is when the work was done, and not when it was paid for.
+pub data Earning { date: Date, amount: Money }
+
+pub type Mistake =
+  | year_too_long
+  | as_of_before_award
+  | after_as_of(Date)
+  | claim_before_award(Date)
+  | not_a_week_end(Date)
+  | claimed_twice(Date)
+  | earnings_too_large(Date)
+
+pub Mistake is Shown {
+  fn text(self) -> Text {
+    match self {
+      :year_too_long => "the benefit year would end after the year 9999"
+      :as_of_before_award => "as_of is before the award starts"
+      :after_as_of(date) => "the history has an entry for {date}, which is after as_of"
+      :claim_before_award(date) => "the claim for {date} is before the award starts"
+      :not_a_week_end(date) =>
+        "the claim for {date} isn't for the last day of a week, counting from the award's start"
+      :claimed_twice(date) => "the week ending {date} is claimed twice"
+      :earnings_too_large(date) => "the earnings in the week of {date} are too large to add up"
+    }
+  }
+}
+
+// Something that hasn't happened yet is most likely a mistyped date, and would be silently ignored.
+pub fn Case.check_has_happened(self, date: Date) {
+  if date > @as_of { fail Mistake.after_as_of(date) }
+}
