@@ -1,4 +1,5 @@
 // The library's entry point: replays a worker's case, and says where the claim stands.
+import json
 import time { Date }
 import ./history { Case }
 import ./ledger { Ledger }
@@ -6,6 +7,9 @@ import ./timeline { Timeline }
 
 // The ledger has each week that had ended by `as_of`.
 pub data Statement { as_of: Date, claim_ends: Date, ledger: Ledger }
+
+// An unknown field is refused, since a misspelled rule would otherwise change the answer unnoticed.
+pub fn read_case(source: [u8]) -> Case { json.decode_strict<Case>(source) }
 
 // Fails with a `history.Mistake` if the case contradicts itself.
 pub fn replay(case: Case) -> Statement {

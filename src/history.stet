@@ -1,5 +1,6 @@
 // What an adviser supplies about one worker, and the mistakes for which it's refused. No list here
 // has to be in any order.
+import json { Json }
 import time { Date }
 import ./money { Money }
 import ./terms { Award, Rules }
@@ -12,6 +13,8 @@ pub data Case {
   claims: List<WeeklyClaim> = [],
   earnings: List<Earning> = [],
 }
+
+pub Case is Json
 
 pub data WeeklyClaim { week_ending: Date, available: Bool = true }
 

@@ -68,6 +68,20 @@ pub fn Ledger.new(take rules: Rules, award: Award) -> Ledger {
   Ledger { rules, award, weeks: [], balance: award.total, waiting_weeks_left }
 }
 
+pub fn Ledger.total_paid(self) -> Money {
+  claim result.units == @weeks.sum(week => week.paid.units)
+
+  @award.total - @balance
+}
+
+// Returns how many weeks the balance covers in full, and what's left over for one more.
+pub fn Ledger.weeks_remaining(self) -> (Count, Money) {
+  claim result.0 * @award.weekly_benefit.units + result.1.units == @balance.units
+  claim result.1 < @award.weekly_benefit
+
+  (@balance.units / @award.weekly_benefit.units, @balance % @award.weekly_benefit)
+}
+
 pub fn Ledger.next_week(self) -> Int { @weeks.size + 1 }
 
 // If several things stand in a week's way, the first one here is the one that's reported.

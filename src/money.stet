@@ -19,5 +19,8 @@ pub fn percent_of(amount: Money, percent: Percent) -> Money {
 
 pub fn whole_dollars(amount: Money) -> Money { Usd.units(amount.units - amount.units % 100) }
 
+pub fn dollars(amount: Money) -> Text { "${Usd(amount).text().with_commas()}" }
+
+expect dollars(0) == "$0.00" and dollars(10_400.5) == "$10,400.50"
 expect percent_of(100.01, 50) == 50 and percent_of(300, 66.67) == 200.01
 expect whole_dollars(12.99) == 12

@@ -1,0 +1,49 @@
+// Says in plain words what became of a week.
+import ./ledger { Obstacle, Week }
+import ./money { dollars }
+
+pub fn explain_week(week: Week) -> Text {
+  match week.outcome {
+    :paid => explain_payment(week)
+    :waiting_week => "Served as a waiting week, with {left_to_serve(week.waiting_weeks_left)}."
+    :unpayable(obstacle) => "Not payable: {explain_obstacle(week, obstacle)}."
+  }
+}
+
+fn left_to_serve(weeks: Int) -> Text {
+  if weeks == 0 { "none left to serve" } else { "{weeks} left to serve" }
+}
+
+fn explain_payment(week: Week) -> Text {
+  reductions = reductions_of(week)
+  if week.paid < week.worksheet.due {
+    reason = if reductions.is_empty() { "" } else { " after deducting {reductions}" }
+    return "Paid what was left of the award, though {dollars(week.worksheet.due)} was due{reason}."
+  }
+
+  if not reductions.is_empty() { return "Paid in part, after deducting {reductions}." }
+  if week.facts.earnings == 0 { return "Paid in full." }
+  "Paid in full: earnings of {dollars(week.facts.earnings)} were too low to reduce it."
+}
+
+fn explain_obstacle(week: Week, obstacle: Obstacle) -> Text {
+  match obstacle {
+    :claim_ended => "the claim had ended"
+    :award_used_up => "the award was used up"
+    :unclaimed => "no weekly claim was filed"
+    :unavailable => "the worker wasn't available for work"
+    :earnings => "nothing was left after deducting {reductions_of(week)}"
+  }
+}
+
+// Returns "" if the benefit wasn't reduced.
+fn reductions_of(week: Week) -> Text {
+  sheet = week.worksheet
+  var parts = List<Text>()
+  if sheet.for_earnings > 0 {
+    parts.push("{dollars(sheet.for_earnings)} for earnings of {dollars(week.facts.earnings)}")
+  }
+
+  if sheet.for_rounding > 0 { parts.push("{dollars(sheet.for_rounding)} to round down") }
+  parts.join(" and ")
+}

@@ -1,0 +1,48 @@
+// Lays out a statement for a person to read.
+import ./benefits { Statement }
+import ./explain { explain_week }
+import ./ledger { Ledger }
+import ./money { dollars }
+
+pub fn text_report(statement: Statement) -> Text {
+  sections: List<Text> = [summary(statement), week_table(statement.ledger)]
+  sections.filter(section => not section.is_empty()).join("\n")
+}
+
+fn summary(statement: Statement) -> Text {
+  ledger = statement.ledger
+  award = ledger.award
+  """
+    As of:       {statement.as_of}
+    Award:       {dollars(award.total)}, at {dollars(award.weekly_benefit)} a week
+    Paid:        {dollars(ledger.total_paid())}
+    Remaining:   {balance_in_weeks(ledger)}
+    Claim ends:  {statement.claim_ends}
+
+    """
+}
+
+fn balance_in_weeks(ledger: Ledger) -> Text {
+  (full_weeks, left_over) = ledger.weeks_remaining()
+  balance = dollars(ledger.balance)
+  if full_weeks == 0 { return balance }
+  in_weeks = "{balance}, which is {full_weeks.with_noun("full week", "full weeks")}"
+  if left_over == 0 { in_weeks } else { "{in_weeks} and {dollars(left_over)}" }
+}
+
+fn week_table(ledger: Ledger) -> Text {
+  if ledger.weeks.is_empty() { return "" }
+  width = max(dollars(ledger.award.total).size, "Balance".size)
+  var lines = "Week  Ending      {"Paid".pad_start(width)}  {"Balance".pad_start(width)}  Why\n"
+  for week in ledger.weeks {
+    // Someone who asks long after the claim ended doesn't need a line for each week since.
+    if week.outcome == :unpayable(:claim_ended) and week.facts.filing is :unclaimed { continue }
+
+    number = "{week.number}".pad_start(4)
+    paid = dollars(week.paid).pad_start(width)
+    balance = dollars(week.balance).pad_start(width)
+    lines.add("{number}  {week.facts.ending}  {paid}  {balance}  {explain_week(week)}\n")
+  }
+
+  lines
+}
