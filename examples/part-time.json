@@ -2,7 +2,12 @@
   "rules": {
     "benefit_year_weeks": 52,
     "waiting_weeks": 1,
-    "reductions": { "disregard": 50, "deduct_percent": 100, "round_down_to_dollar": true }
+    "reductions": {
+      "disregard": 50,
+      "deduct_percent": 100,
+      "severance": "deducted",
+      "round_down_to_dollar": true
+    }
   },
   "award": { "starts": "2026-01-04", "weekly_benefit": 400, "total": 10400 },
   "as_of": "2026-02-24",

@@ -2,6 +2,7 @@ import ./history { Earning, WeeklyClaim }
 import ./ledger { Outcome }
 import ./money { Money, Usd }
 import ./samples { claimed_through, day, week_ending }
+import ./severance { Severance }
 
 fn outcomes(case: Case) -> List<Outcome> { replay(case).ledger.weeks.map(week => week.outcome) }
 fn payments(case: Case) -> List<Money> { replay(case).ledger.weeks.map(week => week.paid) }
@@ -28,6 +29,18 @@ test "earnings from Sunday to Saturday are added up, in any order" {
   expect payments(Case { ..claimed_through(3), earnings }) == [0, 324.50, 390]
 }
 
+test "severance from before the claim delays the waiting week, and overlapping payments add up" {
+  severance: List<Severance> = [
+    Severance { from: day("2025-12-31"), total: 2800, per_week: 900 },
+    Severance { from: day("2026-01-25"), total: 150, per_week: 100 },
+    Severance { from: day("2026-01-31"), total: 20 },
+  ]
+  case = Case { ..claimed_through(6), severance }
+  expect outcomes(case)[..3]
+    == [:unpayable(:other_income), :unpayable(:other_income), :waiting_week]
+  expect payments(case) == [0, 0, 0, 280, 350, 400]
+}
+
 fn with_claim(date: Str) -> Case {
   var case = claimed_through(2)
   case.claims.push(WeeklyClaim { week_ending: day(date) })
@@ -50,6 +63,9 @@ test "dates and sums that can't be worked with are refused" {
 
   huge = Earning { date: week_ending(1), amount: Usd.units(Int.max_value()) }
   expect replay(Case { ..case, earnings: [huge, huge] }) fails :earnings_too_large(_)
+
+  vast = Severance { from: huge.date, total: huge.amount }
+  expect replay(Case { ..case, severance: [vast, vast] }) fails :severance_too_large
 
   case.rules.benefit_year_weeks = each(420_000, Int.max_value() / 7, Int.max_value())
   expect replay(case) fails :year_too_long

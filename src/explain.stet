@@ -32,7 +32,7 @@ fn explain_obstacle(week: Week, obstacle: Obstacle) -> Text {
     :award_used_up => "the award was used up"
     :unclaimed => "no weekly claim was filed"
     :unavailable => "the worker wasn't available for work"
-    :earnings => "nothing was left after deducting {reductions_of(week)}"
+    :other_income => "nothing was left after deducting {reductions_of(week)}"
   }
 }
 
@@ -40,6 +40,10 @@ fn explain_obstacle(week: Week, obstacle: Obstacle) -> Text {
 fn reductions_of(week: Week) -> Text {
   sheet = week.worksheet
   var parts = List<Text>()
+  if sheet.for_severance > 0 {
+    parts.push("{dollars(sheet.for_severance)} for severance of {dollars(week.facts.severance)}")
+  }
+
   if sheet.for_earnings > 0 {
     parts.push("{dollars(sheet.for_earnings)} for earnings of {dollars(week.facts.earnings)}")
   }

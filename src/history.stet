@@ -3,6 +3,7 @@
 import json { Json }
 import time { Date }
 import ./money { Money }
+import ./severance { Severance }
 import ./terms { Award, Rules }
 
 // The history is complete up to and including the day `as_of`.
@@ -12,6 +13,7 @@ pub data Case {
   as_of: Date,
   claims: List<WeeklyClaim> = [],
   earnings: List<Earning> = [],
+  severance: List<Severance> = [],
 }
 
 pub Case is Json
@@ -29,6 +31,7 @@ pub type Mistake =
   | not_a_week_end(Date)
   | claimed_twice(Date)
   | earnings_too_large(Date)
+  | severance_too_large
 
 pub Mistake is Shown {
   fn text(self) -> Text {
@@ -41,6 +44,7 @@ pub Mistake is Shown {
         "the claim for {date} isn't for the last day of a week, counting from the award's start"
       :claimed_twice(date) => "the week ending {date} is claimed twice"
       :earnings_too_large(date) => "the earnings in the week of {date} are too large to add up"
+      :severance_too_large => "the severance payments are too large to add up"
     }
   }
 }

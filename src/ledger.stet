@@ -8,10 +8,10 @@ import ./terms { Award, Count, Rules }
 pub type Filing = claimed | claimed_unavailable | unclaimed
 
 // What the history says about one week.
-pub data Facts { ending: Date, filing: Filing, earnings: Money = 0 }
+pub data Facts { ending: Date, filing: Filing, earnings: Money = 0, severance: Money = 0 }
 
 // Why a week could neither be paid nor served.
-pub type Obstacle = claim_ended | award_used_up | unclaimed | unavailable | earnings
+pub type Obstacle = claim_ended | award_used_up | unclaimed | unavailable | other_income
 
 pub type Outcome = paid | waiting_week | unpayable(Obstacle)
 
@@ -90,7 +90,7 @@ fn Ledger.obstacle(self, facts: Facts, worksheet: Worksheet) -> Obstacle? {
   if @balance == 0 { return :award_used_up }
   if facts.filing is :unclaimed { return :unclaimed }
   if facts.filing is :claimed_unavailable { return :unavailable }
-  if worksheet.due == 0 { return :earnings }
+  if worksheet.due == 0 { return :other_income }
   none
 }
 
@@ -100,7 +100,7 @@ fn Ledger.outcome(self, facts: Facts, worksheet: Worksheet) -> Outcome {
 }
 
 pub fn Ledger.add_week(edit self, facts: Facts) {
-  worksheet = @rules.reductions.apply(@award.weekly_benefit, facts.earnings)
+  worksheet = @rules.reductions.apply(@award.weekly_benefit, facts.earnings, facts.severance)
   outcome = @outcome(facts, worksheet)
   number = @next_week()
 

@@ -11,7 +11,7 @@ test "only a week that would have been paid serves as the waiting week" {
   var ledger = Ledger(usual_rules(), usual_award())
   expect ledger.file(:unclaimed) == (:unpayable(:unclaimed), 0)
   expect ledger.file(:claimed_unavailable) == (:unpayable(:unavailable), 0)
-  expect ledger.file(earnings: 450) == (:unpayable(:earnings), 0)
+  expect ledger.file(earnings: 450) == (:unpayable(:other_income), 0)
   expect ledger.file(earnings: 449.99) == (:waiting_week, 0)
   expect ledger.balance == 10_400
   expect ledger.file() == (:paid, 400)

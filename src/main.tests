@@ -38,7 +38,7 @@ test "a mistake in the case exits with 1, and says where it is" with scenarios {
     )
     expect_refusal(
       part_time.replace(`"disregard"`, `"disregrad"`),
-      `"rules.reductions": line 5: disregrad isn't allowed here. Did you mean disregard?`,
+      `"rules.reductions": line 6: disregrad isn't allowed here. Did you mean disregard?`,
     )
     expect_refusal(
       part_time.replace(`"weekly_benefit": 400`, `"weekly_benefit": 0`),

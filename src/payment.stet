@@ -1,6 +1,9 @@
 // Works out how much of the weekly benefit is left after a week's other income.
 import ./money { Money, Percent, left_after, percent_of, whole_dollars }
 
+// Whether a week's severance is left out, comes off dollar for dollar, or leaves nothing to pay.
+pub type SeveranceRule = ignored | deducted | blocks_week
+
 // How a program reduces a week's payment.
 pub data Reductions {
   // The greatest of these three is the part of a week's earnings that doesn't count.
@@ -13,11 +16,13 @@ pub data Reductions {
 
   // Earnings of this much or more leave nothing to pay, whatever the deduction would be.
   earnings_cutoff: Money? = none,
+
+  severance: SeveranceRule,
   round_down_to_dollar: Bool = false,
 }
 
 // How a week's benefit was reduced. `due` is what the week is worth if nothing else stops it.
-pub data Worksheet { for_earnings: Money, for_rounding: Money, due: Money }
+pub data Worksheet { for_severance: Money, for_earnings: Money, for_rounding: Money, due: Money }
 
 fn Reductions.disregarded(self, benefit: Money, earnings: Money) -> Money {
   of_benefit = percent_of(benefit, @disregard_percent_of_benefit)
@@ -28,30 +33,42 @@ fn Reductions.disregarded(self, benefit: Money, earnings: Money) -> Money {
 fn Reductions.earnings_deduction(self, benefit: Money, earnings: Money) -> Money {
   if @earnings_cutoff is some(cutoff) and earnings > 0 and earnings >= cutoff { return benefit }
   counted = left_after(earnings, @disregarded(benefit, earnings))
-  min(benefit, percent_of(counted, @deduct_percent))
+  percent_of(counted, @deduct_percent)
 }
 
-pub fn Reductions.apply(self, benefit: Money, earnings: Money) -> Worksheet {
-  // Every cent of the benefit is either due or explained.
-  claim result.due + result.for_earnings + result.for_rounding == benefit
+fn Reductions.severance_deduction(self, benefit: Money, severance: Money) -> Money {
+  match @severance {
+    :ignored => 0
+    :deducted => min(benefit, severance)
+    :blocks_week => if severance > 0 { benefit } else { 0 }
+  }
+}
 
-  // Nothing is deducted beyond what was earned, unless the earnings reach the cutoff.
+pub fn Reductions.apply(self, benefit: Money, earnings: Money, severance: Money) -> Worksheet {
+  // Every cent of the benefit is either due or explained.
+  claim result.due + result.for_severance + result.for_earnings + result.for_rounding == benefit
+
+  // No more is deducted than came in, except by a rule that stops the whole week.
   claim result.for_earnings <= earnings or (@earnings_cutoff is some(cutoff) and earnings >= cutoff)
+  claim result.for_severance <= severance or (@severance is :blocks_week and severance > 0)
   claim result.for_rounding < 1
 
-  for_earnings = @earnings_deduction(benefit, earnings)
-  exact = left_after(benefit, for_earnings)
+  for_severance = @severance_deduction(benefit, severance)
+  after_severance = left_after(benefit, for_severance)
+  for_earnings = min(after_severance, @earnings_deduction(benefit, earnings))
+  exact = left_after(after_severance, for_earnings)
   due = if @round_down_to_dollar { whole_dollars(exact) } else { exact }
-  Worksheet { for_earnings, for_rounding: exact - due, due }
+  Worksheet { for_severance, for_earnings, for_rounding: exact - due, due }
 }
 
 pub proof fn earning_more_never_pays_more(
   rules: Reductions,
   benefit: Money,
+  severance: Money,
   less: Money,
   more: Money,
 ) {
   require less <= more
 
-  claim rules.apply(benefit, more).due <= rules.apply(benefit, less).due
+  claim rules.apply(benefit, more, severance).due <= rules.apply(benefit, less, severance).due
 }

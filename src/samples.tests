@@ -10,7 +10,7 @@ pub fn usual_rules() -> Rules {
   Rules {
     benefit_year_weeks: 52,
     waiting_weeks: 1,
-    reductions: Reductions { disregard: 50, deduct_percent: 100 },
+    reductions: Reductions { disregard: 50, deduct_percent: 100, severance: :deducted },
   }
 }
 

@@ -3,6 +3,7 @@ import time { Date }
 import ./history { Case, Mistake }
 import ./ledger { Facts, Filing }
 import ./money { Money, Usd }
+import ./severance { Severance }
 import ./terms { Award }
 
 pub type Timeline {
@@ -10,16 +11,19 @@ pub type Timeline {
   pub readonly claim_ends: Date,
   filings: Map<Int, Filing>,
   earnings: Map<Int, Money>,
+  severance: List<Severance>,
 }
 
 pub fn Timeline.new(case: Case) -> Timeline {
   if case.as_of < case.award.starts { fail Mistake.as_of_before_award }
   claim_ends = case.award.last_day_of(case.rules.benefit_year_weeks) else fail Mistake.year_too_long
+  check_severance_adds_up(case.severance)
   Timeline {
     award: case.award,
     claim_ends,
     filings: filings_by_week(case),
     earnings: earnings_by_week(case),
+    severance: case.severance,
   }
 }
 
@@ -29,6 +33,7 @@ pub fn Timeline.facts(self, week: Int) -> Facts {
     ending: @award.last_day_of(week) else panic("the week ends by a date that the case has"),
     filing: @filings.get(week) else :unclaimed,
     earnings: @earnings.get(week) else 0,
+    severance: @severance.sum(payment => payment.share(week - @award.week_of(payment.from))),
   }
 }
 
@@ -57,4 +62,12 @@ fn earnings_by_week(case: Case) -> Map<Int, Money> {
   }
 
   totals
+}
+
+// If the totals can be added, so can their shares of any week.
+fn check_severance_adds_up(payments: [Severance]) {
+  var sum: Usd = 0
+  for payment in payments {
+    sum = sum.checked_add(payment.total) else fail Mistake.severance_too_large
+  }
 }
