@@ -1,12 +1,34 @@
 // Says in plain words what became of a week.
-import ./ledger { Obstacle, Week }
+import ./ledger { Ledger, Obstacle, Week }
 import ./money { dollars }
+import ./penalty { Standing }
 
-pub fn explain_week(week: Week) -> Text {
-  match week.outcome {
+pub fn explain_week(ledger: Ledger, week: Week) -> Text {
+  var text = match week.outcome {
     :paid => explain_payment(week)
     :waiting_week => "Served as a waiting week, with {left_to_serve(week.waiting_weeks_left)}."
+    :penalty_week(position) =>
+      "Served as a penalty week for \"{ledger.standings[position].penalty.id}\"."
     :unpayable(obstacle) => "Not payable: {explain_obstacle(week, obstacle)}."
+  }
+
+  for standing in week.standings {
+    text.add(" Penalty \"{standing.penalty.id}\" {what_is_owed(standing)}.")
+  }
+
+  text
+}
+
+// Returns the rest of a sentence about a penalty.
+pub fn what_is_owed(standing: Standing) -> Text {
+  if standing.is_met() { return "is over" }
+  weeks = "{standing.weeks_left.with_noun("week", "weeks")} served"
+  earnings = "{dollars(standing.earnings_left)} of new earnings"
+  if standing.earnings_left == 0 { return "still needs {weeks}" }
+  if standing.weeks_left == 0 { return "still needs {earnings}" }
+  match standing.penalty.ends_with {
+    :either => "still needs {weeks} or {earnings}"
+    :both => "still needs {earnings} and then {weeks}"
   }
 }
 
@@ -32,6 +54,7 @@ fn explain_obstacle(week: Week, obstacle: Obstacle) -> Text {
     :award_used_up => "the award was used up"
     :unclaimed => "no weekly claim was filed"
     :unavailable => "the worker wasn't available for work"
+    :disqualified => "the worker was disqualified"
     :other_income => "nothing was left after deducting {reductions_of(week)}"
   }
 }

@@ -3,6 +3,7 @@
 import time { Date }
 import ./money { Money }
 import ./payment { Worksheet }
+import ./penalty { Penalty, Standing }
 import ./terms { Award, Count, Rules }
 
 pub type Filing = claimed | claimed_unavailable | unclaimed
@@ -11,11 +12,18 @@ pub type Filing = claimed | claimed_unavailable | unclaimed
 pub data Facts { ending: Date, filing: Filing, earnings: Money = 0, severance: Money = 0 }
 
 // Why a week could neither be paid nor served.
-pub type Obstacle = claim_ended | award_used_up | unclaimed | unavailable | other_income
+pub type Obstacle =
+  | claim_ended
+  | award_used_up
+  | unclaimed
+  | unavailable
+  | disqualified
+  | other_income
 
-pub type Outcome = paid | waiting_week | unpayable(Obstacle)
+// A penalty week has the position of its penalty in the ledger's `standings`.
+pub type Outcome = paid | waiting_week | penalty_week(Size) | unpayable(Obstacle)
 
-// `balance` and `waiting_weeks_left` are as they stood at the end of the week.
+// The last three fields are as they stood at the end of the week.
 pub data Week {
   number: Int,
   facts: Facts,
@@ -24,6 +32,7 @@ pub data Week {
   paid: Money,
   balance: Money,
   waiting_weeks_left: Count,
+  standings: List<Standing>,  // only the penalties that were in force during the week
 }
 
 pub type Ledger {
@@ -32,44 +41,107 @@ pub type Ledger {
   pub readonly weeks: List<Week>,
   pub readonly balance: Money,
   pub readonly waiting_weeks_left: Count,
+  pub readonly standings: List<Standing>,
 }
   // A balance is never negative, so payments never exceed the award.
-  claim @weeks.sum(week => week.paid.units) + @balance.units == @award.total.units
+  claim cents_paid(@weeks) + @balance.units == @award.total.units
   claim every week in @weeks { week.paid <= @award.weekly_benefit }
 
-  // No more waiting weeks are served than the rules ask for, and all of them before any payment.
-  claim @weeks.count(week => week.outcome is :waiting_week) + @waiting_weeks_left
-    == @rules.waiting_weeks
-  claim @waiting_weeks_left == 0 or @balance == @award.total
-
-  // A week is served or paid exactly when it's payable in every other way.
-  claim every week in @weeks {
-    is_otherwise_payable(@rules, week) == (week.outcome is not :unpayable(_))
+  // The weeks that are served or still owed are never more or fewer than the rules ask for.
+  claim waiting_weeks_served(@weeks) + @waiting_weeks_left == @rules.waiting_weeks
+  claim every position, standing in @standings {
+    penalty_weeks_served(@weeks, position) + standing.weeks_left == standing.penalty.weeks
   }
 
-  // A paid week gets all that's due, or else all that's left. No other week gets anything.
-  claim every week in @weeks {
-    if week.outcome is :paid {
-      week.paid == min(week.worksheet.due, week.balance + week.paid)
-    } else {
-      week.paid == 0
-    }
+  claim every standing in @standings {
+    standing.earnings_left.units
+      == max(0, standing.penalty.earnings.units - new_cents_earned(@weeks, standing.penalty))
   }
 
-spec fn is_otherwise_payable(rules: Rules, week: Week) -> Bool {
-  week.number <= rules.benefit_year_weeks
+  claim every week in @weeks {
+    week.worksheet
+      == @rules.reductions.apply(@award.weekly_benefit, week.facts.earnings, week.facts.severance)
+  }
+
+  // Each week was decided as the weeks before it required.
+  claim every at, week in @weeks { follows_the_rules(self, @weeks[..at], week) }
+
+spec fn follows_the_rules(ledger: Ledger, before: [Week], week: Week) -> Bool {
+  left = ledger.award.total.units - cents_paid(before)
+  is_penalized = any position, standing in ledger.standings {
+    applies_after(before, position, standing.penalty)
+  }
+
+  is_disqualified = any position, standing in ledger.standings {
+    applies_after(before, position, standing.penalty)
+      and standing.penalty.ends_with is :both
+      and new_cents_earned(before, standing.penalty) < standing.penalty.earnings.units
+  }
+
+  is_otherwise_payable = before.size < ledger.rules.benefit_year_weeks
+    and left > 0
     and week.facts.filing is :claimed
     and week.worksheet.due > 0
-    and (week.balance > 0 or week.paid > 0)
+    and not is_disqualified
+  has_waited = waiting_weeks_served(before) == ledger.rules.waiting_weeks
+
+  is_right_outcome = match week.outcome {
+    :unpayable(_) => not is_otherwise_payable
+    :penalty_week(position) => is_otherwise_payable
+      and position < ledger.standings.size
+      and applies_after(before, position, ledger.standings[position].penalty)
+    :waiting_week => is_otherwise_payable and not is_penalized and not has_waited
+    :paid => is_otherwise_payable and not is_penalized and has_waited
+  }
+
+  is_right_outcome
+    and week.number == before.size + 1
+    and week.paid.units
+      == (if week.outcome is :paid { min(week.worksheet.due.units, left) } else { 0 })
+    and week.balance.units == left - week.paid.units
 }
 
-pub fn Ledger.new(take rules: Rules, award: Award) -> Ledger {
+// Whether a penalty applies to the week that comes after these.
+spec fn applies_after(weeks: [Week], position: Int, penalty: Penalty) -> Bool {
+  has_served = penalty_weeks_served(weeks, position) >= penalty.weeks
+  has_earned = new_cents_earned(weeks, penalty) >= penalty.earnings.units
+  is_over = if penalty.ends_with is :both {
+    has_served and has_earned
+  } else {
+    has_served or has_earned
+  }
+
+  is_lifted = penalty.lifted_in_week is some(lifted) and lifted <= weeks.size + 1
+  penalty.first_week <= weeks.size + 1 and not is_lifted and not is_over
+}
+
+spec fn cents_paid(weeks: [Week]) -> Int { weeks.sum(week => week.paid.units) }
+
+spec fn waiting_weeks_served(weeks: [Week]) -> Int {
+  weeks.count(week => week.outcome is :waiting_week)
+}
+
+spec fn penalty_weeks_served(weeks: [Week], position: Int) -> Int {
+  weeks.count(week => week.outcome is :penalty_week(served) and served == position)
+}
+
+spec fn new_cents_earned(weeks: [Week], penalty: Penalty) -> Int {
+  penalty.earned_before_claim.units + weeks.sum(week => new_cents_in(week, penalty))
+}
+
+spec fn new_cents_in(week: Week, penalty: Penalty) -> Int {
+  if week.number > penalty.first_week { week.facts.earnings.units } else { 0 }
+}
+
+// Penalties are served in the order in which they're given.
+pub fn Ledger.new(take rules: Rules, award: Award, penalties: [Penalty] = []) -> Ledger {
   waiting_weeks_left = rules.waiting_weeks
-  Ledger { rules, award, weeks: [], balance: award.total, waiting_weeks_left }
+  standings = penalties.map(penalty => Standing(penalty))
+  Ledger { rules, award, weeks: [], balance: award.total, waiting_weeks_left, standings }
 }
 
 pub fn Ledger.total_paid(self) -> Money {
-  claim result.units == @weeks.sum(week => week.paid.units)
+  claim result.units == cents_paid(@weeks)
 
   @award.total - @balance
 }
@@ -86,20 +158,32 @@ pub fn Ledger.next_week(self) -> Int { @weeks.size + 1 }
 
 // If several things stand in a week's way, the first one here is the one that's reported.
 fn Ledger.obstacle(self, facts: Facts, worksheet: Worksheet) -> Obstacle? {
-  if @next_week() > @rules.benefit_year_weeks { return :claim_ended }
+  number = @next_week()
+  if number > @rules.benefit_year_weeks { return :claim_ended }
   if @balance == 0 { return :award_used_up }
   if facts.filing is :unclaimed { return :unclaimed }
   if facts.filing is :claimed_unavailable { return :unavailable }
+  if @standings.any(standing => standing.disqualifies(number)) { return :disqualified }
   if worksheet.due == 0 { return :other_income }
   none
 }
 
 fn Ledger.outcome(self, facts: Facts, worksheet: Worksheet) -> Outcome {
   if @obstacle(facts, worksheet) is some(obstacle) { return :unpayable(obstacle) }
+  if @standings.find_where(standing => standing.is_in_force(@next_week())) is some(position) {
+    return :penalty_week(position)
+  }
+
   if @waiting_weeks_left > 0 { :waiting_week } else { :paid }
 }
 
 pub fn Ledger.add_week(edit self, facts: Facts) {
+  // The week is recorded as it's given, and neither the earlier weeks nor the penalties change.
+  claim @weeks.size == (old @weeks).size + 1 and @weeks[@weeks.size - 1].facts == facts
+  claim @weeks[..@weeks.size - 1] == old @weeks
+  claim @standings.map(standing => standing.penalty)
+    == (old @standings).map(standing => standing.penalty)
+
   worksheet = @rules.reductions.apply(@award.weekly_benefit, facts.earnings, facts.severance)
   outcome = @outcome(facts, worksheet)
   number = @next_week()
@@ -107,6 +191,14 @@ pub fn Ledger.add_week(edit self, facts: Facts) {
   paid: Money = if outcome is :paid { min(worksheet.due, @balance) } else { 0 }
   @balance -= paid
   if outcome is :waiting_week { @waiting_weeks_left -= 1 }
+
+  var in_force = List<Standing>()
+  for position, edit standing in @standings {
+    was_in_force = standing.is_in_force(number)
+    if outcome == :penalty_week(position) { standing.weeks_left -= 1 }
+    standing.add_earnings(number, facts.earnings)
+    if was_in_force { in_force.push(standing) }
+  }
 
   @weeks.push(Week {
     number,
@@ -116,5 +208,6 @@ pub fn Ledger.add_week(edit self, facts: Facts) {
     paid,
     balance: @balance,
     waiting_weeks_left: @waiting_weeks_left,
+    standings: in_force,
   })
 }

@@ -41,7 +41,7 @@ fn week_table(ledger: Ledger) -> Text {
     number = "{week.number}".pad_start(4)
     paid = dollars(week.paid).pad_start(width)
     balance = dollars(week.balance).pad_start(width)
-    lines.add("{number}  {week.facts.ending}  {paid}  {balance}  {explain_week(week)}\n")
+    lines.add("{number}  {week.facts.ending}  {paid}  {balance}  {explain_week(ledger, week)}\n")
   }
 
   lines

@@ -6,6 +6,16 @@ import ./payment { Reductions }
 pub type Count = Int where it >= 0
 pub type PositiveCount = Int where it >= 1
 
+// Names are printed in reports, so they can't hold anything that would garble a terminal.
+pub type Name = Text where is_printable(it), "must be printable, and can't be blank"
+
+fn is_printable(text: Str) -> Bool {
+  not text.is_blank() and not text.chars.any(char => char.is_unsafe_to_print())
+}
+
+// What ends a penalty that has both weeks to serve and an amount to earn.
+pub type EndsWith = either | both
+
 pub data Rules { benefit_year_weeks: PositiveCount, waiting_weeks: Count, reductions: Reductions }
 
 // `starts` is the first day of week 1, so it also says on which weekday each week begins.
