@@ -1,12 +1,13 @@
 // The library's entry point: replays a worker's case, and says where the claim stands.
 import json
 import time { Date }
+import ./decisions { Excused, rulings_in }
 import ./history { Case }
 import ./ledger { Ledger }
 import ./timeline { Timeline }
 
 // The ledger has each week that had ended by `as_of`.
-pub data Statement { as_of: Date, claim_ends: Date, ledger: Ledger }
+pub data Statement { as_of: Date, claim_ends: Date, ledger: Ledger, excused: List<Excused> }
 
 // An unknown field is refused, since a misspelled rule would otherwise change the answer unnoticed.
 pub fn read_case(source: [u8]) -> Case { json.decode_strict<Case>(source) }
@@ -19,8 +20,9 @@ pub fn replay(case: Case) -> Statement {
   }
 
   timeline = Timeline(case)
-  var ledger = Ledger(case.rules, case.award)
+  rulings = rulings_in(case)
+  var ledger = Ledger(case.rules, case.award, rulings.penalties)
   for week in 1..=case.award.weeks_ended_by(case.as_of) { ledger.add_week(timeline.facts(week)) }
 
-  Statement { as_of: case.as_of, claim_ends: timeline.claim_ends, ledger }
+  Statement { as_of: case.as_of, claim_ends: timeline.claim_ends, ledger, excused: rulings.excused }
 }

@@ -1,7 +1,7 @@
-import ./history { Earning, WeeklyClaim }
+import ./history { Earning, Reversal, WeeklyClaim }
 import ./ledger { Outcome }
 import ./money { Money, Usd }
-import ./samples { claimed_through, day, week_ending }
+import ./samples { claimed_through, day, disqualified, week_ending }
 import ./severance { Severance }
 
 fn outcomes(case: Case) -> List<Outcome> { replay(case).ledger.weeks.map(week => week.outcome) }
@@ -41,6 +41,13 @@ test "severance from before the claim delays the waiting week, and overlapping p
   expect payments(case) == [0, 0, 0, 280, 350, 400]
 }
 
+test "a reversal pays the weeks that its penalty took" {
+  var case = Case { ..claimed_through(5), decisions: [disqualified("a", "misconduct", 3)] }
+  expect payments(case) == [0, 400, 0, 0, 400]
+  case.decisions.push(:reversed(Reversal { id: "a" }))
+  expect payments(case) == [0, 400, 400, 400, 400]
+}
+
 fn with_claim(date: Str) -> Case {
   var case = claimed_through(2)
   case.claims.push(WeeklyClaim { week_ending: day(date) })
@@ -62,7 +69,7 @@ test "dates and sums that can't be worked with are refused" {
   expect replay(Case { ..case, earnings: [future] }) fails :after_as_of(_)
 
   huge = Earning { date: week_ending(1), amount: Usd.units(Int.max_value()) }
-  expect replay(Case { ..case, earnings: [huge, huge] }) fails :earnings_too_large(_)
+  expect replay(Case { ..case, earnings: [huge, huge] }) fails :earnings_too_large
 
   vast = Severance { from: huge.date, total: huge.amount }
   expect replay(Case { ..case, severance: [vast, vast] }) fails :severance_too_large

@@ -4,7 +4,7 @@ import json { Json }
 import time { Date }
 import ./money { Money }
 import ./severance { Severance }
-import ./terms { Award, Rules }
+import ./terms { Award, Name, Rules }
 
 // The history is complete up to and including the day `as_of`.
 pub data Case {
@@ -14,6 +14,8 @@ pub data Case {
   claims: List<WeeklyClaim> = [],
   earnings: List<Earning> = [],
   severance: List<Severance> = [],
+  refused_jobs: List<RefusedJob> = [],
+  decisions: List<Decision> = [],
 }
 
 pub Case is Json
@@ -23,6 +25,22 @@ pub data WeeklyClaim { week_ending: Date, available: Bool = true }
 // `date` is when the work was done, and not when it was paid for.
 pub data Earning { date: Date, amount: Money }
 
+pub data RefusedJob { id: Name, date: Date, good_cause: Bool = false }
+
+// A decision's `id` says which refused job or disqualification it's about.
+pub type Decision = disqualified(Disqualification) | reversed(Reversal) | lifted(Lifting)
+
+pub Decision is Json { tag = :member("type") }
+
+// `penalty` names one of the rules' penalties.
+pub data Disqualification { id: Name, penalty: Name, from: Date }
+
+// The claim is replayed as if the penalty had never been imposed.
+pub data Reversal { id: Name }
+
+// The penalty no longer applies from the week of this date, which may still be to come.
+pub data Lifting { id: Name, from: Date }
+
 pub type Mistake =
   | year_too_long
   | as_of_before_award
@@ -30,8 +48,15 @@ pub type Mistake =
   | claim_before_award(Date)
   | not_a_week_end(Date)
   | claimed_twice(Date)
-  | earnings_too_large(Date)
+  | earnings_too_large
   | severance_too_large
+  | refused_twice(Name)
+  | disqualified_twice(Name)
+  | lifted_twice(Name)
+  | lifted_before_it_began(Name)
+  | unknown_id(Name)
+  | unknown_penalty(Name)
+  | penalty_too_large(Name)
 
 pub Mistake is Shown {
   fn text(self) -> Text {
@@ -43,8 +68,15 @@ pub Mistake is Shown {
       :not_a_week_end(date) =>
         "the claim for {date} isn't for the last day of a week, counting from the award's start"
       :claimed_twice(date) => "the week ending {date} is claimed twice"
-      :earnings_too_large(date) => "the earnings in the week of {date} are too large to add up"
+      :earnings_too_large => "the earnings are too large to add up"
       :severance_too_large => "the severance payments are too large to add up"
+      :refused_twice(id) => "two refused jobs have the id \"{id}\""
+      :disqualified_twice(id) => "two disqualifications have the id \"{id}\""
+      :lifted_twice(id) => "\"{id}\" is lifted twice"
+      :lifted_before_it_began(id) => "\"{id}\" is lifted from a date before it began"
+      :unknown_id(id) => "no refused job or disqualification has the id \"{id}\""
+      :unknown_penalty(rule) => "the rules have no penalty named \"{rule}\""
+      :penalty_too_large(rule) => "the penalty \"{rule}\" requires earnings too large to work out"
     }
   }
 }

@@ -42,7 +42,7 @@ test "a mistake in the case exits with 1, and says where it is" with scenarios {
     )
     expect_refusal(
       part_time.replace(`"weekly_benefit": 400`, `"weekly_benefit": 0`),
-      `"award": weekly_benefit must be more than 0`,
+      `"award.weekly_benefit": must be more than 0`,
     )
     expect_refusal(
       part_time.replace("2026-01-17", "2026-01-10"),

@@ -1,9 +1,11 @@
 // Exact amounts of money, and the rates that a program's rules apply to them.
 pub type Usd = Decimal(2)
 pub type Money = Usd where it >= 0
+pub type PositiveMoney = Usd where it > 0
 
 pub type Rate = Decimal(2)
 pub type Percent = Rate where 0 <= it <= 100
+pub type Multiple = Rate where it > 0
 
 // Returns what's left of an amount after a deduction, which may use all of it.
 pub fn left_after(amount: Money, deduction: Money) -> Money {

@@ -1,8 +1,8 @@
 // The terms that most tests start from: $400 a week for up to 26 weeks, after one waiting week.
 import time { Date }
-import ./history { Case, WeeklyClaim }
+import ./history { Case, Decision, Disqualification, WeeklyClaim }
 import ./payment { Reductions }
-import ./terms { Award, Rules }
+import ./terms { Award, Name, PenaltyRule, Rules }
 
 pub fn day(text: Str) -> Date { Date.parse(text) else panic("a test's dates are valid") }
 
@@ -11,6 +11,11 @@ pub fn usual_rules() -> Rules {
     benefit_year_weeks: 52,
     waiting_weeks: 1,
     reductions: Reductions { disregard: 50, deduct_percent: 100, severance: :deducted },
+    penalties: Map.of_pairs([
+      ("misconduct", PenaltyRule { weeks: 2 }),
+      ("quit", PenaltyRule { earn_times_benefit: 5 }),
+      ("refused_job", PenaltyRule { weeks: 4, earn: 1000, ends_with: :either }),
+    ]),
   }
 }
 
@@ -31,4 +36,8 @@ pub fn claimed_through(last_week: Int) -> Case {
     as_of: week_ending(last_week),
     claims: List.filled_by(last_week, index => WeeklyClaim { week_ending: week_ending(index + 1) }),
   }
+}
+
+pub fn disqualified(id: Name, penalty: Name, week: Int) -> Decision {
+  :disqualified(Disqualification { id, penalty, from: week_ending(week) })
 }

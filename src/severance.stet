@@ -1,10 +1,9 @@
 // Spreads a severance payment over the weeks that it covers.
 import time { Date }
-import ./money { Money, Usd }
+import ./money { Money, PositiveMoney, Usd }
 
 // Without `per_week`, the whole payment belongs to the week of `from`.
-pub data Severance { from: Date, total: Money, per_week: Money? = none }
-  where per_week != 0, "per_week must be more than 0"
+pub data Severance { from: Date, total: Money, per_week: PositiveMoney? = none }
 
 // Returns the share of the week that's `offset` weeks after the week of `from`.
 pub fn Severance.share(self, offset: Int) -> Money {

@@ -1,6 +1,6 @@
 import ./samples { day }
 
-fn shares(total: Money, per_week: Money?) -> List<Money> {
+fn shares(total: Money, per_week: PositiveMoney?) -> List<Money> {
   severance = Severance { from: day("2026-01-07"), total, per_week }
   [-1, 0, 1, 2, 3].map(offset => severance.share(offset))
 }

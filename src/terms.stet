@@ -1,6 +1,6 @@
 // The program's rules and the worker's award, which stay the same for a whole claim.
 import time { Date }
-import ./money { Money }
+import ./money { Money, Multiple, PositiveMoney, Usd }
 import ./payment { Reductions }
 
 pub type Count = Int where it >= 0
@@ -16,11 +16,35 @@ fn is_printable(text: Str) -> Bool {
 // What ends a penalty that has both weeks to serve and an amount to earn.
 pub type EndsWith = either | both
 
-pub data Rules { benefit_year_weeks: PositiveCount, waiting_weeks: Count, reductions: Reductions }
+// How one kind of penalty ends: by serving weeks, by new earnings, or by either or both.
+pub data PenaltyRule {
+  weeks: PositiveCount? = none,
+  earn: PositiveMoney? = none,
+  earn_times_benefit: Multiple? = none,
+  ends_with: EndsWith? = none,
+}
+  where weeks is not none or earn is not none or earn_times_benefit is not none,
+    "needs weeks, earn or earn_times_benefit",
+    (ends_with is not none)
+      == (weeks is not none and (earn is not none or earn_times_benefit is not none)),
+    "needs ends_with if it has both weeks and earnings, and not otherwise"
+
+// Returns the greater of the two amounts, or none if that's too large to hold.
+pub fn PenaltyRule.earnings_required(self, weekly_benefit: Money) -> Money? {
+  flat: Money = @earn else 0
+  multiple = @earn_times_benefit else return flat
+  max(flat, try Usd(weekly_benefit).mul(multiple, :up))
+}
+
+pub data Rules {
+  benefit_year_weeks: PositiveCount,
+  waiting_weeks: Count,
+  reductions: Reductions,
+  penalties: Map<Name, PenaltyRule> = Map(),
+}
 
 // `starts` is the first day of week 1, so it also says on which weekday each week begins.
-pub data Award { starts: Date, weekly_benefit: Money, total: Money }
-  where weekly_benefit > 0, "weekly_benefit must be more than 0"
+pub data Award { starts: Date, weekly_benefit: PositiveMoney, total: Money }
 
 // A date before the award starts is in week 0 or a negative one.
 pub fn Award.week_of(self, date: Date) -> Int { time.days_between(@starts, date).floor_div(7) + 1 }

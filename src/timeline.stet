@@ -17,7 +17,8 @@ pub type Timeline {
 pub fn Timeline.new(case: Case) -> Timeline {
   if case.as_of < case.award.starts { fail Mistake.as_of_before_award }
   claim_ends = case.award.last_day_of(case.rules.benefit_year_weeks) else fail Mistake.year_too_long
-  check_severance_adds_up(case.severance)
+  check_sum_fits(case.earnings.map(earning => earning.amount), :earnings_too_large)
+  check_sum_fits(case.severance.map(payment => payment.total), :severance_too_large)
   Timeline {
     award: case.award,
     claim_ends,
@@ -56,18 +57,14 @@ fn earnings_by_week(case: Case) -> Map<Int, Money> {
   var totals = Map<Int, Money>()
   for earning in case.earnings {
     case.check_has_happened(earning.date)
-    edit total = totals.get_or_insert(case.award.week_of(earning.date), 0)
-    total =
-      Usd(total).checked_add(earning.amount) else fail Mistake.earnings_too_large(earning.date)
+    totals.get_or_insert(case.award.week_of(earning.date), 0) += earning.amount
   }
 
   totals
 }
 
-// If the totals can be added, so can their shares of any week.
-fn check_severance_adds_up(payments: [Severance]) {
+// If all the amounts can be added up, so can any part of them.
+fn check_sum_fits(amounts: [Money], take mistake: Mistake) {
   var sum: Usd = 0
-  for payment in payments {
-    sum = sum.checked_add(payment.total) else fail Mistake.severance_too_large
-  }
+  for amount in amounts { sum = sum.checked_add(amount) else fail mistake }
 }
