@@ -1,4 +1,5 @@
-// Says in plain words what became of a week.
+// Says in plain words what became of a week, and where a penalty stands.
+import ./decisions { Excused }
 import ./ledger { Ledger, Obstacle, Week }
 import ./money { dollars }
 import ./penalty { Standing }
@@ -19,8 +20,25 @@ pub fn explain_week(ledger: Ledger, week: Week) -> Text {
   text
 }
 
+pub fn explain_standing(ledger: Ledger, standing: Standing) -> Text {
+  penalty = standing.penalty
+  subject = "\"{penalty.id}\" ({penalty.rule}, from {penalty.from})"
+  if standing.is_met() { return "{subject} is over." }
+  lifted = penalty.lifted_in_week else return "{subject} {what_is_owed(standing)}."
+  if lifted < 1 { return "{subject} was lifted before the claim began." }
+  if lifted <= ledger.next_week() { return "{subject} was lifted from week {lifted}." }
+  "{subject} {what_is_owed(standing)}, but will be lifted from week {lifted} in any case."
+}
+
+pub fn explain_excuse(excused: Excused) -> Text {
+  match excused.excuse {
+    :good_cause => "\"{excused.id}\" carries no penalty, since the refusal had good cause."
+    :reversed => "\"{excused.id}\" was reversed, so the weeks are replayed without it."
+  }
+}
+
 // Returns the rest of a sentence about a penalty.
-pub fn what_is_owed(standing: Standing) -> Text {
+fn what_is_owed(standing: Standing) -> Text {
   if standing.is_met() { return "is over" }
   weeks = "{standing.weeks_left.with_noun("week", "weeks")} served"
   earnings = "{dollars(standing.earnings_left)} of new earnings"

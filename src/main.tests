@@ -4,6 +4,8 @@ import server/scenarios { CommandResult, run_command, start_command }
 
 const part_time: Str = embed "../examples/part-time.json"
 const part_time_report: Str = embed "../examples/part-time.txt"
+const penalties: Str = embed "../examples/penalties.json"
+const penalties_report: Str = embed "../examples/penalties.txt"
 
 fn with_tool(scene: fn()) {
   scenarios.run(main, autostart: false, files: [("case.json", part_time)], scene)
@@ -14,6 +16,12 @@ test "a case is read from a file or from standard input" with scenarios {
     expect run_command("case.json") == CommandResult { stdout: part_time_report }
     expect run_command("", input: part_time) == CommandResult { stdout: part_time_report }
     expect run_command("-", input: part_time) == CommandResult { stdout: part_time_report }
+  })
+}
+
+test "severance and penalties are explained" with scenarios {
+  with_tool(() => {
+    expect run_command("", input: penalties) == CommandResult { stdout: penalties_report }
   })
 }
 
@@ -31,18 +39,30 @@ fn expect_refusal(case: Str, message: Str) {
 
 test "a mistake in the case exits with 1, and says where it is" with scenarios {
   with_tool(() => {
-    expect_refusal(part_time.replace("170.25", "-1"), `"earnings[1].amount": must be at least 0`)
+    expect_refusal(part_time.replace("170.25", "-1"), `earnings[1].amount: must be at least 0`)
     expect_refusal(
       part_time.replace("170.25", "170.255"),
-      `"earnings[1].amount": must have at most 2 digits after the point`,
+      `earnings[1].amount: must have at most 2 digits after the point`,
     )
     expect_refusal(
       part_time.replace(`"disregard"`, `"disregrad"`),
-      `"rules.reductions": line 6: disregrad isn't allowed here. Did you mean disregard?`,
+      `rules.reductions.disregrad: line 6: disregrad isn't allowed here. Did you mean disregard?`,
     )
     expect_refusal(
       part_time.replace(`"weekly_benefit": 400`, `"weekly_benefit": 0`),
-      `"award.weekly_benefit": must be more than 0`,
+      `award.weekly_benefit: must be more than 0`,
+    )
+    expect_refusal(
+      penalties.replace(`{ "weeks": 3 }`, `{}`),
+      `rules.penalties.false_statement: needs weeks, earn or earn_times_benefit`,
+    )
+    expect_refusal(
+      penalties.replace(`, "ends_with": "either"`, ""),
+      `rules.penalties.refused_job: needs ends_with if it has both weeks and earnings, and not otherwise`,
+    )
+    expect_refusal(
+      penalties.replace("diner", `\u001b[2J`),
+      `decisions[0].id: must be printable, and can't be blank`,
     )
     expect_refusal(
       part_time.replace("2026-01-17", "2026-01-10"),
@@ -52,7 +72,7 @@ test "a mistake in the case exits with 1, and says where it is" with scenarios {
 }
 
 test "a damaged case is either refused or replayed" (position: u16, new_byte: u8?) {
-  var source = copy part_time.bytes
+  var source = copy penalties.bytes
   index = Int(position) % source.size
   if new_byte is some(byte) { source[index] = byte } else { source.truncate(index) }
   _ = tasks.isolated(limits: tasks.Limits { cpu: :total(30s) }, () => {

@@ -1,12 +1,12 @@
 // Lays out a statement for a person to read.
 import ./benefits { Statement }
-import ./explain { explain_week }
+import ./explain { explain_excuse, explain_standing, explain_week }
 import ./ledger { Ledger }
 import ./money { dollars }
 
 pub fn text_report(statement: Statement) -> Text {
-  sections: List<Text> = [summary(statement), week_table(statement.ledger)]
-  sections.filter(section => not section.is_empty()).join("\n")
+  sections: List<Text> = [summary(statement), penalty_list(statement), week_table(statement.ledger)]
+  sections.filter(text => not text.is_empty()).join("\n")
 }
 
 fn summary(statement: Statement) -> Text {
@@ -28,6 +28,18 @@ fn balance_in_weeks(ledger: Ledger) -> Text {
   if full_weeks == 0 { return balance }
   in_weeks = "{balance}, which is {full_weeks.with_noun("full week", "full weeks")}"
   if left_over == 0 { in_weeks } else { "{in_weeks} and {dollars(left_over)}" }
+}
+
+fn penalty_list(statement: Statement) -> Text {
+  ledger = statement.ledger
+  lines = ledger.standings.map(standing => explain_standing(ledger, standing))
+    + statement.excused.map(excused => explain_excuse(excused))
+  section("Penalties", lines)
+}
+
+// Returns "" if there are no lines.
+fn section(title: Str, lines: [Text]) -> Text {
+  if lines.is_empty() { "" } else { "{title}\n  {lines.join("\n  ")}\n" }
 }
 
 fn week_table(ledger: Ledger) -> Text {
