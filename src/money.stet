@@ -3,6 +3,8 @@ pub type Usd = Decimal(2)
 pub type Money = Usd where it >= 0
 pub type PositiveMoney = Usd where it > 0
 
+pub const most_money: Money = Usd.units(Int.max_value())
+
 pub type Rate = Decimal(2)
 pub type Percent = Rate where 0 <= it <= 100
 pub type Multiple = Rate where it > 0

@@ -1,5 +1,5 @@
 // Works out how much of the weekly benefit is left after a week's other income.
-import ./money { Money, Percent, left_after, percent_of, whole_dollars }
+import ./money { Money, Percent, left_after, most_money, percent_of, whole_dollars }
 
 // Whether a week's severance is left out, comes off dollar for dollar, or leaves nothing to pay.
 pub type SeveranceRule = ignored | deducted | blocks_week
@@ -59,6 +59,31 @@ pub fn Reductions.apply(self, benefit: Money, earnings: Money, severance: Money)
   exact = left_after(after_severance, for_earnings)
   due = if @round_down_to_dollar { whole_dollars(exact) } else { exact }
   Worksheet { for_severance, for_earnings, for_rounding: exact - due, due }
+}
+
+// Returns the most that can be earned in a week that still has something due, or none if any amount
+// can be. The disregards and roundings make a formula easy to get wrong, so this searches for it.
+pub fn Reductions.earnings_limit(self, benefit: Money, severance: Money) -> Money? {
+  require @apply(benefit, 0, severance).due > 0
+
+  claim if result is some(limit) {
+    @apply(benefit, limit, severance).due > 0 and @apply(benefit, limit + 0.01, severance).due == 0
+  } else {
+    @apply(benefit, most_money, severance).due > 0
+  }
+
+  if @apply(benefit, most_money, severance).due > 0 { return none }
+  var payable: Money = 0, too_much = most_money
+  while too_much - payable > 0.01 {
+    invariant payable < too_much
+    invariant @apply(benefit, payable, severance).due > 0
+    invariant @apply(benefit, too_much, severance).due == 0
+
+    middle = payable + (too_much - payable).div(2, :down)
+    if @apply(benefit, middle, severance).due > 0 { payable = middle } else { too_much = middle }
+  }
+
+  payable
 }
 
 pub proof fn earning_more_never_pays_more(

@@ -53,3 +53,12 @@ test "severance is ignored, deducted with no disregard, or blocks the week" {
   blocking = Reductions { ..ignoring, severance: :blocks_week }
   expect blocking.apply(400, 0, 0.01).due == 0 and blocking.apply(400, 0, 0).due == 400
 }
+
+test "the earnings limit is the last cent at which something is due" {
+  rules = Reductions { disregard: 50, deduct_percent: 100, severance: :deducted }
+  expect rules.earnings_limit(400, 0) == 449.99
+  expect rules.earnings_limit(400, 150) == 299.99
+  expect Reductions { ..rules, round_down_to_dollar: true }.earnings_limit(400, 0) == 449
+  expect Reductions { ..rules, earnings_cutoff: 400 }.earnings_limit(400, 0) == 399.99
+  expect Reductions { ..rules, deduct_percent: 0 }.earnings_limit(400, 0) is none
+}
