@@ -4,10 +4,17 @@ import time { Date }
 import ./decisions { Excused, rulings_in }
 import ./history { Case }
 import ./ledger { Ledger }
+import ./outlook { Outlook, outlook_for }
 import ./timeline { Timeline }
 
 // The ledger has each week that had ended by `as_of`.
-pub data Statement { as_of: Date, claim_ends: Date, ledger: Ledger, excused: List<Excused> }
+pub data Statement {
+  as_of: Date,
+  claim_ends: Date,
+  ledger: Ledger,
+  excused: List<Excused>,
+  outlook: Outlook,
+}
 
 // An unknown field is refused, since a misspelled rule would otherwise change the answer unnoticed.
 pub fn read_case(source: [u8]) -> Case { json.decode_strict<Case>(source) }
@@ -24,5 +31,12 @@ pub fn replay(case: Case) -> Statement {
   var ledger = Ledger(case.rules, case.award, rulings.penalties)
   for week in 1..=case.award.weeks_ended_by(case.as_of) { ledger.add_week(timeline.facts(week)) }
 
-  Statement { as_of: case.as_of, claim_ends: timeline.claim_ends, ledger, excused: rulings.excused }
+  outlook = outlook_for(ledger, timeline)
+  Statement {
+    as_of: case.as_of,
+    claim_ends: timeline.claim_ends,
+    ledger,
+    excused: rulings.excused,
+    outlook,
+  }
 }

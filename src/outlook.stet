@@ -1,0 +1,136 @@
+// Says how payments can resume. It runs the ledger on to the claim's end, with every week claimed,
+// so its advice comes from the same code that decides real weeks.
+import time { Date }
+import ./ledger { Facts, Ledger, Week }
+import ./money { Money }
+import ./penalty { Standing }
+import ./terms { Name }
+import ./timeline { Timeline }
+
+pub type Outlook = payable(Plan) | out_of_time | award_used_up | claim_ended
+
+// A plan supposes that each week is claimed, and that nothing more is earned than it asks for.
+pub data Plan {
+  steps: List<Step>,       // in order, and ending with the next payment
+  earnings_limit: Money?,  // a week to be served or paid still counts with this much earned in it
+  collectable: Money,      // all that's paid from now until the claim ends
+}
+
+// One action for a run of weeks. The dates are the ends of its first and last weeks.
+pub data Step { action: Action, weeks: Int, from: Date, through: Date }
+
+pub type Action =
+  | earn(Money)
+  | wait_for_lifting
+  | wait_for_severance
+  | serve_penalty(Name)
+  | serve_waiting
+  | collect(Money)
+
+// Which penalties the worker is supposed to end through new earnings, as soon as those count.
+type Effort = only_if_required | whenever_possible
+
+pub fn outlook_for(ledger: Ledger, timeline: Timeline) -> Outlook {
+  // Nobody is promised more than they have left.
+  claim if result is :payable(plan) { plan.collectable <= ledger.balance }
+
+  if ledger.next_week() > ledger.rules.benefit_year_weeks { return :claim_ended }
+  if ledger.balance == 0 { return :award_used_up }
+  for effort in Effort.all {
+    if plan_with(ledger, timeline, effort) is some(plan) { return :payable(plan) }
+  }
+
+  :out_of_time
+}
+
+// Returns none if no week would be paid.
+fn plan_with(ledger: Ledger, timeline: Timeline, effort: Effort) -> Plan? {
+  future = forecast(ledger, timeline, effort)
+  coming = future.weeks[ledger.weeks.size..]
+  first_paid = try coming.find_where(week => week.outcome is :paid)
+  planned = coming[..first_paid + 1]
+
+  var steps = List<Step>()
+  for week in planned {
+    new_earnings = week.facts.earnings - timeline.facts(week.number).earnings
+    if action_in(future, week, new_earnings) is some(action) { add_step(edit steps, action, week) }
+  }
+
+  Plan {
+    steps,
+    earnings_limit: lowest_earnings_limit(ledger, planned),
+    collectable: ledger.balance - future.balance,
+  }
+}
+
+fn forecast(ledger: Ledger, timeline: Timeline, effort: Effort) -> Ledger {
+  var future = ledger
+  for week in ledger.next_week()..=ledger.rules.benefit_year_weeks {
+    known = timeline.facts(week)
+    earnings = max(known.earnings, earnings_to_make(future, effort))
+    future.add_week(Facts { ..known, filing: :claimed, earnings })
+  }
+
+  future
+}
+
+// The same earnings count toward every penalty, so the largest amount ends them all.
+fn earnings_to_make(ledger: Ledger, effort: Effort) -> Money {
+  var most: Money = 0
+  for standing in ledger.standings {
+    if is_worked_off(ledger, standing, effort) { most = max(most, standing.earnings_left) }
+  }
+
+  most
+}
+
+fn is_worked_off(ledger: Ledger, standing: Standing, effort: Effort) -> Bool {
+  week = ledger.next_week()
+  if not standing.penalty.counts_earnings_in(week) { return false }
+  match effort {
+    :only_if_required => standing.disqualifies(week)
+      and not standing.penalty.is_lifted_by(ledger.rules.benefit_year_weeks)
+    :whenever_possible => standing.is_in_force(week)
+  }
+}
+
+// Returns none for the current week if it's already lost, to its earnings or to a new penalty.
+fn action_in(future: Ledger, week: Week, new_earnings: Money) -> Action? {
+  if new_earnings > 0 { return :earn(new_earnings) }
+  match week.outcome {
+    :paid => :collect(week.paid)
+    :waiting_week => :serve_waiting
+    :penalty_week(position) => :serve_penalty(future.standings[position].penalty.id)
+    :unpayable(:disqualified) => if awaits_lifting(week) { :wait_for_lifting } else { none }
+    :unpayable(:other_income) => if week.worksheet.for_earnings == 0 {
+      :wait_for_severance
+    } else {
+      none
+    }
+    :unpayable(:claim_ended | :award_used_up | :unclaimed | :unavailable) =>
+      panic("a planned week is claimed, and comes no later than a payment")
+  }
+}
+
+fn awaits_lifting(week: Week) -> Bool {
+  week.standings.any(
+    standing => standing.disqualifies(week.number) and standing.penalty.lifted_in_week is not none
+  )
+}
+
+fn add_step(edit steps: List<Step>, take action: Action, week: Week) {
+  ending = week.facts.ending
+  if edit steps.last() is some(step) and step.action == action {
+    step.weeks += 1
+    step.through = ending
+  } else {
+    steps.push(Step { action, weeks: 1, from: ending, through: ending })
+  }
+}
+
+// The week with the most severance has the least room for earnings.
+fn lowest_earnings_limit(ledger: Ledger, planned: [Week]) -> Money? {
+  counted = planned.filter(week => week.outcome is not :unpayable(_))
+  severance = counted.map(week => week.facts.severance).max() else panic("a plan has a paid week")
+  ledger.rules.reductions.earnings_limit(ledger.award.weekly_benefit, severance)
+}
