@@ -4,6 +4,12 @@ Paid:        $1,079.00
 Remaining:   $9,321.00, which is 23 full weeks and $121.00
 Claim ends:  2027-01-02
 
+Next steps
+  1. Claim the week ending 2026-02-28 to be paid $400.00, if nothing more is earned in it.
+
+Keep in mind
+  A claimed week counts only if the worker is available for work, and earns at most $449.00 in it.
+
 Week  Ending            Paid     Balance  Why
    1  2026-01-10       $0.00  $10,400.00  Not payable: nothing was left after deducting $400.00 for earnings of $520.00.
    2  2026-01-17       $0.00  $10,400.00  Served as a waiting week, with none left to serve.

@@ -4,6 +4,13 @@ Paid:        $1,079.75
 Remaining:   $9,320.25, which is 23 full weeks and $120.25
 Claim ends:  2027-01-02
 
+Next steps
+  1. Claim the week ending 2026-03-21, unpaid, to serve the penalty "warehouse".
+  2. Claim the week ending 2026-03-28 to be paid $400.00, if nothing more is earned in it.
+
+Keep in mind
+  A claimed week counts only if the worker is available for work, and earns at most $449.99 in it.
+
 Penalties
   "warehouse" (refused_job, from 2026-02-17) still needs 1 week served or $280.00 of new earnings.
   "night shift" carries no penalty, since the refusal had good cause.

@@ -1,11 +1,18 @@
 // Lays out a statement for a person to read.
+import ./advice { cautions, next_steps }
 import ./benefits { Statement }
 import ./explain { explain_excuse, explain_standing, explain_week }
 import ./ledger { Ledger }
 import ./money { dollars }
 
 pub fn text_report(statement: Statement) -> Text {
-  sections: List<Text> = [summary(statement), penalty_list(statement), week_table(statement.ledger)]
+  sections: List<Text> = [
+    summary(statement),
+    section("Next steps", numbered(next_steps(statement))),
+    section("Keep in mind", cautions(statement)),
+    penalty_list(statement),
+    week_table(statement.ledger),
+  ]
   sections.filter(text => not text.is_empty()).join("\n")
 }
 
@@ -35,6 +42,10 @@ fn penalty_list(statement: Statement) -> Text {
   lines = ledger.standings.map(standing => explain_standing(ledger, standing))
     + statement.excused.map(excused => explain_excuse(excused))
   section("Penalties", lines)
+}
+
+fn numbered(lines: [Text]) -> List<Text> {
+  List.filled_by(lines.size, index => "{index + 1}. {lines[index]}")
 }
 
 // Returns "" if there are no lines.

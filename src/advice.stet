@@ -1,0 +1,67 @@
+// Puts a statement's outlook into words.
+import ./benefits { Statement }
+import ./money { dollars }
+import ./outlook { Plan, Step }
+
+// Returns at least one step. The first is the one to take now.
+pub fn next_steps(statement: Statement) -> List<Text> {
+  ends = statement.claim_ends
+  match statement.outlook {
+    :payable(plan) => plan.steps.map(step => describe_step(step))
+    :claim_ended => ["This claim has ended, so nothing more can be paid on it. File a new claim."]
+    :award_used_up => [
+      "The award is used up. Ask about an extension, or file a new claim after {ends}.",
+    ]
+    :out_of_time => ["No week can be paid before this claim ends. File a new claim after {ends}."]
+  }
+}
+
+fn describe_step(step: Step) -> Text {
+  weeks = if step.weeks == 1 {
+    "the week ending {step.from}"
+  } else {
+    "the {step.weeks} weeks ending {step.from} to {step.through}"
+  }
+
+  match step.action {
+    :earn(amount) => "Earn {dollars(amount)} more in new work, from {weeks} on."
+    :wait_for_lifting => "Wait out the disqualification, which still covers {weeks}."
+    :wait_for_severance => "Wait out the severance, which leaves nothing to pay for {weeks}."
+    :serve_penalty(id) => "Claim {weeks}, unpaid, to serve the penalty \"{id}\"."
+    :serve_waiting => "Claim {weeks}, unpaid, to serve the waiting period."
+    :collect(amount) =>
+      "Claim {weeks} to be paid {dollars(amount)}, if nothing more is earned in it."
+  }
+}
+
+// Returns what the steps depend on, and anything else that the worker should know.
+pub fn cautions(statement: Statement) -> List<Text> {
+  match statement.outlook {
+    :payable(plan) => plan_cautions(statement, plan)
+    :out_of_time => [
+      "That's so even if each week is claimed, and any new earnings are made at once.",
+    ]
+    :claim_ended | :award_used_up => []
+  }
+}
+
+fn plan_cautions(statement: Statement, plan: Plan) -> List<Text> {
+  var lines = List<Text>()
+  if plan.steps.any(step => step.action is :earn(_)) {
+    lines.push(
+      "These dates suppose that it's all earned in that week. If it takes longer, they move back."
+    )
+  }
+
+  limit = plan.earnings_limit.map(most => ", and earns at most {dollars(most)} in it") else ""
+  lines.push("A claimed week counts only if the worker is available for work{limit}.")
+
+  balance = statement.ledger.balance
+  if plan.collectable < balance {
+    lines.push(
+      "On this plan, {dollars(plan.collectable)} of the remaining {dollars(balance)} can be paid before the claim ends."
+    )
+  }
+
+  lines
+}

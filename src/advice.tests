@@ -1,0 +1,61 @@
+import ./benefits { replay }
+import ./history { Case, Lifting }
+import ./samples { claimed_through, disqualified, week_ending }
+import ./severance { Severance }
+
+fn advice_for(case: Case) -> List<Text> {
+  statement = replay(case)
+  next_steps(statement) + cautions(statement)
+}
+
+const usual_caution =
+  "A claimed week counts only if the worker is available for work, and earns at most $449.99 in it."
+
+test "a worker who has to requalify is told how much to earn, and what the claim's end will cost" {
+  case = Case {
+    ..claimed_through(2),
+    as_of: week_ending(48),
+    decisions: [disqualified("a", "quit", 3)],
+  }
+
+  expect advice_for(case) == [
+    "Earn $2,000.00 more in new work, from the week ending 2026-12-12 on.",
+    "Claim the week ending 2026-12-19 to be paid $400.00, if nothing more is earned in it.",
+    "These dates suppose that it's all earned in that week. If it takes longer, they move back.",
+    usual_caution,
+    "On this plan, $1,200.00 of the remaining $10,000.00 can be paid before the claim ends.",
+  ]
+}
+
+test "a worker who has to wait is told for what, and how long" {
+  case = Case {
+    ..claimed_through(1),
+    severance: [Severance { from: week_ending(1), total: 2700, per_week: 900 }],
+    decisions: [disqualified("a", "quit", 1), :lifted(Lifting { id: "a", from: week_ending(3) })],
+  }
+
+  expect advice_for(case) == [
+    "Wait out the disqualification, which still covers the week ending 2026-01-17.",
+    "Wait out the severance, which leaves nothing to pay for the week ending 2026-01-24.",
+    "Claim the week ending 2026-01-31, unpaid, to serve the waiting period.",
+    "Claim the week ending 2026-02-07 to be paid $400.00, if nothing more is earned in it.",
+    usual_caution,
+  ]
+}
+
+test "a run of weeks is one step" {
+  case = Case { ..claimed_through(2), decisions: [disqualified("a", "misconduct", 2)], claims: [] }
+  expect advice_for(case)[0]
+    == `Claim the 2 weeks ending 2026-01-24 to 2026-01-31, unpaid, to serve the penalty "a".`
+}
+
+test "a worker who can't be paid again is told when to file a new claim" {
+  expect advice_for(claimed_through(27))
+    == ["The award is used up. Ask about an extension, or file a new claim after 2027-01-02."]
+  expect advice_for(claimed_through(53))
+    == ["This claim has ended, so nothing more can be paid on it. File a new claim."]
+  expect advice_for(Case { ..claimed_through(51), claims: [] }) == [
+    "No week can be paid before this claim ends. File a new claim after 2027-01-02.",
+    "That's so even if each week is claimed, and any new earnings are made at once.",
+  ]
+}
