@@ -9,6 +9,7 @@ Next steps
 
 Keep in mind
   A claimed week counts only if the worker is available for work, and earns at most $449.00 in it.
+  The week ending 2026-02-21 lacks only a claim. Ask whether it can still be filed.
 
 Week  Ending            Paid     Balance  Why
    1  2026-01-10       $0.00  $10,400.00  Not payable: nothing was left after deducting $400.00 for earnings of $520.00.

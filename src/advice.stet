@@ -1,5 +1,6 @@
 // Puts a statement's outlook into words.
 import ./benefits { Statement }
+import ./ledger { Ledger }
 import ./money { dollars }
 import ./outlook { Plan, Step }
 
@@ -36,6 +37,10 @@ fn describe_step(step: Step) -> Text {
 
 // Returns what the steps depend on, and anything else that the worker should know.
 pub fn cautions(statement: Statement) -> List<Text> {
+  outlook_cautions(statement) + missed_week_caution(statement.ledger)
+}
+
+fn outlook_cautions(statement: Statement) -> List<Text> {
   match statement.outlook {
     :payable(plan) => plan_cautions(statement, plan)
     :out_of_time => [
@@ -64,4 +69,18 @@ fn plan_cautions(statement: Statement, plan: Plan) -> List<Text> {
   }
 
   lines
+}
+
+// A week is claimed after it ends, so the latest one may well be open still.
+fn missed_week_caution(ledger: Ledger) -> List<Text> {
+  missed = ledger.missed_weeks()
+  latest = missed.last() else return []
+  if ledger.balance == 0 { return [] }
+  if missed.size == 1 {
+    return ["The week ending {latest} lacks only a claim. Ask whether it can still be filed."]
+  }
+
+  [
+    "{missed.size} weeks lack only a claim, the latest ending {latest}. Ask whether they can still be filed.",
+  ]
 }

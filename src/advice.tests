@@ -57,5 +57,16 @@ test "a worker who can't be paid again is told when to file a new claim" {
   expect advice_for(Case { ..claimed_through(51), claims: [] }) == [
     "No week can be paid before this claim ends. File a new claim after 2027-01-02.",
     "That's so even if each week is claimed, and any new earnings are made at once.",
+    "51 weeks lack only a claim, the latest ending 2026-12-26. Ask whether they can still be filed.",
   ]
+}
+
+test "a missed week is pointed out only while there's something left to pay for it" {
+  var case = claimed_through(27)
+  _ = case.claims.remove(4)
+  expect advice_for(case).last()
+    == "The week ending 2026-02-07 lacks only a claim. Ask whether it can still be filed."
+
+  case.award.total = 10_000
+  expect cautions(replay(case)) == []
 }

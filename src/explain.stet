@@ -10,7 +10,8 @@ pub fn explain_week(ledger: Ledger, week: Week) -> Text {
     :waiting_week => "Served as a waiting week, with {left_to_serve(week.waiting_weeks_left)}."
     :penalty_week(position) =>
       "Served as a penalty week for \"{ledger.standings[position].penalty.id}\"."
-    :unpayable(obstacle) => "Not payable: {explain_obstacle(week, obstacle)}."
+    :unpayable(obstacle) =>
+      "Not payable: {explain_obstacle(week, obstacle)}{filing_too(week, obstacle)}."
   }
 
   for standing in week.standings {
@@ -74,6 +75,16 @@ fn explain_obstacle(week: Week, obstacle: Obstacle) -> Text {
     :unavailable => "the worker wasn't available for work"
     :disqualified => "the worker was disqualified"
     :other_income => "nothing was left after deducting {reductions_of(week)}"
+  }
+}
+
+// Mentions a filing that would have stopped the week even without its obstacle.
+fn filing_too(week: Week, obstacle: Obstacle) -> Text {
+  if obstacle is :unclaimed | :unavailable { return "" }
+  match week.facts.filing {
+    :claimed => ""
+    :unclaimed => ", and {explain_obstacle(week, :unclaimed)}"
+    :claimed_unavailable => ", and {explain_obstacle(week, :unavailable)}"
   }
 }
 

@@ -15,10 +15,10 @@ pub data Facts { ending: Date, filing: Filing, earnings: Money = 0, severance: M
 pub type Obstacle =
   | claim_ended
   | award_used_up
-  | unclaimed
-  | unavailable
   | disqualified
   | other_income
+  | unclaimed
+  | unavailable
 
 // A penalty week has the position of its penalty in the ledger's `standings`.
 pub type Outcome = paid | waiting_week | penalty_week(Size) | unpayable(Obstacle)
@@ -154,17 +154,23 @@ pub fn Ledger.weeks_remaining(self) -> (Count, Money) {
   (@balance.units / @award.weekly_benefit.units, @balance % @award.weekly_benefit)
 }
 
+// Returns the end of each week that lacked nothing but a claim.
+pub fn Ledger.missed_weeks(self) -> List<Date> {
+  @weeks.filter(week => week.outcome == :unpayable(:unclaimed)).map(week => week.facts.ending)
+}
+
 pub fn Ledger.next_week(self) -> Int { @weeks.size + 1 }
 
-// If several things stand in a week's way, the first one here is the one that's reported.
+// If several things stand in a week's way, the first one here is the one that's reported. The
+// filing comes last, so that `:unclaimed` means that a claim would have made the week count.
 fn Ledger.obstacle(self, facts: Facts, worksheet: Worksheet) -> Obstacle? {
   number = @next_week()
   if number > @rules.benefit_year_weeks { return :claim_ended }
   if @balance == 0 { return :award_used_up }
-  if facts.filing is :unclaimed { return :unclaimed }
-  if facts.filing is :claimed_unavailable { return :unavailable }
   if @standings.any(standing => standing.disqualifies(number)) { return :disqualified }
   if worksheet.due == 0 { return :other_income }
+  if facts.filing is :unclaimed { return :unclaimed }
+  if facts.filing is :claimed_unavailable { return :unavailable }
   none
 }
 

@@ -59,7 +59,7 @@ test "only a week that would have been paid serves a penalty, and the waiting we
 test "new earnings end a penalty from the next week, and needn't be in a claimed week" {
   var ledger = ledger_under([penalty(0, 1000)])
   expect ledger.file(earnings: 5000) == (:unpayable(:disqualified), 0)
-  expect ledger.file(:unclaimed, 999.99) == (:unpayable(:unclaimed), 0)
+  expect ledger.file(:unclaimed, 999.99) == (:unpayable(:disqualified), 0)
   expect ledger.file() == (:unpayable(:disqualified), 0)
   expect ledger.file(earnings: 0.01) == (:unpayable(:disqualified), 0)
   expect ledger.file() == (:waiting_week, 0)
