@@ -1,6 +1,8 @@
 import ./history { Earning, Reversal, WeeklyClaim }
 import ./ledger { Outcome }
+import ./model { ModelWeek, model_weeks }
 import ./money { Money, Usd }
+import ./random_cases { random_case }
 import ./samples { claimed_through, day, disqualified, week_ending }
 import ./severance { Severance }
 
@@ -76,4 +78,25 @@ test "dates and sums that can't be worked with are refused" {
 
   case.rules.benefit_year_weeks = each(420_000, Int.max_value() / 7, Int.max_value())
   expect replay(case) fails :year_too_long
+}
+
+fn expect_model_agrees(case: Case) {
+  ledger = replay(case).ledger
+  weeks = ledger.weeks.map(week => {
+    served: Text = match week.outcome {
+      :waiting_week => "waiting"
+      :penalty_week(position) => ledger.standings[position].penalty.id
+      :paid | :unpayable(_) => ""
+    }
+
+    ModelWeek { last_day: week.facts.ending.day_number(), served, paid: week.paid.units }
+  })
+
+  expect weeks == model_weeks(case)
+}
+
+test "every week is decided as a plain model decides it" (seed: u32) {
+  for variation in 0..20 {
+    expect_model_agrees(random_case(u64(seed) * 20 + u64(variation)))
+  }
 }

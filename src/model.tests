@@ -1,0 +1,130 @@
+// A slow, plain version of the replay, written from README.md. It works in cents and day numbers,
+// and calls none of the library's functions.
+import time { Date }
+import ./history { Case }
+import ./terms { PenaltyRule }
+
+// `served` is "waiting", a penalty's id, or "" if the week served nothing.
+pub data ModelWeek { last_day: Int, served: Text = "", paid: Int = 0 }
+
+data Imposed { from: Date, id: Text, rule: PenaltyRule }
+
+pub fn model_weeks(case: Case) -> List<ModelWeek> {
+  var weeks = List<ModelWeek>()
+  var last_day: Int = case.award.starts.day_number() + 6
+  while last_day <= case.as_of.day_number() {
+    week = decide(case, weeks, last_day)
+    weeks.push(week)
+    last_day += 7
+  }
+
+  weeks
+}
+
+fn decide(case: Case, before: [ModelWeek], last_day: Int) -> ModelWeek {
+  left = case.award.total.units - before.sum(week => week.paid)
+  amount = min(left, cents_due(case, last_day))
+  is_claimed = case.claims.any(each => each.week_ending.day_number() == last_day and each.available)
+  if not is_claimed or amount <= 0 or before.size >= case.rules.benefit_year_weeks {
+    return ModelWeek { last_day }
+  }
+
+  var to_serve = List<Text>()
+  for penalty in imposed_in(case, last_day) {
+    lacks_weeks = before.count(week => week.served == penalty.id) < (penalty.rule.weeks else 0)
+    lacks_earnings = not has_requalified(case, penalty, last_day)
+    is_either = penalty.rule.ends_with == :either
+    if lacks_earnings and not is_either { return ModelWeek { last_day } }
+    if lacks_weeks and (lacks_earnings or not is_either) { to_serve.push(penalty.id) }
+  }
+
+  if before.count(week => week.served == "waiting") < case.rules.waiting_weeks {
+    to_serve.push("waiting")
+  }
+
+  if to_serve.first() is some(served) { return ModelWeek { last_day, served } }
+  ModelWeek { last_day, paid: amount }
+}
+
+fn end_of_week(case: Case, date: Date) -> Int {
+  var day: Int = date.day_number()
+  while (day - case.award.starts.day_number() + 1) % 7 != 0 { day += 1 }
+  day
+}
+
+fn cents_earned(case: Case, first_day: Int, last_day: Int) -> Int {
+  case.earnings
+    .filter(each => first_day <= each.date.day_number() <= last_day)
+    .sum(each => each.amount.units)
+}
+
+fn cents_of_severance(case: Case, last_day: Int) -> Int {
+  var cents = 0
+  for payment in case.severance {
+    var left = payment.total.units
+    for day in end_of_week(case, payment.from)..=last_day by 7 {
+      share = min(left, (payment.per_week else payment.total).units)
+      left -= share
+      if day == last_day { cents += share }
+    }
+  }
+
+  cents
+}
+
+fn cents_due(case: Case, last_day: Int) -> Int {
+  rules = case.rules.reductions
+  benefit = case.award.weekly_benefit.units
+  earned = cents_earned(case, last_day - 6, last_day)
+  severance = cents_of_severance(case, last_day)
+  if severance > 0 and rules.severance is :blocks_week { return 0 }
+  if earned > 0 and rules.earnings_cutoff is some(cutoff) and earned >= cutoff.units { return 0 }
+
+  var counted = earned - rules.disregard.units
+  counted = min(counted, earned - benefit * rules.disregard_percent_of_benefit.units / 10_000)
+  counted = min(counted, earned - earned * rules.disregard_percent_of_earnings.units / 10_000)
+
+  var due = benefit - max(0, counted) * rules.deduct_percent.units / 10_000
+  if rules.severance is :deducted { due -= severance }
+  if rules.round_down_to_dollar { due / 100 * 100 } else { due }
+}
+
+// Lists the penalties that have begun by this week and that no decision has ended, oldest first.
+fn imposed_in(case: Case, last_day: Int) -> List<Imposed> {
+  var imposed = List<Imposed>()
+  for decision in case.decisions {
+    if decision is :disqualified(ruling) {
+      imposed.push(Imposed {
+        from: ruling.from,
+        id: ruling.id,
+        rule: rule_named(case, ruling.penalty),
+      })
+    }
+  }
+
+  for job in case.refused_jobs {
+    if job.good_cause or imposed.any(penalty => penalty.id == job.id) { continue }
+    imposed.push(Imposed { from: job.date, id: job.id, rule: rule_named(case, "refused_job") })
+  }
+
+  imposed.retain(penalty => penalty.from.day_number() <= last_day)
+  for decision in case.decisions {
+    if decision is :reversed(reversal) { imposed.retain(penalty => penalty.id != reversal.id) }
+    if decision is :lifted(lifting) and lifting.from.day_number() <= last_day {
+      imposed.retain(penalty => penalty.id != lifting.id)
+    }
+  }
+
+  imposed.sorted_by(penalty => (penalty.from, penalty.id[..]))
+}
+
+fn rule_named(case: Case, name: Str) -> PenaltyRule {
+  case.rules.penalties.get(name) else panic("a generated case has each rule")
+}
+
+fn has_requalified(case: Case, penalty: Imposed, last_day: Int) -> Bool {
+  earned = cents_earned(case, end_of_week(case, penalty.from) + 1, last_day - 7)
+  if penalty.rule.earn is some(amount) and earned < amount.units { return false }
+  multiple = penalty.rule.earn_times_benefit else return true
+  earned * 100 >= case.award.weekly_benefit.units * multiple.units
+}

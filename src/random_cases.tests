@@ -1,0 +1,131 @@
+// Makes valid cases from a seed. They're short and crowded, and their amounts are from a small set,
+// so that penalties overlap and thresholds are met exactly.
+import random { Rng }
+import time { Date }
+import ./history { Case, Disqualification, Earning, Lifting, RefusedJob, Reversal, WeeklyClaim }
+import ./money { Money, Percent }
+import ./payment { Reductions, SeveranceRule }
+import ./samples { day }
+import ./severance { Severance }
+import ./terms { Award, Name, PenaltyRule, Rules }
+
+const amounts: [Money] = [0, 0.01, 50, 100, 170.25, 399.99, 400, 450, 900]
+const percents: [Percent] = [0, 25, 50, 66.67, 100, 100]
+const rule_names: [Str] = ["refused_job", "quit", "misconduct"]
+
+pub fn random_case(seed: u64) -> Case {
+  var rng = random.new(seed)
+  award = Award {
+    starts: days_after(day("2027-12-01"), rng.below(90)),
+    weekly_benefit: pick(edit rng, [amounts[4], 400, 400]),
+    total: pick(edit rng, amounts) + Money(400 * rng.below(12)),
+  }
+
+  as_of = days_after(award.starts, rng.below(7 * 16))
+  var case = Case { rules: random_rules(edit rng), award, as_of }
+  add_claims(edit rng, edit case)
+  add_income(edit rng, edit case)
+  for id in ["a", "b", "c"] {
+    if rng.below(2) == 0 { add_matter(edit rng, edit case, id) }
+  }
+
+  rng.shuffle(edit case.claims)
+  rng.shuffle(edit case.decisions)
+  rng.shuffle(edit case.refused_jobs)
+  case
+}
+
+fn pick<T: Copy>(edit rng: Rng, choices: [T]) -> T { choices[rng.below(choices.size)] }
+
+fn days_after(date: Date, days: Int) -> Date { date.plus_days(days) else panic("that's a date") }
+
+// Returns a date from three weeks before the claim up to `as_of`.
+fn past_date(edit rng: Rng, case: Case) -> Date {
+  days_after(case.as_of, -rng.below(time.days_between(case.award.starts, case.as_of) + 22))
+}
+
+fn random_rules(edit rng: Rng) -> Rules {
+  reductions = Reductions {
+    disregard: pick(edit rng, amounts[..4]),
+    disregard_percent_of_benefit: pick(edit rng, percents[..3]),
+    disregard_percent_of_earnings: pick(edit rng, percents[..5]),
+    deduct_percent: pick(edit rng, percents),
+    earnings_cutoff: if rng.below(3) == 0 { pick(edit rng, amounts) } else { none },
+    severance: pick(edit rng, SeveranceRule.all),
+    round_down_to_dollar: rng.below(3) == 0,
+  }
+
+  var rules = Rules {
+    benefit_year_weeks: 1 + rng.below(24),
+    waiting_weeks: rng.below(3),
+    reductions,
+  }
+
+  for name in rule_names { rules.penalties[name] = random_penalty_rule(edit rng) }
+  rules
+}
+
+fn random_penalty_rule(edit rng: Rng) -> PenaltyRule {
+  weeks = 1 + rng.below(4)
+  earn = pick(edit rng, amounts[1..])
+  match rng.below(5) {
+    0 => PenaltyRule { weeks }
+    1 => PenaltyRule { earn }
+    2 => PenaltyRule { earn, earn_times_benefit: 1.25 }
+    3 => PenaltyRule { weeks, earn, ends_with: :either }
+    else => PenaltyRule { weeks, earn, ends_with: :both }
+  }
+}
+
+fn add_claims(edit rng: Rng, edit case: Case) {
+  var week_ending = days_after(case.award.starts, 6)
+  while week_ending <= case.as_of {
+    if rng.below(8) > 0 {
+      case.claims.push(WeeklyClaim { week_ending, available: rng.below(10) > 0 })
+    }
+
+    week_ending = days_after(week_ending, 7)
+  }
+}
+
+fn add_income(edit rng: Rng, edit case: Case) {
+  for _ in 0..rng.below(10) {
+    earning = Earning { date: past_date(edit rng, case), amount: pick(edit rng, amounts) }
+    case.earnings.push(earning)
+  }
+
+  for _ in 0..rng.below(3) {
+    from = days_after(past_date(edit rng, case), rng.below(21))
+    total = pick(edit rng, amounts) * 2
+    per_week = pick(edit rng, amounts[2..])
+    case.severance.push(
+      if rng.below(4) == 0 {
+        Severance { from, total }
+      } else {
+        Severance { from, total, per_week }
+      }
+    )
+  }
+}
+
+// Adds a refused job, a disqualification or both, and perhaps some appeals.
+fn add_matter(edit rng: Rng, edit case: Case, id: Name) {
+  from = past_date(edit rng, case)
+  kind = rng.below(3)
+  if kind != 0 {
+    case.refused_jobs.push(RefusedJob { id, date: from, good_cause: rng.below(4) == 0 })
+  }
+
+  if kind != 1 {
+    case.decisions.push(:disqualified(Disqualification {
+      id,
+      penalty: pick(edit rng, rule_names),
+      from,
+    }))
+  }
+
+  if rng.below(6) == 0 { case.decisions.push(:reversed(Reversal { id })) }
+  if rng.below(4) == 0 {
+    case.decisions.push(:lifted(Lifting { id, from: days_after(from, rng.below(100)) }))
+  }
+}
