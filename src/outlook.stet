@@ -74,11 +74,14 @@ fn forecast(ledger: Ledger, timeline: Timeline, effort: Effort) -> Ledger {
   future
 }
 
-// The same earnings count toward every penalty, so the largest amount ends them all.
+// The same earnings count toward every penalty, so the largest amount ends them all. If a
+// penalty has only just begun, they're put off for a week, so that they needn't be made twice.
 fn earnings_to_make(ledger: Ledger, effort: Effort) -> Money {
   var most: Money = 0
   for standing in ledger.standings {
-    if is_worked_off(ledger, standing, effort) { most = max(most, standing.earnings_left) }
+    if not is_worked_off(ledger, standing, effort) { continue }
+    if not standing.penalty.counts_earnings_in(ledger.next_week()) { return 0 }
+    most = max(most, standing.earnings_left)
   }
 
   most
@@ -86,11 +89,10 @@ fn earnings_to_make(ledger: Ledger, effort: Effort) -> Money {
 
 fn is_worked_off(ledger: Ledger, standing: Standing, effort: Effort) -> Bool {
   week = ledger.next_week()
-  if not standing.penalty.counts_earnings_in(week) { return false }
   match effort {
     :only_if_required => standing.disqualifies(week)
       and not standing.penalty.is_lifted_by(ledger.rules.benefit_year_weeks)
-    :whenever_possible => standing.is_in_force(week)
+    :whenever_possible => standing.is_in_force(week) and standing.earnings_left > 0
   }
 }
 

@@ -1,5 +1,8 @@
 import ./benefits { replay }
-import ./history { Case, Disqualification, Earning, Lifting, RefusedJob }
+import ./history { Case, Disqualification, Earning, Lifting, RefusedJob, WeeklyClaim }
+import ./model { ModelWeek, model_weeks }
+import ./money { Usd, left_after }
+import ./random_cases { random_case }
 import ./samples { claimed_through, day, disqualified, week_ending }
 import ./severance { Severance }
 
@@ -57,6 +60,15 @@ test "a penalty from the unfinished week can't be worked off until the next" {
     == [step(:earn(2000), 4, 4), step(:collect(400), 5, 5)]
 }
 
+test "one lot of earnings ends both an old penalty and one from the unfinished week" {
+  case = Case { ..claimed_through(2), as_of: day("2026-01-18") }
+  quit = Disqualification { id: "b", penalty: "quit", from: case.as_of }
+  expect plan_of(Case {
+    ..case,
+    decisions: [disqualified("a", "quit", 2), :disqualified(quit)],
+  }).steps == [step(:earn(2000), 4, 4), step(:collect(400), 5, 5)]
+}
+
 test "a disqualification that will be lifted is waited out" {
   lifting = Lifting { id: "a", from: week_ending(6) }
   case = Case { ..claimed_through(2), decisions: [disqualified("a", "quit", 2), :lifted(lifting)] }
@@ -79,4 +91,102 @@ test "there's no plan once the award is used up or the claim has ended" {
   expect replay(claimed_through(27)).outlook == :award_used_up
   expect replay(Case { ..claimed_through(2), as_of: day("2027-01-01") }).outlook is :payable(_)
   expect replay(Case { ..claimed_through(2), as_of: day("2027-01-02") }).outlook == :claim_ended
+}
+
+// Returns the case as it will be at the claim's end, if each week from now on is claimed.
+fn claimed_to_the_end(case: Case) -> Case {
+  var later = case
+  for week in case.award.weeks_ended_by(case.as_of) + 1..=case.rules.benefit_year_weeks {
+    later.as_of = case.award.last_day_of(week) else panic("the year is on the calendar")
+    later.claims.push(WeeklyClaim { week_ending: later.as_of })
+  }
+
+  later
+}
+
+fn after_following(case: Case, plan: Plan) -> Case {
+  var later = claimed_to_the_end(case)
+  for step in plan.steps {
+    :earn(amount) = step.action else continue
+    expect step.weeks == 1
+    later.earnings.push(Earning { date: step.from, amount })
+  }
+
+  later
+}
+
+// Returns what the model makes of the weeks that hadn't ended in the original case.
+fn coming_weeks(case: Case, later: Case) -> List<ModelWeek> {
+  model_weeks(later).filter(week => week.last_day > case.as_of.day_number())
+}
+
+fn expect_plan_comes_true(case: Case, plan: Plan) {
+  weeks = coming_weeks(case, after_following(case, plan))
+  expect weeks.sum(week => week.paid) == plan.collectable.units
+
+  last = plan.steps[plan.steps.size - 1]
+  expect last.action is :collect(_)
+  expect weeks.first_where(week => week.paid > 0)?.last_day == last.from.day_number()
+
+  for step in plan.steps {
+    covered =
+      weeks.filter(week => step.from.day_number() <= week.last_day <= step.through.day_number())
+    expect covered.size == step.weeks
+    for week in covered {
+      match step.action {
+        :earn(_) => expect week.paid == 0
+        :wait_for_lifting | :wait_for_severance => expect week.paid == 0 and week.served == ""
+        :serve_penalty(id) => expect week.served == id
+        :serve_waiting => expect week.served == "waiting"
+        :collect(amount) => expect week.paid == amount.units
+      }
+    }
+  }
+}
+
+fn expect_earning_the_limit_is_safe(case: Case, plan: Plan) {
+  var later = after_following(case, plan)
+  limit = plan.earnings_limit else 1_000_000
+  for step in plan.steps {
+    if step.action is :earn(_) | :wait_for_lifting | :wait_for_severance { continue }
+    for week in case.award.week_of(step.from)..=case.award.week_of(step.through) {
+      in_week = case.earnings.filter(earning => case.award.week_of(earning.date) == week)
+      amount = left_after(limit, in_week.sum(earning => Usd(earning.amount)))
+      date = case.award.last_day_of(week) else panic("a step's weeks are on the calendar")
+      later.earnings.push(Earning { date, amount })
+    }
+  }
+
+  promised = plan.steps[plan.steps.size - 1].from.day_number()
+  expect coming_weeks(case, later).any(week => week.paid > 0 and week.last_day <= promised)
+}
+
+fn expect_outlook_holds(case: Case) {
+  if replay(case).outlook is :payable(plan) {
+    expect_plan_comes_true(case, plan)
+    expect_earning_the_limit_is_safe(case, plan)
+  } else {
+    expect coming_weeks(case, claimed_to_the_end(case)).all(week => week.paid == 0)
+  }
+}
+
+test "a worker who follows the plan is paid as promised, and one with no plan misses nothing" (
+  seed: u32,
+) {
+  for variation in 0..20 {
+    expect_outlook_holds(random_case(u64(seed) * 20 + u64(variation)))
+  }
+}
+
+test "the generated cases reach every kind of step" {
+  var actions = List<Action>()
+  for seed in 0..1000 {
+    :payable(plan) = replay(random_case(u64(seed))).outlook else continue
+    actions += plan.steps.map(step => step.action)
+  }
+
+  expect actions.any(action => action is :earn(_))
+  expect actions.any(action => action is :serve_penalty(_))
+  expect actions.has(:wait_for_lifting) and actions.has(:wait_for_severance)
+  expect actions.has(:serve_waiting)
 }
