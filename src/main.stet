@@ -5,11 +5,13 @@ import json
 import system
 import ./benefits { read_case, replay }
 import ./history { Mistake }
+import ./json_report { json_report }
 import ./report { text_report }
 
 // Replays an unemployment claim, and says what remains and how payments can resume.
 data Options {
   file: cli.FileOrDash?,  // the case, as JSON (default: standard input)
+  json: Bool,             // print the statement as JSON
 }
 
 Options is cli.Cli { file as "CASE" }
@@ -36,7 +38,8 @@ fn main() -> u8 {
     }
   }
 
-  io.with_stdout(print => print(text_report(statement))) catch e {
+  output = if options.json { json_report(statement) } else { text_report(statement) }
+  io.with_stdout(print => print(output)) catch e {
     return report_error(3, "the output is incomplete: {e}")
   }
 

@@ -25,6 +25,13 @@ test "severance and penalties are explained" with scenarios {
   })
 }
 
+test "--json prints the statement as JSON" with scenarios {
+  with_tool(() => {
+    statement = json.parse(run_command("--json case.json").stdout)
+    expect statement.at("weeks").item(3).at("paid").float() == 279.0
+  })
+}
+
 test "a missing file exits with 2" with scenarios {
   with_tool(() => {
     expect run_command("x")
