@@ -26,10 +26,17 @@ pub fn replay(case: Case) -> Statement {
     result.ledger.award == case.award and identical(result.ledger.rules, case.rules)
   }
 
+  // No week that has ended is left out.
+  claim if succeeds {
+    result.ledger.weeks.size == case.award.weeks_ended_by(case.as_of)
+  }
+
   timeline = Timeline(case)
   rulings = rulings_in(case)
   var ledger = Ledger(case.rules, case.award, rulings.penalties)
-  for week in 1..=case.award.weeks_ended_by(case.as_of) { ledger.add_week(timeline.facts(week)) }
+  for _ in 0..case.award.weeks_ended_by(case.as_of) {
+    ledger.add_week(timeline.facts(ledger.next_week()))
+  }
 
   outlook = outlook_for(ledger, timeline)
   Statement {

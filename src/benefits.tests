@@ -1,10 +1,12 @@
 import ./history { Earning, Reversal, WeeklyClaim }
 import ./ledger { Outcome }
 import ./model { ModelWeek, model_weeks }
-import ./money { Money, Usd }
+import ./money { Money, PositiveMoney, Usd }
+import ./payment { Reductions }
 import ./random_cases { random_case }
 import ./samples { claimed_through, day, disqualified, week_ending }
 import ./severance { Severance }
+import ./terms { Count, PenaltyRule }
 
 fn outcomes(case: Case) -> List<Outcome> { replay(case).ledger.weeks.map(week => week.outcome) }
 fn payments(case: Case) -> List<Money> { replay(case).ledger.weeks.map(week => week.paid) }
@@ -99,4 +101,33 @@ test "every week is decided as a plain model decides it" (seed: u32) {
   for variation in 0..20 {
     expect_model_agrees(random_case(u64(seed) * 20 + u64(variation)))
   }
+}
+
+test "amounts of any size are replayed, or refused as too large" (
+  seed: u64,
+  reductions: Reductions,
+  rule: PenaltyRule,
+  waiting_weeks: Count,
+  weekly_benefit: PositiveMoney,
+  amounts: [Money; 3],
+) {
+  var case = random_case(seed)
+  case.rules.reductions = reductions
+  case.rules.penalties["quit"] = rule
+  case.rules.waiting_weeks = waiting_weeks
+  case.award.weekly_benefit = weekly_benefit
+  case.award.total = amounts[0]
+  case.earnings.push(Earning { date: case.as_of, amount: amounts[1] })
+  case.severance.push(Severance {
+    from: case.award.starts,
+    total: amounts[2],
+    per_week: weekly_benefit,
+  })
+
+  statement = replay(case) catch mistake {
+    expect mistake is :earnings_too_large | :severance_too_large | :penalty_too_large(_)
+    return
+  }
+
+  expect statement.ledger.total_paid() <= case.award.total
 }

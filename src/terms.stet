@@ -57,5 +57,9 @@ pub fn Award.last_day_of(self, week: Int) -> Date? {
 
 // Counts the claim's weeks that have ended by the end of this day.
 pub fn Award.weeks_ended_by(self, date: Date) -> Count {
+  claim if date >= @starts {
+    7 * result <= time.days_between(@starts, date) + 1 < 7 * (result + 1)
+  }
+
   max(0, (time.days_between(@starts, date) + 1) / 7)
 }

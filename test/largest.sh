@@ -1,0 +1,29 @@
+#!/bin/sh
+# Replays the longest benefit year that the calendar allows, from the year 0 to the year 9999.
+set -eu
+
+write_case() {
+  cat <<END
+{
+  "rules": {
+    "benefit_year_weeks": 521775,
+    "waiting_weeks": 1,
+    "reductions": { "deduct_percent": 100, "severance": "deducted" },
+    "penalties": { "quit": { "earn": 2000 } }
+  },
+  "award": { "starts": "0000-01-01", "weekly_benefit": 400, "total": 92233720368547758.07 },
+  "as_of": "$1",
+  "decisions": [{ "type": "disqualified", "id": "a", "penalty": "quit", "from": "0000-01-01" }]
+}
+END
+}
+
+# All of it is still to come.
+write_case 0000-01-01 | "$PROGRAM" > out
+grep -qF 'Claim ends:  9999-12-31' out
+grep -qF 'On this plan, $208,708,800.00 of the remaining' out
+
+# All of it has passed.
+write_case 9999-12-31 | "$PROGRAM" > out
+grep -qF 'This claim has ended' out
+test "$(grep -c 'Not payable' out)" = 521775
