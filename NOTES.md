@@ -22,3 +22,23 @@
    decision ends it.
 6. Earning more in a week never raises that week's payment.
 7. If I take the steps that I'm given, I'm paid in the week and the amount that I was told.
+
+## Other rules that a user would notice
+- Waiting and penalty weeks don't use up any of the award, and a penalty doesn't reduce it.
+- Penalties that begin on the same day are served in order of their ids.
+- Percentages drop a fraction of a cent. Required earnings are rounded up to a cent.
+- The last payment is all that's left, cents included, even if payments are rounded to a dollar.
+- Penalties, earnings and severance may be dated before the award starts. Claims may not.
+- Only severance and a lifting may be dated after `as_of`.
+- A case is refused if a week is claimed twice, a claim's date doesn't end a week, an id is refused,
+  disqualified or lifted twice, or a decision names an id or a penalty rule that doesn't exist.
+- A reversal wins over every other decision with its id. If it's overturned, take it out of the case.
+- Entries in the week that's unfinished on `as_of` affect the next steps, but not yet the balance or
+  what a penalty still needs.
+- A week with several obstacles reports the first of: claim ended, award used up, disqualified, other
+  income, and its filing. A fault in its filing is always mentioned too.
+- The text report leaves out unclaimed weeks after the claim's end. The JSON has them.
+- A plan asks for earnings only where a penalty can't end without them before the claim does. If that
+  gives no payment, it tries working off every penalty that earnings can end.
+- A plan supposes that all its new earnings are made in the first week in which they count.
+- There's no filing deadline. Weeks that lack only a claim are pointed out, and left out of the plan.
