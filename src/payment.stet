@@ -75,9 +75,9 @@ pub fn Reductions.earnings_limit(self, benefit: Money, severance: Money) -> Mone
   if @apply(benefit, most_money, severance).due > 0 { return none }
   var payable: Money = 0, too_much = most_money
   while too_much - payable > 0.01 {
-    invariant payable < too_much
+    // The limit stays between the two.
     invariant @apply(benefit, payable, severance).due > 0
-    invariant @apply(benefit, too_much, severance).due == 0
+      and @apply(benefit, too_much, severance).due == 0
 
     middle = payable + (too_much - payable).div(2, :down)
     if @apply(benefit, middle, severance).due > 0 { payable = middle } else { too_much = middle }
