@@ -40,5 +40,6 @@
 - The text report leaves out unclaimed weeks after the claim's end. The JSON has them.
 - A plan asks for earnings only where a penalty can't end without them before the claim does. If that
   gives no payment, it tries working off every penalty that earnings can end.
+- If a week of new earnings also serves a penalty, the plan has a step to claim it too.
 - A plan supposes that all its new earnings are made in the first week in which they count.
 - There's no filing deadline. Weeks that lack only a claim are pointed out, and left out of the plan.

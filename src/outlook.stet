@@ -9,7 +9,8 @@ import ./timeline { Timeline }
 
 pub type Outlook = payable(Plan) | out_of_time | award_used_up | claim_ended
 
-// A plan supposes that each week is claimed, and that nothing more is earned than it asks for.
+// A plan supposes that nothing more is earned than it asks for. Up to the next payment it needs
+// only the claims that its steps ask for, and after that it supposes that each week is claimed.
 pub data Plan {
   steps: List<Step>,       // in order, and ending with the next payment
   earnings_limit: Money?,  // a week to be served or paid still counts with this much earned in it
@@ -53,7 +54,14 @@ fn plan_with(ledger: Ledger, timeline: Timeline, effort: Effort) -> Plan? {
   var steps = List<Step>()
   for week in planned {
     new_earnings = week.facts.earnings - timeline.facts(week.number).earnings
-    if action_in(future, week, new_earnings) is some(action) { add_step(edit steps, action, week) }
+    if new_earnings > 0 {
+      add_step(edit steps, :earn(new_earnings), week)
+
+      // There's no waiting in such a week, but if it counts, the plan depends on its claim too.
+      if week.outcome is :unpayable(_) { continue }
+    }
+
+    if action_in(future, week) is some(action) { add_step(edit steps, action, week) }
   }
 
   Plan {
@@ -97,8 +105,7 @@ fn is_worked_off(ledger: Ledger, standing: Standing, effort: Effort) -> Bool {
 }
 
 // Returns none for the current week if it's already lost, to its earnings or to a new penalty.
-fn action_in(future: Ledger, week: Week, new_earnings: Money) -> Action? {
-  if new_earnings > 0 { return :earn(new_earnings) }
+fn action_in(future: Ledger, week: Week) -> Action? {
   match week.outcome {
     :paid => :collect(week.paid)
     :waiting_week => :serve_waiting

@@ -3,7 +3,7 @@ import ./history { Case, Disqualification, Earning, Lifting, RefusedJob, WeeklyC
 import ./model { ModelWeek, model_weeks }
 import ./money { Usd, left_after }
 import ./random_cases { random_case }
-import ./samples { claimed_through, day, disqualified, week_ending }
+import ./samples { claimed_through, day, disqualified, short_of_time, week_ending }
 import ./severance { Severance }
 
 fn plan_of(case: Case) -> Plan {
@@ -87,29 +87,50 @@ test "a penalty is served if its weeks fit in the year, and otherwise worked off
   expect replay(refused_in(51)).outlook == :out_of_time
 }
 
+test "a week of new earnings that also serves a penalty has a step that says to claim it" {
+  case = short_of_time()
+  expect plan_of(case).steps
+    == [step(:earn(100), 2, 2), step(:serve_penalty("a"), 2, 3), step(:collect(400), 4, 4)]
+  expect_outlook_holds(case)
+}
+
 test "there's no plan once the award is used up or the claim has ended" {
   expect replay(claimed_through(27)).outlook == :award_used_up
   expect replay(Case { ..claimed_through(2), as_of: day("2027-01-01") }).outlook is :payable(_)
   expect replay(Case { ..claimed_through(2), as_of: day("2027-01-02") }).outlook == :claim_ended
 }
 
-// Returns the case as it will be at the claim's end, if each week from now on is claimed.
-fn claimed_to_the_end(case: Case) -> Case {
+// Returns the case as it will be at the claim's end, if each week after this date is claimed.
+fn claimed_after(case: Case, date: Date) -> Case {
   var later = case
-  for week in case.award.weeks_ended_by(case.as_of) + 1..=case.rules.benefit_year_weeks {
-    later.as_of = case.award.last_day_of(week) else panic("the year is on the calendar")
-    later.claims.push(WeeklyClaim { week_ending: later.as_of })
+  for week in case.award.weeks_ended_by(date) + 1..=case.rules.benefit_year_weeks {
+    later.claims.push(WeeklyClaim { week_ending: end_of(case, week) })
   }
 
+  later.as_of = max(case.as_of, end_of(case, case.rules.benefit_year_weeks))
   later
 }
 
+fn end_of(case: Case, week: Int) -> Date {
+  case.award.last_day_of(week) else panic("the year is on the calendar")
+}
+
+// Until the promised payment, the worker claims and earns nothing that a step doesn't ask for.
 fn after_following(case: Case, plan: Plan) -> Case {
-  var later = claimed_to_the_end(case)
+  var later = claimed_after(case, plan.steps[plan.steps.size - 1].through)
   for step in plan.steps {
-    :earn(amount) = step.action else continue
-    expect step.weeks == 1
-    later.earnings.push(Earning { date: step.from, amount })
+    match step.action {
+      :earn(amount) => {
+        expect step.weeks == 1
+        later.earnings.push(Earning { date: step.from, amount })
+      }
+      :wait_for_lifting | :wait_for_severance => {}
+      :serve_penalty(_) | :serve_waiting | :collect(_) => {
+        for week in case.award.week_of(step.from)..=case.award.week_of(step.through) {
+          later.claims.push(WeeklyClaim { week_ending: end_of(case, week) })
+        }
+      }
+    }
   }
 
   later
@@ -150,10 +171,9 @@ fn expect_earning_the_limit_is_safe(case: Case, plan: Plan) {
   for step in plan.steps {
     if step.action is :earn(_) | :wait_for_lifting | :wait_for_severance { continue }
     for week in case.award.week_of(step.from)..=case.award.week_of(step.through) {
-      in_week = case.earnings.filter(earning => case.award.week_of(earning.date) == week)
+      in_week = later.earnings.filter(earning => case.award.week_of(earning.date) == week)
       amount = left_after(limit, in_week.sum(earning => Usd(earning.amount)))
-      date = case.award.last_day_of(week) else panic("a step's weeks are on the calendar")
-      later.earnings.push(Earning { date, amount })
+      later.earnings.push(Earning { date: end_of(case, week), amount })
     }
   }
 
@@ -166,7 +186,7 @@ fn expect_outlook_holds(case: Case) {
     expect_plan_comes_true(case, plan)
     expect_earning_the_limit_is_safe(case, plan)
   } else {
-    expect coming_weeks(case, claimed_to_the_end(case)).all(week => week.paid == 0)
+    expect coming_weeks(case, claimed_after(case, case.as_of)).all(week => week.paid == 0)
   }
 }
 

@@ -1,6 +1,7 @@
 // The terms that most tests start from: $400 a week for up to 26 weeks, after one waiting week.
 import time { Date }
-import ./history { Case, Decision, Disqualification, WeeklyClaim }
+import ./history { Case, Decision, Disqualification, RefusedJob, WeeklyClaim }
+import ./money { PositiveMoney }
 import ./payment { Reductions }
 import ./terms { Award, Name, PenaltyRule, Rules }
 
@@ -40,4 +41,27 @@ pub fn claimed_through(last_week: Int) -> Case {
 
 pub fn disqualified(id: Name, penalty: Name, week: Int) -> Decision {
   :disqualified(Disqualification { id, penalty, from: week_ending(week) })
+}
+
+// Four weeks are left. Penalty "a" needs two of them, so "b" can only end in time through earnings.
+pub fn short_of_time(to_earn: PositiveMoney = 100) -> Case {
+  rules = Rules {
+    benefit_year_weeks: 5,
+    waiting_weeks: 0,
+    reductions: Reductions { deduct_percent: 100, severance: :ignored },
+    penalties: Map.of_pairs([
+      ("late", PenaltyRule { weeks: 3 }),
+      ("refused_job", PenaltyRule { weeks: 6, earn: to_earn, ends_with: :either }),
+    ]),
+  }
+
+  Case {
+    ..claimed_through(1),
+    rules,
+    award: Award { ..usual_award(), total: 2000 },
+    refused_jobs: [RefusedJob { id: "b", date: day("2026-01-06") }],
+    decisions: [
+      :disqualified(Disqualification { id: "a", penalty: "late", from: day("2026-01-05") }),
+    ],
+  }
 }
