@@ -22,6 +22,7 @@
    decision ends it.
 6. Earning more in a week never raises that week's payment.
 7. If I take the steps that I'm given, I'm paid in the week and the amount that I was told.
+8. I'm told that no week can be paid only if no coming claims or earnings would get one paid.
 
 ## Other rules that a user would notice
 - Waiting and penalty weeks don't use up any of the award, and a penalty doesn't reduce it.
@@ -39,7 +40,8 @@
   income, and its filing. A fault in its filing is always mentioned too.
 - The text report leaves out unclaimed weeks after the claim's end. The JSON has them.
 - A plan asks for earnings only where a penalty can't end without them before the claim does. If that
-  gives no payment, it tries working off every penalty that earnings can end.
+  gives no payment, it tries working off every penalty that earnings can end: first all at once, and
+  then spread over weeks that are served too. So it isn't always the soonest way to a payment.
 - If a week of new earnings also serves a penalty, the plan has a step to claim it too.
-- A plan supposes that all its new earnings are made in the first week in which they count.
+- A plan's earnings limit is the lowest of any week that it says to claim.
 - There's no filing deadline. Weeks that lack only a claim are pointed out, and left out of the plan.

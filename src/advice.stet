@@ -43,22 +43,29 @@ pub fn cautions(statement: Statement) -> List<Text> {
 fn outlook_cautions(statement: Statement) -> List<Text> {
   match statement.outlook {
     :payable(plan) => plan_cautions(statement, plan)
-    :out_of_time => [
-      "That's so even if each week is claimed, and any new earnings are made at once.",
-    ]
+    :out_of_time => ["That's so even if each week is claimed, whatever new earnings are made."]
     :claim_ended | :award_used_up => []
   }
 }
 
 fn plan_cautions(statement: Statement, plan: Plan) -> List<Text> {
   var lines = List<Text>()
-  if plan.steps.any(step => step.action is :earn(_)) {
+  earning_steps = plan.steps.filter(step => step.action is :earn(_))
+  if earning_steps.size == 1 {
     lines.push(
       "These dates suppose that it's all earned in that week. If it takes longer, they move back."
     )
+  } else if earning_steps.size > 1 {
+    lines.push(
+      "These dates suppose that each amount is earned in its own week. Earning it sooner or later may lose the payment."
+    )
   }
 
-  limit = plan.earnings_limit.map(most => ", and earns at most {dollars(most)} in it") else ""
+  var limit = plan.earnings_limit.map(most => ", and earns at most {dollars(most)} in it") else ""
+  if earning_steps.any(step => is_claimed_over_the_limit(plan, step)) {
+    limit.add(", or just what a step asks for")
+  }
+
   lines.push("A claimed week counts only if the worker is available for work{limit}.")
 
   balance = statement.ledger.balance
@@ -69,6 +76,15 @@ fn plan_cautions(statement: Statement, plan: Plan) -> List<Text> {
   }
 
   lines
+}
+
+// The limit is the lowest of any week's, so a week with less severance may be asked to bear more.
+fn is_claimed_over_the_limit(plan: Plan, earning: Step) -> Bool {
+  is_over = earning.action is :earn(amount) and plan.earnings_limit is some(most) and amount > most
+  is_over
+    and plan.steps.any(
+      step => step.action is :serve_penalty(_) and step.from <= earning.from <= step.through
+    )
 }
 
 // A week is claimed after it ends, so the latest one may well be open still.

@@ -1,6 +1,6 @@
 import ./benefits { replay }
 import ./history { Case, Lifting }
-import ./samples { claimed_through, disqualified, week_ending }
+import ./samples { claimed_through, disqualified, short_of_time, week_ending }
 import ./severance { Severance }
 
 fn advice_for(case: Case) -> List<Text> {
@@ -43,6 +43,23 @@ test "a worker who has to wait is told for what, and how long" {
   ]
 }
 
+test "a worker who has to spread earnings is told to keep to each week's amount" {
+  var case = short_of_time(500)
+  case.rules.benefit_year_weeks = 4
+  case.rules.reductions.severance = :deducted
+  case.severance.push(Severance { from: week_ending(3), total: 150 })
+  expect advice_for(case) == [
+    "Earn $399.99 more in new work, from the week ending 2026-01-17 on.",
+    `Claim the week ending 2026-01-17, unpaid, to serve the penalty "a".`,
+    "Earn $100.01 more in new work, from the week ending 2026-01-24 on.",
+    `Claim the week ending 2026-01-24, unpaid, to serve the penalty "a".`,
+    "Claim the week ending 2026-01-31 to be paid $400.00, if nothing more is earned in it.",
+    "These dates suppose that each amount is earned in its own week. Earning it sooner or later may lose the payment.",
+    "A claimed week counts only if the worker is available for work, and earns at most $249.99 in it, or just what a step asks for.",
+    "On this plan, $400.00 of the remaining $2,000.00 can be paid before the claim ends.",
+  ]
+}
+
 test "a run of weeks is one step" {
   case = Case { ..claimed_through(2), decisions: [disqualified("a", "misconduct", 2)], claims: [] }
   expect advice_for(case)[0]
@@ -56,7 +73,7 @@ test "a worker who can't be paid again is told when to file a new claim" {
     == ["This claim has ended, so nothing more can be paid on it. File a new claim."]
   expect advice_for(Case { ..claimed_through(51), claims: [] }) == [
     "No week can be paid before this claim ends. File a new claim after 2027-01-02.",
-    "That's so even if each week is claimed, and any new earnings are made at once.",
+    "That's so even if each week is claimed, whatever new earnings are made.",
     "51 weeks lack only a claim, the latest ending 2026-12-26. Ask whether they can still be filed.",
   ]
 }

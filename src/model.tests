@@ -1,7 +1,8 @@
 // A slow, plain version of the replay, written from README.md. It works in cents and day numbers,
 // and calls none of the library's functions.
 import time { Date }
-import ./history { Case }
+import ./history { Case, Earning }
+import ./money { Money, Usd }
 import ./terms { PenaltyRule }
 
 // `served` is "waiting", a penalty's id, or "" if the week served nothing.
@@ -87,6 +88,19 @@ fn cents_due(case: Case, last_day: Int) -> Int {
   var due = benefit - max(0, counted) * rules.deduct_percent.units / 10_000
   if rules.severance is :deducted { due -= severance }
   if rules.round_down_to_dollar { due / 100 * 100 } else { due }
+}
+
+// Returns the most that can be added to a week's earnings, up to a ceiling, with something still
+// due. If nothing is due as it is, that's 0.
+pub fn room_to_earn(case: Case, week_ending: Date, ceiling: Money) -> Money {
+  var trial = case, room = 0, stride = ceiling.units
+  trial.earnings.push(Earning { date: week_ending, amount: 0 })
+  while stride > 0 and room < ceiling.units {
+    trial.earnings[case.earnings.size].amount = Usd.units(room + stride)
+    if cents_due(trial, week_ending.day_number()) > 0 { room += stride } else { stride /= 2 }
+  }
+
+  Usd.units(room)
 }
 
 // Lists the penalties that have begun by this week and that no decision has ended, oldest first.

@@ -28,8 +28,16 @@ pub type Action =
   | serve_waiting
   | collect(Money)
 
-// Which penalties the worker is supposed to end through new earnings, as soon as those count.
-type Effort = only_if_required | whenever_possible
+// How the worker is supposed to end penalties through new earnings, from the simplest way on.
+//
+// If any earnings would bring a payment, one of these does. Earning more only hurts when it stops a
+// week from counting, so a week should have either all that it can bear or all that's owed. And if
+// a week is to be given up, sooner is better: the first, or the second if a penalty has just begun.
+type Effort =
+  | only_if_required   // all at once, for the penalties that can't end without them
+  | whenever_possible  // all at once, for every penalty that they can end
+  | spread_out         // as much in each week as leaves it counting
+  | lump_then_spread   // all that counts in the first week, and the rest spread out
 
 pub fn outlook_for(ledger: Ledger, timeline: Timeline) -> Outlook {
   // Nobody is promised more than they have left.
@@ -75,8 +83,13 @@ fn forecast(ledger: Ledger, timeline: Timeline, effort: Effort) -> Ledger {
   var future = ledger
   for week in ledger.next_week()..=ledger.rules.benefit_year_weeks {
     known = timeline.facts(week)
-    earnings = max(known.earnings, earnings_to_make(future, effort))
-    future.add_week(Facts { ..known, filing: :claimed, earnings })
+    wanted = match effort {
+      :only_if_required | :whenever_possible => earnings_at_once(future, effort)
+      :lump_then_spread if week == ledger.next_week() => earnings_that_count(future)
+      :spread_out | :lump_then_spread => earnings_that_fit(future, known)
+    }
+
+    future.add_week(Facts { ..known, filing: :claimed, earnings: max(known.earnings, wanted) })
   }
 
   future
@@ -84,7 +97,7 @@ fn forecast(ledger: Ledger, timeline: Timeline, effort: Effort) -> Ledger {
 
 // The same earnings count toward every penalty, so the largest amount ends them all. If a
 // penalty has only just begun, they're put off for a week, so that they needn't be made twice.
-fn earnings_to_make(ledger: Ledger, effort: Effort) -> Money {
+fn earnings_at_once(ledger: Ledger, effort: Effort) -> Money {
   var most: Money = 0
   for standing in ledger.standings {
     if not is_worked_off(ledger, standing, effort) { continue }
@@ -97,11 +110,36 @@ fn earnings_to_make(ledger: Ledger, effort: Effort) -> Money {
 
 fn is_worked_off(ledger: Ledger, standing: Standing, effort: Effort) -> Bool {
   week = ledger.next_week()
-  match effort {
-    :only_if_required => standing.disqualifies(week)
+  if effort is :only_if_required {
+    standing.disqualifies(week)
       and not standing.penalty.is_lifted_by(ledger.rules.benefit_year_weeks)
-    :whenever_possible => standing.is_in_force(week) and standing.earnings_left > 0
+  } else {
+    standing.is_in_force(week) and standing.earnings_left > 0
   }
+}
+
+// Returns the most that any penalty would count of the next week's earnings.
+fn earnings_that_count(ledger: Ledger) -> Money {
+  week = ledger.next_week()
+  var most: Money = 0
+  for standing in ledger.standings {
+    if standing.is_in_force(week) and standing.penalty.counts_earnings_in(week) {
+      most = max(most, standing.earnings_left)
+    }
+  }
+
+  most
+}
+
+// Returns as much of that as the next week can bear. One that's lost anyway can bear any amount.
+fn earnings_that_fit(ledger: Ledger, known: Facts) -> Money {
+  owed = earnings_that_count(ledger)
+  reductions = ledger.rules.reductions
+  benefit = ledger.award.weekly_benefit
+  is_lost = reductions.apply(benefit, known.earnings, known.severance).due == 0
+    or ledger.standings.any(standing => standing.disqualifies(ledger.next_week()))
+  if owed == 0 or is_lost { return owed }
+  min(owed, reductions.earnings_limit(benefit, known.severance) else owed)
 }
 
 // Returns none for the current week if it's already lost, to its earnings or to a new penalty.
@@ -127,9 +165,10 @@ fn awaits_lifting(week: Week) -> Bool {
   )
 }
 
+// Earnings are never joined into a run, since each amount is for one week.
 fn add_step(edit steps: List<Step>, take action: Action, week: Week) {
   ending = week.facts.ending
-  if edit steps.last() is some(step) and step.action == action {
+  if edit steps.last() is some(step) and step.action == action and action is not :earn(_) {
     step.weeks += 1
     step.through = ending
   } else {

@@ -1,10 +1,11 @@
 import ./benefits { replay }
 import ./history { Case, Disqualification, Earning, Lifting, RefusedJob, WeeklyClaim }
-import ./model { ModelWeek, model_weeks }
+import ./model { ModelWeek, model_weeks, room_to_earn }
 import ./money { Usd, left_after }
-import ./random_cases { random_case }
+import ./random_cases { penalized_case, random_case }
 import ./samples { claimed_through, day, disqualified, short_of_time, week_ending }
 import ./severance { Severance }
+import ./terms { PenaltyRule }
 
 fn plan_of(case: Case) -> Plan {
   :payable(plan) = replay(case).outlook else panic("this case has a plan")
@@ -92,6 +93,53 @@ test "a week of new earnings that also serves a penalty has a step that says to 
   expect plan_of(case).steps
     == [step(:earn(100), 2, 2), step(:serve_penalty("a"), 2, 3), step(:collect(400), 4, 4)]
   expect_outlook_holds(case)
+}
+
+test "earnings are spread over the weeks to serve, if there's no week to spare for them" {
+  expect plan_of(with_weeks_left(short_of_time(799.98), 3)).steps == [
+    step(:earn(399.99), 2, 2),
+    step(:serve_penalty("a"), 2, 2),
+    step(:earn(399.99), 3, 3),
+    step(:serve_penalty("a"), 3, 3),
+    step(:collect(400), 4, 4),
+  ]
+  expect replay(with_weeks_left(short_of_time(799.99), 3)).outlook == :out_of_time
+}
+
+test "earnings go in a week that's lost to severance anyway" {
+  var case = short_of_time(5000)
+  case.rules.reductions.severance = :blocks_week
+  case.severance.push(Severance { from: week_ending(3), total: 1 })
+  expect plan_of(case).steps == [
+    step(:earn(399.99), 2, 2),
+    step(:serve_penalty("a"), 2, 2),
+    step(:earn(4600.01), 3, 3),
+    step(:serve_penalty("a"), 4, 4),
+    step(:collect(400), 5, 5),
+  ]
+}
+
+test "this week is given up to end an old penalty, and a new one is worked off afterward" {
+  var case = Case { ..short_of_time(500), as_of: day("2026-01-11") }
+  case.rules.penalties["late"] = PenaltyRule { weeks: 2 }
+  case.refused_jobs = [
+    RefusedJob { id: "b", date: day("2026-01-04") },
+    RefusedJob { id: "c", date: case.as_of },
+  ]
+  expect plan_of(case).steps == [
+    step(:earn(500), 2, 2),
+    step(:earn(399.99), 3, 3),
+    step(:serve_penalty("a"), 3, 3),
+    step(:earn(100.01), 4, 4),
+    step(:serve_penalty("a"), 4, 4),
+    step(:collect(400), 5, 5),
+  ]
+}
+
+test "the same amount in two weeks running is asked for twice" {
+  var steps = List<Step>()
+  for week in replay(claimed_through(2)).ledger.weeks { add_step(edit steps, :earn(500), week) }
+  expect steps == [step(:earn(500), 1, 1), step(:earn(500), 2, 2)]
 }
 
 test "there's no plan once the award is used up or the claim has ended" {
@@ -186,8 +234,34 @@ fn expect_outlook_holds(case: Case) {
     expect_plan_comes_true(case, plan)
     expect_earning_the_limit_is_safe(case, plan)
   } else {
-    expect coming_weeks(case, claimed_after(case, case.as_of)).all(week => week.paid == 0)
+    expect_no_earnings_help(case)
   }
+}
+
+// This is more than any generated penalty asks for.
+const plenty: Money = 100_000
+
+// Tries every mix of earning nothing, plenty, and all that a week can bear in the next four weeks.
+fn expect_no_earnings_help(case: Case) {
+  var futures: List<Case> = [claimed_after(case, case.as_of)]
+  next_week = case.award.weeks_ended_by(case.as_of) + 1
+  for week in next_week..min(next_week + 4, case.rules.benefit_year_weeks) {
+    date = end_of(case, week)
+    amounts: [Money; 3] = [0, room_to_earn(case, date, plenty), plenty]
+    futures = futures.flat_map(later => amounts.map(amount => with_earning(later, date, amount)))
+  }
+
+  for later in futures { expect coming_weeks(case, later).all(week => week.paid == 0) }
+}
+
+fn with_earning(case: Case, date: Date, amount: Money) -> Case {
+  Case { ..case, earnings: case.earnings + [Earning { date, amount }] }
+}
+
+fn with_weeks_left(case: Case, weeks: Int) -> Case {
+  var shorter = case
+  shorter.rules.benefit_year_weeks = case.award.weeks_ended_by(case.as_of) + weeks
+  shorter
 }
 
 test "a worker who follows the plan is paid as promised, and one with no plan misses nothing" (
@@ -195,6 +269,33 @@ test "a worker who follows the plan is paid as promised, and one with no plan mi
 ) {
   for variation in 0..20 {
     expect_outlook_holds(random_case(u64(seed) * 20 + u64(variation)))
+  }
+}
+
+test "however few weeks are left, there's a plan if any earnings would bring a payment" (
+  seed: u32,
+) {
+  for variation in 0..20 {
+    case = penalized_case(u64(seed) * 20 + u64(variation))
+    for weeks in 1..=5 { expect_outlook_holds(with_weeks_left(case, weeks)) }
+  }
+}
+
+// The search above tries three amounts a week. This tries the ones between them.
+test "a worker who gets paid by earning any amounts at all had been given a plan" (
+  seed: u32,
+  weekly_cents: [u16; 6],
+) {
+  for variation in 0..10 {
+    case = with_weeks_left(penalized_case(u64(seed) * 10 + u64(variation)), 6)
+    var later = claimed_after(case, case.as_of)
+    for index, cents in weekly_cents {
+      date = end_of(case, case.award.weeks_ended_by(case.as_of) + index + 1)
+      later.earnings.push(Earning { date, amount: Usd.units(cents) })
+    }
+
+    paid_in = coming_weeks(case, later).find_where(week => week.paid > 0) else continue
+    expect replay(with_weeks_left(case, paid_in + 1)).outlook is :payable(_)
   }
 }
 
@@ -209,4 +310,19 @@ test "the generated cases reach every kind of step" {
   expect actions.any(action => action is :serve_penalty(_))
   expect actions.has(:wait_for_lifting) and actions.has(:wait_for_severance)
   expect actions.has(:serve_waiting)
+}
+
+test "each effort is the first to bring a payment in some generated case" {
+  var needed = List<Effort>()
+  for seed in 0..1000 {
+    for weeks in 1..=5 {
+      case = with_weeks_left(penalized_case(u64(seed)), weeks)
+      ledger = replay(case).ledger
+      first =
+        Effort.all.first_where(effort => plan_with(ledger, Timeline(case), effort) is not none)
+      if first is some(effort) { needed.push_unique(effort) }
+    }
+  }
+
+  expect needed.size == Effort.all.size
 }

@@ -35,6 +35,36 @@ pub fn random_case(seed: u64) -> Case {
   case
 }
 
+// Makes a case in which three penalties have only just begun, with a lifting or severance often
+// close ahead. Whether a week can be paid soon then turns on just when and how much is earned.
+pub fn penalized_case(seed: u64) -> Case {
+  var rng = random.new(seed)
+  award = Award { starts: day("2027-12-01"), weekly_benefit: 400, total: 2000 }
+  as_of = days_after(award.starts, rng.below(10))
+  var case = Case { rules: random_rules(edit rng), award, as_of }
+  case.rules.waiting_weeks = rng.below(2)
+  case.rules.reductions.deduct_percent = 100
+  for id in ["a", "b", "c"] {
+    earn = pick(edit rng, amounts[3..]) * (1 + rng.below(2))
+    case.rules.penalties[id] = match rng.below(6) {
+      0 | 1 => PenaltyRule { weeks: 1 + rng.below(2) }
+      2 => PenaltyRule { earn }
+      else => PenaltyRule { weeks: pick(edit rng, [1, 2, 6, 6]), earn, ends_with: :either }
+    }
+
+    from = if id == "c" and rng.below(2) == 0 { as_of } else { days_after(as_of, -rng.below(14)) }
+    case.decisions.push(:disqualified(Disqualification { id, penalty: id, from }))
+    if rng.below(5) == 0 {
+      case.decisions.push(:lifted(Lifting { id, from: days_after(as_of, rng.below(28)) }))
+    }
+  }
+
+  case.earnings.push(Earning { date: as_of, amount: pick(edit rng, amounts[..5]) })
+  from = days_after(as_of, rng.below(42))
+  case.severance.push(Severance { from, total: pick(edit rng, amounts) })
+  case
+}
+
 fn pick<T: Copy>(edit rng: Rng, choices: [T]) -> T { choices[rng.below(choices.size)] }
 
 fn days_after(date: Date, days: Int) -> Date { date.plus_days(days) else panic("that's a date") }
