@@ -45,6 +45,12 @@ fn Reductions.severance_deduction(self, benefit: Money, severance: Money) -> Mon
 }
 
 pub fn Reductions.apply(self, benefit: Money, earnings: Money, severance: Money) -> Worksheet {
+  // Severance comes off first, then earnings, and then any cents, each by just what its rule says.
+  claim result.for_severance.units == min(benefit.units, @cents_for_severance(benefit, severance))
+  claim result.for_earnings.units
+    == min(benefit.units - result.for_severance.units, @cents_for_earnings(benefit, earnings))
+  claim if @round_down_to_dollar { result.due.units % 100 == 0 } else { result.for_rounding == 0 }
+
   // Every cent of the benefit is either due or explained.
   claim result.due + result.for_severance + result.for_earnings + result.for_rounding == benefit
 
@@ -53,12 +59,30 @@ pub fn Reductions.apply(self, benefit: Money, earnings: Money, severance: Money)
   claim result.for_severance <= severance or (@severance is :blocks_week and severance > 0)
   claim result.for_rounding < 1
 
+  // A worker with no other income loses nothing but the cents.
+  claim if earnings == 0 and severance == 0 { result.due + result.for_rounding == benefit }
+
   for_severance = @severance_deduction(benefit, severance)
   after_severance = left_after(benefit, for_severance)
   for_earnings = min(after_severance, @earnings_deduction(benefit, earnings))
   exact = left_after(after_severance, for_earnings)
   due = if @round_down_to_dollar { whole_dollars(exact) } else { exact }
   Worksheet { for_severance, for_earnings, for_rounding: exact - due, due }
+}
+
+spec fn Reductions.cents_for_severance(self, benefit: Money, severance: Money) -> Int {
+  if severance == 0 or @severance is :ignored { return 0 }
+  if @severance is :blocks_week { benefit.units } else { severance.units }
+}
+
+// A percentage's units are hundredths of a percent.
+spec fn Reductions.cents_for_earnings(self, benefit: Money, earnings: Money) -> Int {
+  if earnings == 0 { return 0 }
+  if @earnings_cutoff is some(cutoff) and earnings >= cutoff { return benefit.units }
+  over_flat = earnings.units - @disregard.units
+  over_benefit_share = earnings.units - benefit.units * @disregard_percent_of_benefit.units / 10_000
+  over_own_share = earnings.units - earnings.units * @disregard_percent_of_earnings.units / 10_000
+  max(0, min(over_flat, min(over_benefit_share, over_own_share))) * @deduct_percent.units / 10_000
 }
 
 // Returns the most that can be earned in a week that still has something due, or none if any amount
