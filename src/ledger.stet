@@ -85,11 +85,28 @@ spec fn follows_the_rules(ledger: Ledger, before: [Week], week: Week) -> Bool {
     and not is_disqualified
   has_waited = waiting_weeks_served(before) == ledger.rules.waiting_weeks
 
+  first_obstacle: Obstacle = if before.size >= ledger.rules.benefit_year_weeks {
+    :claim_ended
+  } else if left == 0 {
+    :award_used_up
+  } else if is_disqualified {
+    :disqualified
+  } else if week.worksheet.due == 0 {
+    :other_income
+  } else if week.facts.filing is :unclaimed {
+    :unclaimed
+  } else {
+    :unavailable
+  }
+
   is_right_outcome = match week.outcome {
-    :unpayable(_) => not is_otherwise_payable
+    :unpayable(obstacle) => not is_otherwise_payable and obstacle == first_obstacle
     :penalty_week(position) => is_otherwise_payable
       and position < ledger.standings.size
       and applies_after(before, position, ledger.standings[position].penalty)
+      and every earlier in 0..position {
+        not applies_after(before, earlier, ledger.standings[earlier].penalty)
+      }
     :waiting_week => is_otherwise_payable and not is_penalized and not has_waited
     :paid => is_otherwise_payable and not is_penalized and has_waited
   }
