@@ -66,6 +66,44 @@ pub type Ledger {
   // Each week was decided as the weeks before it required.
   claim every at, week in @weeks { follows_the_rules(self, @weeks[..at], week) }
 
+  // Each week reports what was still to serve or earn at its end.
+  claim every at, week in @weeks {
+    week.waiting_weeks_left == @rules.waiting_weeks - waiting_weeks_served(@weeks[..at + 1])
+  }
+
+  claim every at, week in @weeks {
+    reported(week.standings)
+      == owed_after(@weeks[..at], week.facts, week.outcome, penalties_in(@standings))
+  }
+
+spec data Owed { penalty: Penalty, weeks: Int, cents: Int }
+
+spec fn reported(standings: [Standing]) -> [Owed] {
+  standings.map(standing => Owed {
+    penalty: standing.penalty,
+    weeks: standing.weeks_left,
+    cents: standing.earnings_left.units,
+  })
+}
+
+// Lists the penalties that applied to a week, in order, with what each needed at the week's end.
+spec fn owed_after(before: [Week], facts: Facts, outcome: Outcome, penalties: [Penalty]) -> [Owed] {
+  penalty = penalties.last() else return []
+  position = penalties.size - 1
+  earlier = owed_after(before, facts, outcome, penalties[..position])
+  if not applies_after(before, position, penalty) { return earlier }
+
+  just_served = if outcome is :penalty_week(served) and served == position { 1 } else { 0 }
+  just_earned = if before.size + 1 > penalty.first_week { facts.earnings.units } else { 0 }
+  weeks = penalty.weeks - penalty_weeks_served(before, position) - just_served
+  cents = max(0, penalty.earnings.units - new_cents_earned(before, penalty) - just_earned)
+  earlier + [Owed { penalty, weeks, cents }]
+}
+
+pub spec fn penalties_in(standings: [Standing]) -> [Penalty] {
+  standings.map(standing => standing.penalty)
+}
+
 spec fn follows_the_rules(ledger: Ledger, before: [Week], week: Week) -> Bool {
   left = ledger.award.total.units - cents_paid(before)
   is_penalized = any position, standing in ledger.standings {
@@ -216,7 +254,11 @@ pub fn Ledger.add_week(edit self, facts: Facts) {
   if outcome is :waiting_week { @waiting_weeks_left -= 1 }
 
   var in_force = List<Standing>()
+  spec penalties = penalties_in(@standings)
+  spec before = @weeks
   for position, edit standing in @standings {
+    invariant reported(in_force) == owed_after(before, facts, outcome, penalties[..position])
+
     was_in_force = standing.is_in_force(number)
     if outcome == :penalty_week(position) { standing.weeks_left -= 1 }
     standing.add_earnings(number, facts.earnings)
