@@ -2,7 +2,7 @@
 // can change a balance or count a week as served.
 import time { Date }
 import ./money { Money }
-import ./payment { Worksheet }
+import ./payment { Worksheet, earning_more_never_pays_more }
 import ./penalty { Penalty, Standing }
 import ./terms { Award, Count, Rules }
 
@@ -275,4 +275,24 @@ pub fn Ledger.add_week(edit self, facts: Facts) {
     waiting_weeks_left: @waiting_weeks_left,
     standings: in_force,
   })
+}
+
+// Two claims go alike up to some week, in which one worker earns more. That one isn't paid more.
+pub proof fn earning_more_never_raises_a_payment(less: Ledger, more: Ledger, at: Size) {
+  require identical(less.rules, more.rules) and less.award == more.award
+  require penalties_in(less.standings) == penalties_in(more.standings)
+  require at < less.weeks.size and at < more.weeks.size and less.weeks[..at] == more.weeks[..at]
+  require less.weeks[at].facts.filing == more.weeks[at].facts.filing
+  require less.weeks[at].facts.severance == more.weeks[at].facts.severance
+  require less.weeks[at].facts.earnings <= more.weeks[at].facts.earnings
+
+  claim more.weeks[at].paid <= less.weeks[at].paid
+
+  earning_more_never_pays_more(
+    less.rules.reductions,
+    less.award.weekly_benefit,
+    less.weeks[at].facts.severance,
+    less.weeks[at].facts.earnings,
+    more.weeks[at].facts.earnings,
+  )
 }
