@@ -5,7 +5,7 @@ import ./decisions { Excused, rulings_in }
 import ./history { Case }
 import ./ledger { Ledger }
 import ./outlook { Outlook, outlook_for }
-import ./timeline { Timeline }
+import ./timeline { Timeline, are_facts_of }
 
 // The ledger has each week that had ended by `as_of`.
 pub data Statement {
@@ -31,10 +31,33 @@ pub fn replay(case: Case) -> Statement {
     result.ledger.weeks.size == case.award.weeks_ended_by(case.as_of)
   }
 
+  // Each week has the claim, the earnings and the severance that the case dates in it.
+  claim if succeeds {
+    every at, week in result.ledger.weeks { are_facts_of(case, at + 1, week.facts) }
+  }
+
+  claim if succeeds {
+    result.as_of == case.as_of
+      and result.claim_ends.day_number() == case.award.end_of(case.rules.benefit_year_weeks)
+  }
+
+  // Nobody is paid for a week that they didn't claim, or one after the end date that they're given.
+  claim if succeeds {
+    every week in result.ledger.weeks {
+      if week.paid > 0 {
+        week.facts.ending <= result.claim_ends and any filed in case.claims {
+          filed.week_ending == week.facts.ending and filed.available
+        }
+      }
+    }
+  }
+
   timeline = Timeline(case)
   rulings = rulings_in(case)
   var ledger = Ledger(case.rules, case.award, rulings.penalties)
   for _ in 0..case.award.weeks_ended_by(case.as_of) {
+    invariant every at, week in ledger.weeks { are_facts_of(case, at + 1, week.facts) }
+
     ledger.add_week(timeline.facts(ledger.next_week()))
   }
 

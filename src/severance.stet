@@ -16,6 +16,6 @@ pub fn Severance.share(self, offset: Int) -> Money {
   if offset < full_weeks { per_week } else { Usd(@total) % per_week }
 }
 
-spec fn Severance.cents_used(self, weeks: Int) -> Int {
+pub spec fn Severance.cents_used(self, weeks: Int) -> Int {
   if weeks <= 0 { 0 } else { min(@total.units, weeks * (@per_week else @total).units) }
 }

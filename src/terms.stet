@@ -47,10 +47,23 @@ pub data Rules {
 pub data Award { starts: Date, weekly_benefit: PositiveMoney, total: Money }
 
 // A date before the award starts is in week 0 or a negative one.
-pub fn Award.week_of(self, date: Date) -> Int { time.days_between(@starts, date).floor_div(7) + 1 }
+pub fn Award.week_of(self, date: Date) -> Int {
+  claim @is_in_week(date, result)
+
+  time.days_between(@starts, date).floor_div(7) + 1
+}
+
+// Returns the day number on which a week ends.
+pub spec fn Award.end_of(self, week: Int) -> Int { @starts.day_number() + 7 * week - 1 }
+
+pub spec fn Award.is_in_week(self, date: Date, week: Int) -> Bool {
+  @end_of(week - 1) < date.day_number() <= @end_of(week)
+}
 
 // Returns none if the week ends outside the years 0 to 9999.
 pub fn Award.last_day_of(self, week: Int) -> Date? {
+  claim if result is some(date) { date.day_number() == @end_of(week) }
+
   days = try week.checked_mul(7)
   @starts.plus_days(days - 1)
 }

@@ -1,6 +1,6 @@
 // Checks a case's history, and sorts it into the claim's weeks.
 import time { Date }
-import ./history { Case, Mistake }
+import ./history { Case, Earning, Mistake, WeeklyClaim }
 import ./ledger { Facts, Filing }
 import ./money { Money, Usd }
 import ./severance { Severance }
@@ -14,7 +14,56 @@ pub type Timeline {
   severance: List<Severance>,
 }
 
+// Whether these are the facts that a case gives for a week.
+pub spec fn are_facts_of(case: Case, week: Int, facts: Facts) -> Bool {
+  facts.ending.day_number() == case.award.end_of(week)
+    and is_filing_of(case.award, case.claims, week, facts.filing)
+    and facts.earnings.units == cents_earned_in(case.award, case.earnings, week)
+    and facts.severance.units == cents_of_severance_in(case.award, case.severance, week)
+}
+
+spec fn is_filing_of(award: Award, claims: [WeeklyClaim], week: Int, filing: Filing) -> Bool {
+  (filing is :unclaimed)
+      == (every filed in claims { filed.week_ending.day_number() != award.end_of(week) })
+    and every filed in claims {
+      if filed.week_ending.day_number() == award.end_of(week) {
+        filed.available == (filing is :claimed)
+      }
+    }
+}
+
+spec fn cents_earned_in(award: Award, earnings: [Earning], week: Int) -> Int {
+  earnings.sum(earning => if award.is_in_week(earning.date, week) {
+    earning.amount.units
+  } else {
+    0
+  })
+}
+
+spec fn cents_of_severance_in(award: Award, payments: [Severance], week: Int) -> Int {
+  payments.sum(payment => {
+    weeks_before = week - award.week_of(payment.from)
+    payment.cents_used(weeks_before + 1) - payment.cents_used(weeks_before)
+  })
+}
+
+pub spec fn Timeline.is_of(self, case: Case) -> Bool {
+  @award == case.award
+    and @severance == case.severance
+    and (every week: Int {
+      is_filing_of(@award, case.claims, week, @filings.get(week) else :unclaimed)
+    })
+    and (every week: Int {
+      (@earnings.get(week) else 0).units == cents_earned_in(@award, case.earnings, week)
+    })
+}
+
 pub fn Timeline.new(case: Case) -> Timeline {
+  claim if succeeds { result.is_of(case) }
+  claim if succeeds {
+    result.claim_ends.day_number() == case.award.end_of(case.rules.benefit_year_weeks)
+  }
+
   if case.as_of < case.award.starts { fail Mistake.as_of_before_award }
   claim_ends = case.award.last_day_of(case.rules.benefit_year_weeks) else fail Mistake.year_too_long
   check_sum_fits(case.earnings.map(earning => earning.amount), :earnings_too_large)
@@ -30,6 +79,10 @@ pub fn Timeline.new(case: Case) -> Timeline {
 
 // The week has to end by `as_of` or within the benefit year.
 pub fn Timeline.facts(self, week: Int) -> Facts {
+  claim every case: Case {
+    if @is_of(case) { are_facts_of(case, week, result) }
+  }
+
   Facts {
     ending: @award.last_day_of(week) else panic("the week ends by a date that the case has"),
     filing: @filings.get(week) else :unclaimed,
@@ -39,8 +92,18 @@ pub fn Timeline.facts(self, week: Int) -> Facts {
 }
 
 fn filings_by_week(case: Case) -> Map<Int, Filing> {
+  claim if succeeds {
+    every week: Int {
+      is_filing_of(case.award, case.claims, week, result.get(week) else :unclaimed)
+    }
+  }
+
   var filings = Map<Int, Filing>()
-  for filed in case.claims {
+  for at, filed in case.claims {
+    invariant every other: Int {
+      is_filing_of(case.award, case.claims[..at], other, filings.get(other) else :unclaimed)
+    }
+
     date = filed.week_ending
     case.check_has_happened(date)
     week = case.award.week_of(date)
@@ -54,8 +117,18 @@ fn filings_by_week(case: Case) -> Map<Int, Filing> {
 }
 
 fn earnings_by_week(case: Case) -> Map<Int, Money> {
+  claim if succeeds {
+    every week: Int {
+      (result.get(week) else 0).units == cents_earned_in(case.award, case.earnings, week)
+    }
+  }
+
   var totals = Map<Int, Money>()
-  for earning in case.earnings {
+  for at, earning in case.earnings {
+    invariant every week: Int {
+      (totals.get(week) else 0).units == cents_earned_in(case.award, case.earnings[..at], week)
+    }
+
     case.check_has_happened(earning.date)
     totals.get_or_insert(case.award.week_of(earning.date), 0) += earning.amount
   }
