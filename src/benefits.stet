@@ -3,7 +3,8 @@ import json
 import time { Date }
 import ./decisions { Excused, rulings_in }
 import ./history { Case }
-import ./ledger { Ledger }
+import ./imposed { are_penalties_of }
+import ./ledger { Ledger, penalties_in }
 import ./outlook { Outlook, outlook_for }
 import ./timeline { Timeline, are_facts_of }
 
@@ -36,6 +37,15 @@ pub fn replay(case: Case) -> Statement {
     every at, week in result.ledger.weeks { are_facts_of(case, at + 1, week.facts) }
   }
 
+  // The penalties are the ones that its refused jobs and decisions leave standing.
+  claim if succeeds {
+    are_penalties_of(case, penalties_in(result.ledger.standings))
+  }
+
+  claim if succeeds {
+    every excused in result.excused { excused.is_right_for(case) }
+  }
+
   claim if succeeds {
     result.as_of == case.as_of
       and result.claim_ends.day_number() == case.award.end_of(case.rules.benefit_year_weeks)
@@ -56,6 +66,7 @@ pub fn replay(case: Case) -> Statement {
   rulings = rulings_in(case)
   var ledger = Ledger(case.rules, case.award, rulings.penalties)
   for _ in 0..case.award.weeks_ended_by(case.as_of) {
+    invariant penalties_in(ledger.standings) == rulings.penalties
     invariant every at, week in ledger.weeks { are_facts_of(case, at + 1, week.facts) }
 
     ledger.add_week(timeline.facts(ledger.next_week()))

@@ -1,6 +1,10 @@
 // Works out which penalties stand, once all the refused jobs and decisions are taken together.
 import time { Date }
-import ./history { Case, Mistake }
+import ./history { Case, Decision, Mistake, RefusedJob }
+import ./imposed {
+  are_penalties_of, comes_before, has_terms_of_its_rule, is_disqualified, is_imposed, is_lifted,
+  is_penalized, is_raised, is_reversed,
+}
 import ./penalty { Penalty }
 import ./terms { Name }
 
@@ -20,11 +24,37 @@ data Matter { id: Name, rule: Name, from: Date, excuse: Excuse? = none, lifted: 
 
 // The earnings have to have been checked, so that they can be added up.
 pub fn rulings_in(case: Case) -> Rulings {
-  var matters = matters_raised(case)
-  apply_appeals(case, edit matters)
+  claim if succeeds { are_penalties_of(case, result.penalties) }
 
+  // Nothing that's listed as excused has a penalty, or is given the wrong excuse.
+  claim if succeeds {
+    every excused in result.excused { excused.is_right_for(case) }
+  }
+
+  matters = matters_in_order(case)
   var rulings = Rulings { penalties: [], excused: [] }
-  for matter in matters.values().sorted_by(matter => (matter.from, matter.id[..])) {
+  for at, matter in matters {
+    invariant every excused in rulings.excused { excused.is_right_for(case) }
+    invariant every penalty in rulings.penalties {
+      is_imposed(case, penalty) and has_terms_of_its_rule(case, penalty)
+    }
+
+    invariant every done in matters[..at] {
+      if done.excuse is none {
+        any penalty in rulings.penalties { penalty.id == done.id }
+      }
+    }
+
+    invariant every penalty in rulings.penalties {
+      every next in matters[at..] { comes_before(penalty.from, penalty.id, next.from, next.id) }
+    }
+
+    invariant every later, second in rulings.penalties {
+      every first in rulings.penalties[..later] {
+        comes_before(first.from, first.id, second.from, second.id)
+      }
+    }
+
     if matter.excuse is some(excuse) {
       rulings.excused.push(Excused { id: matter.id, excuse })
     } else {
@@ -35,9 +65,63 @@ pub fn rulings_in(case: Case) -> Rulings {
   rulings
 }
 
+fn matters_in_order(case: Case) -> List<Matter> {
+  claim if succeeds {
+    every matter in result { matter.is_settled_by(case) }
+  }
+
+  claim if succeeds {
+    every id: Name {
+      if is_penalized(case, id) {
+        any matter in result { matter.id == id }
+      }
+    }
+  }
+
+  claim if succeeds {
+    every later, second in result {
+      every first in result[..later] { comes_before(first.from, first.id, second.from, second.id) }
+    }
+  }
+
+  var matters = matters_raised(case)
+  apply_appeals(case, edit matters)
+  matters.values().sorted_by(matter => (matter.from, matter.id[..]))
+}
+
 fn matters_raised(case: Case) -> Map<Name, Matter> {
+  claim if succeeds {
+    every id, matter in result {
+      matter.id == id and matter.is_raised_by(case.refused_jobs, case.decisions)
+    }
+  }
+
+  claim if succeeds {
+    every job in case.refused_jobs { result.has(job.id) }
+  }
+
+  claim if succeeds {
+    every job in case.refused_jobs {
+      if not job.good_cause { result[job.id].excuse is none }
+    }
+  }
+
+  claim if succeeds {
+    every id: Name {
+      if is_disqualified(case.decisions, id) { result.has(id) }
+    }
+  }
+
   var matters = Map<Name, Matter>()
-  for refusal in case.refused_jobs {
+  for at, refusal in case.refused_jobs {
+    invariant every id, matter in matters {
+      matter.id == id and matter.is_raised_by(case.refused_jobs, [])
+    }
+
+    invariant every job in case.refused_jobs[..at] {
+      matters.has(job.id) and (job.good_cause or matters[job.id].excuse is none)
+    }
+
     case.check_has_happened(refusal.date)
     if matters.has(refusal.id) { fail Mistake.refused_twice(refusal.id) }
     excuse: Excuse? = if refusal.good_cause { :good_cause } else { none }
@@ -51,7 +135,19 @@ fn matters_raised(case: Case) -> Map<Name, Matter> {
 
   // A decision about a refused job takes its place, so that one refusal is never penalized twice.
   var decided = Set<Name>()
-  for decision in case.decisions {
+  for at, decision in case.decisions {
+    invariant every id, matter in matters {
+      matter.id == id and matter.is_raised_by(case.refused_jobs, case.decisions[..at])
+    }
+
+    invariant every job in case.refused_jobs {
+      matters.has(job.id) and (job.good_cause or matters[job.id].excuse is none)
+    }
+
+    invariant every id: Name {
+      if is_disqualified(case.decisions[..at], id) { matters.has(id) }
+    }
+
     :disqualified(ruling) = decision else continue
     case.check_has_happened(ruling.from)
     if decided.has(ruling.id) { fail Mistake.disqualified_twice(ruling.id) }
@@ -63,7 +159,19 @@ fn matters_raised(case: Case) -> Map<Name, Matter> {
 }
 
 fn apply_appeals(case: Case, edit matters: Map<Name, Matter>) {
-  for decision in case.decisions {
+  proved require every id, matter in matters { matter.id == id and matter.lifted is none }
+
+  claim every id: Name { matters.has(id) == (old matters).has(id) }
+  claim if succeeds {
+    every id, matter in matters { matter.is_appealed_from((old matters)[id], case.decisions) }
+  }
+
+  for at, decision in case.decisions {
+    invariant every id: Name { matters.has(id) == (old matters).has(id) }
+    invariant every id, matter in matters {
+      matter.is_appealed_from((old matters)[id], case.decisions[..at])
+    }
+
     match decision {
       :disqualified(_) => {}
       :reversed(reversal) => {
@@ -81,6 +189,13 @@ fn apply_appeals(case: Case, edit matters: Map<Name, Matter>) {
 }
 
 fn penalty_for(case: Case, matter: Matter) -> Penalty {
+  proved require matter.is_settled_by(case) and matter.excuse is none
+
+  claim if succeeds { result.id == matter.id and result.from == matter.from }
+  claim if succeeds {
+    is_imposed(case, result) and has_terms_of_its_rule(case, result)
+  }
+
   rule = case.rules.penalties.get(matter.rule) else fail Mistake.unknown_penalty(matter.rule)
   earnings = rule.earnings_required(case.award.weekly_benefit)
     else fail Mistake.penalty_too_large(matter.rule)
@@ -101,4 +216,42 @@ fn penalty_for(case: Case, matter: Matter) -> Penalty {
   })
 
   Penalty { ..penalty, earned_before_claim }
+}
+
+pub spec fn Excused.is_right_for(self, case: Case) -> Bool {
+  not is_penalized(case, @id) and match @excuse {
+    :reversed => is_reversed(case.decisions, @id)
+    :good_cause => any job in case.refused_jobs { job.id == @id and job.good_cause }
+  }
+}
+
+// Whether a matter is as these refused jobs and disqualifications leave it, before any appeal.
+spec fn Matter.is_raised_by(self, jobs: [RefusedJob], decisions: [Decision]) -> Bool {
+  @lifted is none
+    and @excuse != :reversed
+    and is_raised(jobs, decisions, @id, @rule, @from, @excuse == :good_cause)
+}
+
+// Whether a matter is what these appeals make of the one that was raised.
+spec fn Matter.is_appealed_from(self, raised: Matter, decisions: [Decision]) -> Bool {
+  @id == raised.id
+    and @rule == raised.rule
+    and @from == raised.from
+    and (if is_reversed(decisions, @id) { @excuse == :reversed } else { @excuse == raised.excuse })
+    and (@lifted is not none) == is_lifted(decisions, @id)
+    and every decision in decisions {
+      if decision is :lifted(lifting) and lifting.id == @id { @lifted == lifting.from }
+    }
+}
+
+// Whether a matter is as the whole case leaves it.
+spec fn Matter.is_settled_by(self, case: Case) -> Bool {
+  (@excuse == :reversed) == is_reversed(case.decisions, @id)
+    and (@excuse is none) == is_penalized(case, @id)
+    and (@excuse == :reversed
+      or is_raised(case.refused_jobs, case.decisions, @id, @rule, @from, @excuse == :good_cause))
+    and (@lifted is not none) == is_lifted(case.decisions, @id)
+    and every decision in case.decisions {
+      if decision is :lifted(lifting) and lifting.id == @id { @lifted == lifting.from }
+    }
 }

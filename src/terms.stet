@@ -1,6 +1,6 @@
 // The program's rules and the worker's award, which stay the same for a whole claim.
 import time { Date }
-import ./money { Money, Multiple, PositiveMoney, Usd }
+import ./money { Money, Multiple, PositiveMoney, Usd, most_money }
 import ./payment { Reductions }
 
 pub type Count = Int where it >= 0
@@ -31,9 +31,22 @@ pub data PenaltyRule {
 
 // Returns the greater of the two amounts, or none if that's too large to hold.
 pub fn PenaltyRule.earnings_required(self, weekly_benefit: Money) -> Money? {
+  claim if result is some(amount) {
+    amount.units == @cents_required(weekly_benefit)
+  } else {
+    @cents_required(weekly_benefit) > most_money.units
+  }
+
   flat: Money = @earn else 0
   multiple = @earn_times_benefit else return flat
   max(flat, try Usd(weekly_benefit).mul(multiple, :up))
+}
+
+// A multiple's units are hundredths, and a fraction of a cent is rounded up.
+pub spec fn PenaltyRule.cents_required(self, weekly_benefit: Money) -> Int {
+  flat = if @earn is some(amount) { amount.units } else { 0 }
+  hundredths = if @earn_times_benefit is some(multiple) { multiple.units } else { 0 }
+  max(flat, (weekly_benefit.units * hundredths + 99) / 100)
 }
 
 pub data Rules {
