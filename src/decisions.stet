@@ -151,6 +151,7 @@ fn matters_raised(case: Case) -> Map<Name, Matter> {
     :disqualified(ruling) = decision else continue
     case.check_has_happened(ruling.from)
     if decided.has(ruling.id) { fail Mistake.disqualified_twice(ruling.id) }
+    if not case.rules.penalties.has(ruling.penalty) { fail Mistake.unknown_penalty(ruling.penalty) }
     decided.add(ruling.id)
     matters[ruling.id] = Matter { id: ruling.id, rule: ruling.penalty, from: ruling.from }
   }

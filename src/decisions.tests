@@ -64,6 +64,9 @@ test "decisions that contradict each other or name nothing are refused" {
   expect rulings_in(case_with([], [quit, lifted("b", 3)])) fails :unknown_id("b")
   expect rulings_in(case_with([], [:reversed(Reversal { id: "b" })])) fails :unknown_id("b")
   expect rulings_in(case_with([], [disqualified("a", "qiut", 2)])) fails :unknown_penalty("qiut")
+  expect rulings_in(
+    case_with([], [disqualified("a", "qiut", 2), :reversed(Reversal { id: "a" })])
+  ) fails :unknown_penalty("qiut")
   expect rulings_in(case_with([], [disqualified("a", "quit", 10)])) fails :after_as_of(_)
   expect rulings_in(case_with([refusal("a", 10)], [])) fails :after_as_of(_)
 
