@@ -3,10 +3,10 @@ import json
 import time { Date }
 import ./decisions { Excused, rulings_in }
 import ./history { Case }
-import ./imposed { are_penalties_of }
+import ./imposed { are_penalties_of, has_sound_decisions }
 import ./ledger { Ledger, penalties_in }
 import ./outlook { Outlook, outlook_for }
-import ./timeline { Timeline, are_facts_of }
+import ./timeline { Timeline, are_facts_of, has_sound_history }
 
 // The ledger has each week that had ended by `as_of`.
 pub data Statement {
@@ -22,6 +22,8 @@ pub fn read_case(source: [u8]) -> Case { json.decode_strict<Case>(source) }
 
 // Fails with a `history.Mistake` if the case contradicts itself.
 pub fn replay(case: Case) -> Statement {
+  claim succeeds == (has_sound_history(case) and has_sound_decisions(case))
+
   // So all that's proved of a ledger is about this case's award and rules.
   claim if succeeds {
     result.ledger.award == case.award and identical(result.ledger.rules, case.rules)

@@ -2,8 +2,9 @@
 import time { Date }
 import ./history { Case, Decision, Mistake, RefusedJob }
 import ./imposed {
-  are_penalties_of, comes_before, has_terms_of_its_rule, is_disqualified, is_imposed, is_lifted,
-  is_penalized, is_raised, is_reversed,
+  are_penalties_of, are_sound_appeals, are_sound_disqualifications, are_sound_refusals,
+  has_begun_by, has_sound_decisions, is_known, is_usable_rule, comes_before, has_terms_of_its_rule,
+  is_disqualified, is_imposed, is_lifted, is_penalized, is_raised, is_reversed,
 }
 import ./penalty { Penalty }
 import ./terms { Name }
@@ -24,6 +25,7 @@ data Matter { id: Name, rule: Name, from: Date, excuse: Excuse? = none, lifted: 
 
 // The earnings have to have been checked, so that they can be added up.
 pub fn rulings_in(case: Case) -> Rulings {
+  claim succeeds == has_sound_decisions(case)
   claim if succeeds { are_penalties_of(case, result.penalties) }
 
   // Nothing that's listed as excused has a penalty, or is given the wrong excuse.
@@ -34,6 +36,10 @@ pub fn rulings_in(case: Case) -> Rulings {
   matters = matters_in_order(case)
   var rulings = Rulings { penalties: [], excused: [] }
   for at, matter in matters {
+    invariant every done in matters[..at] {
+      if done.excuse is none { is_usable_rule(case, done.rule) }
+    }
+
     invariant every excused in rulings.excused { excused.is_right_for(case) }
     invariant every penalty in rulings.penalties {
       is_imposed(case, penalty) and has_terms_of_its_rule(case, penalty)
@@ -66,6 +72,10 @@ pub fn rulings_in(case: Case) -> Rulings {
 }
 
 fn matters_in_order(case: Case) -> List<Matter> {
+  claim succeeds
+    == (are_sound_refusals(case, case.refused_jobs)
+      and are_sound_disqualifications(case, case.decisions)
+      and are_sound_appeals(case, case.decisions))
   claim if succeeds {
     every matter in result { matter.is_settled_by(case) }
   }
@@ -90,6 +100,9 @@ fn matters_in_order(case: Case) -> List<Matter> {
 }
 
 fn matters_raised(case: Case) -> Map<Name, Matter> {
+  claim succeeds
+    == (are_sound_refusals(case, case.refused_jobs)
+      and are_sound_disqualifications(case, case.decisions))
   claim if succeeds {
     every id, matter in result {
       matter.id == id and matter.is_raised_by(case.refused_jobs, case.decisions)
@@ -114,6 +127,11 @@ fn matters_raised(case: Case) -> Map<Name, Matter> {
 
   var matters = Map<Name, Matter>()
   for at, refusal in case.refused_jobs {
+    invariant are_sound_refusals(case, case.refused_jobs[..at])
+    invariant every id, _ in matters {
+      any job in case.refused_jobs[..at] { job.id == id }
+    }
+
     invariant every id, matter in matters {
       matter.id == id and matter.is_raised_by(case.refused_jobs, [])
     }
@@ -136,6 +154,8 @@ fn matters_raised(case: Case) -> Map<Name, Matter> {
   // A decision about a refused job takes its place, so that one refusal is never penalized twice.
   var decided = Set<Name>()
   for at, decision in case.decisions {
+    invariant are_sound_disqualifications(case, case.decisions[..at])
+    invariant every id: Name { decided.has(id) == is_disqualified(case.decisions[..at], id) }
     invariant every id, matter in matters {
       matter.id == id and matter.is_raised_by(case.refused_jobs, case.decisions[..at])
     }
@@ -161,13 +181,19 @@ fn matters_raised(case: Case) -> Map<Name, Matter> {
 
 fn apply_appeals(case: Case, edit matters: Map<Name, Matter>) {
   proved require every id, matter in matters { matter.id == id and matter.lifted is none }
+  proved require every id: Name { matters.has(id) == is_known(case, id) }
+  proved require every id, matter in matters {
+    every date: Date { has_begun_by(case, id, date) == (matter.from <= date) }
+  }
 
+  claim succeeds == are_sound_appeals(case, case.decisions)
   claim every id: Name { matters.has(id) == (old matters).has(id) }
   claim if succeeds {
     every id, matter in matters { matter.is_appealed_from((old matters)[id], case.decisions) }
   }
 
   for at, decision in case.decisions {
+    invariant are_sound_appeals(case, case.decisions[..at])
     invariant every id: Name { matters.has(id) == (old matters).has(id) }
     invariant every id, matter in matters {
       matter.is_appealed_from((old matters)[id], case.decisions[..at])
@@ -192,6 +218,7 @@ fn apply_appeals(case: Case, edit matters: Map<Name, Matter>) {
 fn penalty_for(case: Case, matter: Matter) -> Penalty {
   proved require matter.is_settled_by(case) and matter.excuse is none
 
+  claim succeeds == is_usable_rule(case, matter.rule)
   claim if succeeds { result.id == matter.id and result.from == matter.from }
   claim if succeeds {
     is_imposed(case, result) and has_terms_of_its_rule(case, result)

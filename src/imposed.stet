@@ -2,6 +2,7 @@
 // and it's kept apart from the code in decisions.stet so that one slip can't change both.
 import time { Date }
 import ./history { Case, Decision, RefusedJob }
+import ./money { most_money }
 import ./penalty { Penalty }
 import ./terms { Name }
 
@@ -94,4 +95,67 @@ pub spec fn is_reversed(decisions: [Decision], id: Name) -> Bool {
 
 pub spec fn is_lifted(decisions: [Decision], id: Name) -> Bool {
   any decision in decisions { decision is :lifted(lifting) and lifting.id == id }
+}
+
+// Whether the refused jobs and decisions can be taken together, as NOTES.md asks.
+pub spec fn has_sound_decisions(case: Case) -> Bool {
+  are_sound_refusals(case, case.refused_jobs)
+    and are_sound_disqualifications(case, case.decisions)
+    and are_sound_appeals(case, case.decisions)
+    and (every job in case.refused_jobs {
+      if is_penalized(case, job.id) and not is_disqualified(case.decisions, job.id) {
+        is_usable_rule(case, "refused_job")
+      }
+    })
+    and every decision in case.decisions {
+      if decision is :disqualified(ruling) and is_penalized(case, ruling.id) {
+        is_usable_rule(case, ruling.penalty)
+      }
+    }
+}
+
+pub spec fn are_sound_refusals(case: Case, jobs: [RefusedJob]) -> Bool {
+  every at, job in jobs {
+    job.date <= case.as_of and every earlier in jobs[..at] { earlier.id != job.id }
+  }
+}
+
+pub spec fn are_sound_disqualifications(case: Case, decisions: [Decision]) -> Bool {
+  every at, decision in decisions {
+    if decision is :disqualified(ruling) {
+      ruling.from <= case.as_of
+        and case.rules.penalties.has(ruling.penalty)
+        and not is_disqualified(decisions[..at], ruling.id)
+    }
+  }
+}
+
+pub spec fn are_sound_appeals(case: Case, decisions: [Decision]) -> Bool {
+  every at, decision in decisions {
+    match decision {
+      :disqualified(_) => true
+      :reversed(reversal) => is_known(case, reversal.id)
+      :lifted(lifting) =>
+        has_begun_by(case, lifting.id, lifting.from) and not is_lifted(decisions[..at], lifting.id)
+    }
+  }
+}
+
+pub spec fn is_known(case: Case, id: Name) -> Bool {
+  is_disqualified(case.decisions, id) or any job in case.refused_jobs { job.id == id }
+}
+
+pub spec fn has_begun_by(case: Case, id: Name, date: Date) -> Bool {
+  if is_disqualified(case.decisions, id) {
+    any decision in case.decisions {
+      decision is :disqualified(ruling) and ruling.id == id and ruling.from <= date
+    }
+  } else {
+    any job in case.refused_jobs { job.id == id and job.date <= date }
+  }
+}
+
+pub spec fn is_usable_rule(case: Case, name: Str) -> Bool {
+  case.rules.penalties.get(name) is some(rule)
+    and rule.cents_required(case.award.weekly_benefit) <= most_money.units
 }

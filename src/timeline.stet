@@ -2,7 +2,7 @@
 import time { Date }
 import ./history { Case, Earning, Mistake, WeeklyClaim }
 import ./ledger { Facts, Filing }
-import ./money { Money, Usd }
+import ./money { Money, Usd, most_money }
 import ./severance { Severance }
 import ./terms { Award }
 
@@ -47,6 +47,25 @@ spec fn cents_of_severance_in(award: Award, payments: [Severance], week: Int) ->
   })
 }
 
+// Whether a case's dates fit the calendar, and its amounts can be added up.
+pub spec fn has_sound_history(case: Case) -> Bool {
+  last_day_of_9999 = 2_932_896
+  case.award.starts <= case.as_of
+    and case.award.end_of(case.rules.benefit_year_weeks) <= last_day_of_9999
+    and case.earnings.sum(earning => earning.amount.units) <= most_money.units
+    and case.severance.sum(payment => payment.total.units) <= most_money.units
+    and are_sound_claims(case, case.claims)
+    and every earning in case.earnings { earning.date <= case.as_of }
+}
+
+spec fn are_sound_claims(case: Case, claims: [WeeklyClaim]) -> Bool {
+  every at, filed in claims {
+    case.award.starts <= filed.week_ending <= case.as_of
+      and (filed.week_ending.day_number() - case.award.end_of(0)) % 7 == 0
+      and every earlier in claims[..at] { earlier.week_ending != filed.week_ending }
+  }
+}
+
 pub spec fn Timeline.is_of(self, case: Case) -> Bool {
   @award == case.award
     and @severance == case.severance
@@ -59,6 +78,7 @@ pub spec fn Timeline.is_of(self, case: Case) -> Bool {
 }
 
 pub fn Timeline.new(case: Case) -> Timeline {
+  claim succeeds == has_sound_history(case)
   claim if succeeds { result.is_of(case) }
   claim if succeeds {
     result.claim_ends.day_number() == case.award.end_of(case.rules.benefit_year_weeks)
@@ -92,6 +112,7 @@ pub fn Timeline.facts(self, week: Int) -> Facts {
 }
 
 fn filings_by_week(case: Case) -> Map<Int, Filing> {
+  claim succeeds == are_sound_claims(case, case.claims)
   claim if succeeds {
     every week: Int {
       is_filing_of(case.award, case.claims, week, result.get(week) else :unclaimed)
@@ -100,6 +121,8 @@ fn filings_by_week(case: Case) -> Map<Int, Filing> {
 
   var filings = Map<Int, Filing>()
   for at, filed in case.claims {
+    invariant are_sound_claims(case, case.claims[..at])
+    invariant every _, filing in filings { filing is not :unclaimed }
     invariant every other: Int {
       is_filing_of(case.award, case.claims[..at], other, filings.get(other) else :unclaimed)
     }
@@ -117,6 +140,7 @@ fn filings_by_week(case: Case) -> Map<Int, Filing> {
 }
 
 fn earnings_by_week(case: Case) -> Map<Int, Money> {
+  claim succeeds == every earning in case.earnings { earning.date <= case.as_of }
   claim if succeeds {
     every week: Int {
       (result.get(week) else 0).units == cents_earned_in(case.award, case.earnings, week)
@@ -138,6 +162,12 @@ fn earnings_by_week(case: Case) -> Map<Int, Money> {
 
 // If all the amounts can be added up, so can any part of them.
 fn check_sum_fits(amounts: [Money], take mistake: Mistake) {
+  claim succeeds == (amounts.sum(amount => amount.units) <= most_money.units)
+
   var sum: Usd = 0
-  for amount in amounts { sum = sum.checked_add(amount) else fail mistake }
+  for at, amount in amounts {
+    invariant sum.units == amounts[..at].sum(each => each.units)
+
+    sum = sum.checked_add(amount) else fail mistake
+  }
 }
