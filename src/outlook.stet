@@ -40,8 +40,15 @@ type Effort =
   | lump_then_spread   // all that counts in the first week, and the rest spread out
 
 pub fn outlook_for(ledger: Ledger, timeline: Timeline) -> Outlook {
+  // Nobody is told that their claim is over while it has weeks and money left.
+  claim (result is :claim_ended) == (ledger.weeks.size >= ledger.rules.benefit_year_weeks)
+  claim (result is :award_used_up) == (result is not :claim_ended and ledger.balance == 0)
+
   // Nobody is promised more than they have left.
   claim if result is :payable(plan) { plan.collectable <= ledger.balance }
+
+  // A plan ends with a payment that one week could bring.
+  claim if result is :payable(plan) { plan.ends_with_a_payment(ledger) }
 
   if ledger.next_week() > ledger.rules.benefit_year_weeks { return :claim_ended }
   if ledger.balance == 0 { return :award_used_up }
@@ -52,15 +59,27 @@ pub fn outlook_for(ledger: Ledger, timeline: Timeline) -> Outlook {
   :out_of_time
 }
 
+spec fn Plan.ends_with_a_payment(self, ledger: Ledger) -> Bool {
+  @steps.last() is some(step)
+    and step.action is :collect(amount)
+    and 0 < amount <= min(ledger.award.weekly_benefit, ledger.balance)
+}
+
 // Returns none if no week would be paid.
 fn plan_with(ledger: Ledger, timeline: Timeline, effort: Effort) -> Plan? {
+  claim if result is some(plan) { plan.ends_with_a_payment(ledger) }
+
   future = forecast(ledger, timeline, effort)
   coming = future.weeks[ledger.weeks.size..]
   first_paid = try coming.find_where(week => week.outcome is :paid)
   planned = coming[..first_paid + 1]
 
   var steps = List<Step>()
-  for week in planned {
+  for at, week in planned {
+    invariant if at > 0 and planned[at - 1].outcome is :paid {
+      steps.last() is some(step) and step.action == :collect(planned[at - 1].paid)
+    }
+
     new_earnings = week.facts.earnings - timeline.facts(week.number).earnings
     if new_earnings > 0 {
       add_step(edit steps, :earn(new_earnings), week)
@@ -80,8 +99,20 @@ fn plan_with(ledger: Ledger, timeline: Timeline, effort: Effort) -> Plan? {
 }
 
 fn forecast(ledger: Ledger, timeline: Timeline, effort: Effort) -> Ledger {
+  claim result.award == ledger.award and result.weeks.size >= ledger.weeks.size
+  claim every week in result.weeks[ledger.weeks.size..] {
+    if week.outcome is :paid { 0 < week.paid <= ledger.balance }
+  }
+
   var future = ledger
   for week in ledger.next_week()..=ledger.rules.benefit_year_weeks {
+    invariant future.award == ledger.award
+      and future.weeks.size >= ledger.weeks.size
+      and future.balance <= ledger.balance
+    invariant every added in future.weeks[ledger.weeks.size..] {
+      if added.outcome is :paid { 0 < added.paid <= ledger.balance }
+    }
+
     known = timeline.facts(week)
     wanted = match effort {
       :only_if_required | :whenever_possible => earnings_at_once(future, effort)
