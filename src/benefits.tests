@@ -1,9 +1,10 @@
-import ./history { Earning, Reversal, WeeklyClaim }
+import ./history { Disqualification, Earning, Lifting, Reversal, WeeklyClaim }
 import ./ledger { Outcome }
 import ./model { ModelWeek, model_weeks }
 import ./money { Money, PositiveMoney, Usd }
 import ./payment { Reductions }
 import ./random_cases { random_case }
+import ./report { text_report }
 import ./samples { claimed_through, day, disqualified, week_ending }
 import ./severance { Severance }
 import ./terms { Count, PenaltyRule }
@@ -130,4 +131,30 @@ test "amounts of any size are replayed, or refused as too large" (
   }
 
   expect statement.ledger.total_paid() <= case.award.total
+}
+
+test "dates anywhere on the calendar give a statement or a refusal, and never a crash" (
+  seed: u64,
+  dates: [Date; 4],
+  days_so_far: u8,
+) {
+  var case = random_case(seed)
+  case.award.starts = dates[0]
+  case.as_of = dates[0].plus_days(days_so_far) else day("9999-12-31")
+  case.claims = []
+  case.refused_jobs = []
+  case.earnings = [Earning { date: min(dates[1], case.as_of), amount: 100 }]
+  case.severance = [Severance { from: dates[2], total: 90_000, per_week: 0.01 }]
+  from = min(dates[3], case.as_of)
+  case.decisions = [
+    :disqualified(Disqualification { id: "a", penalty: "quit", from }),
+    :lifted(Lifting { id: "a", from: max(dates[1], from) }),
+  ]
+
+  statement = replay(case) catch mistake {
+    expect mistake is :year_too_long
+    return
+  }
+
+  expect text_report(statement).contains("Claim ends:  {statement.claim_ends}")
 }

@@ -1,6 +1,8 @@
 import ./benefits { read_case, replay }
+import ./history { Case }
+import ./model { model_weeks }
 import ./random_cases { random_case }
-import ./samples { day }
+import ./samples { claimed_through, day, disqualified }
 
 const example: Str = embed "../examples/penalties.json"
 
@@ -20,4 +22,43 @@ test "the amounts that are written add up to the award" (seed: u64) {
   expect report.weeks.sum(week => week.paid.units) == report.paid.units
   expect report.paid + report.remaining == case.award.total
   expect not report.next_steps.is_empty()
+}
+
+fn report_on(case: Case) -> Report { json.decode<Report>(json_report(replay(case))) }
+
+test "each week's row has the date, the payment and the balance that the plain model gives" (
+  seed: u64,
+) {
+  case = random_case(seed)
+  rows = report_on(case).weeks
+  weeks = model_weeks(case)
+  expect rows.size == weeks.size
+
+  var left = case.award.total.units
+  for index, week in weeks {
+    row = rows[index]
+    left -= week.paid
+    expect (row.week, row.ending.day_number()) == (index + 1, week.last_day)
+    expect (row.paid.units, row.balance.units) == (week.paid, left)
+    expect (row.outcome == "paid") == (week.paid > 0)
+    expect (row.outcome == "waiting_week") == (week.served == "waiting")
+    expect (row.outcome == "penalty_week") == (week.served != "" and week.served != "waiting")
+  }
+}
+
+test "a report without a plan says why, and promises no payment" {
+  (case, outlook) = each(
+    (Case { ..claimed_through(51), claims: [] }, "out_of_time"),
+    (claimed_through(27), "award_used_up"),
+    (claimed_through(52), "claim_ended"),
+  )
+  report = report_on(case)
+  expect report.outlook == outlook and report.next_payment is none
+  expect (report.as_of, report.claim_ends) == (case.as_of, day("2027-01-02"))
+}
+
+test "a penalty isn't in force once its last week has been served" {
+  last_week = each(3, 4)
+  case = Case { ..claimed_through(last_week), decisions: [disqualified("a", "misconduct", 3)] }
+  expect report_on(case).penalties[0].in_force == (last_week == 3)
 }
