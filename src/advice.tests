@@ -43,6 +43,27 @@ test "a worker who has to wait is told for what, and how long" {
   ]
 }
 
+test "a worker who has to earn in a week that's served is told to claim it too" {
+  expect advice_for(short_of_time()) == [
+    "Earn $100.00 more in new work, from the week ending 2026-01-17 on.",
+    `Claim the 2 weeks ending 2026-01-17 to 2026-01-24, unpaid, to serve the penalty "a".`,
+    "Claim the week ending 2026-01-31 to be paid $400.00, if nothing more is earned in it.",
+    "These dates suppose that it's all earned in that week. If it takes longer, they move back.",
+    "A claimed week counts only if the worker is available for work, and earns at most $399.99 in it.",
+    "On this plan, $800.00 of the remaining $2,000.00 can be paid before the claim ends.",
+  ]
+}
+
+test "even a cent that the claim's end puts out of reach is mentioned" {
+  var case = claimed_through(1)
+  case.rules.benefit_year_weeks = 27
+  expect cautions(replay(case)) == [usual_caution]
+
+  case.award.total = 10_400.01
+  expect cautions(replay(case)).last()
+    == "On this plan, $10,400.00 of the remaining $10,400.01 can be paid before the claim ends."
+}
+
 test "a worker who has to spread earnings is told to keep to each week's amount" {
   var case = short_of_time(500)
   case.rules.benefit_year_weeks = 4

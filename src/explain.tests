@@ -53,3 +53,29 @@ test "a lifted penalty says from when" {
   expect standing_if_lifted_in(4)
     == "still needs $2,000.00 of new earnings, but will be lifted from week 4 in any case."
 }
+
+test "each served week names its own penalty, and what was left to serve at the time" {
+  var case = Case {
+    ..claimed_through(7),
+    decisions: [disqualified("b", "misconduct", 1), disqualified("a", "misconduct", 2)],
+  }
+
+  case.rules.waiting_weeks = 2
+  expect explanations(case) == [
+    `Served as a penalty week for "b". Penalty "b" still needs 1 week served.`,
+    `Served as a penalty week for "b". Penalty "b" is over. Penalty "a" still needs 2 weeks served.`,
+    `Served as a penalty week for "a". Penalty "a" still needs 1 week served.`,
+    `Served as a penalty week for "a". Penalty "a" is over.`,
+    "Served as a waiting week, with 1 left to serve.",
+    "Served as a waiting week, with none left to serve.",
+    "Paid in full.",
+  ]
+}
+
+test "a penalty that was served before its lifting is simply over" {
+  lifting = Lifting { id: "a", from: week_ending(9) }
+  decisions = [disqualified("a", "misconduct", 1), :lifted(lifting)]
+  ledger = replay(Case { ..claimed_through(2), decisions }).ledger
+  expect explain_standing(ledger, ledger.standings[0])
+    == `"a" (misconduct, from 2026-01-10) is over.`
+}

@@ -1,0 +1,31 @@
+import ./benefits { replay }
+import ./history { Case }
+import ./money { Money }
+import ./samples { claimed_through, week_ending }
+
+test "after the claim's end, only the weeks that were claimed are listed" {
+  var case = Case { ..claimed_through(5), as_of: week_ending(6) }
+  case.rules.benefit_year_weeks = 3
+  case.award.total = 400
+  case.claims.remove_range(2, 4)
+  expect week_table(replay(case).ledger) == """
+    Week  Ending         Paid  Balance  Why
+       1  2026-01-10    $0.00  $400.00  Served as a waiting week, with none left to serve.
+       2  2026-01-17  $400.00    $0.00  Paid in full.
+       3  2026-01-24    $0.00    $0.00  Not payable: the award was used up, and no weekly claim was filed.
+       5  2026-02-07    $0.00    $0.00  Not payable: the claim had ended.
+
+    """
+}
+
+fn remaining_of(total: Money) -> Text {
+  var case = claimed_through(1)
+  case.award.total = total
+  balance_in_weeks(replay(case).ledger)
+}
+
+test remaining_of {
+  399.99 => "$399.99"
+  400    => "$400.00, which is 1 full week"
+  800.01 => "$800.01, which is 2 full weeks and $0.01"
+}
