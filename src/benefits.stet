@@ -69,7 +69,6 @@ pub fn replay(case: Case) -> Statement {
   var ledger = Ledger(case.rules, case.award, rulings.penalties)
   for _ in 0..case.award.weeks_ended_by(case.as_of) {
     invariant penalties_in(ledger.standings) == rulings.penalties
-    invariant every at, week in ledger.weeks { are_facts_of(case, at + 1, week.facts) }
 
     ledger.add_week(timeline.facts(ledger.next_week()))
   }

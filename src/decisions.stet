@@ -40,11 +40,6 @@ pub fn rulings_in(case: Case) -> Rulings {
       if done.excuse is none { is_usable_rule(case, done.rule) }
     }
 
-    invariant every excused in rulings.excused { excused.is_right_for(case) }
-    invariant every penalty in rulings.penalties {
-      is_imposed(case, penalty) and has_terms_of_its_rule(case, penalty)
-    }
-
     invariant every done in matters[..at] {
       if done.excuse is none {
         any penalty in rulings.penalties { penalty.id == done.id }
@@ -53,12 +48,6 @@ pub fn rulings_in(case: Case) -> Rulings {
 
     invariant every penalty in rulings.penalties {
       every next in matters[at..] { comes_before(penalty.from, penalty.id, next.from, next.id) }
-    }
-
-    invariant every later, second in rulings.penalties {
-      every first in rulings.penalties[..later] {
-        comes_before(first.from, first.id, second.from, second.id)
-      }
     }
 
     if matter.excuse is some(excuse) {

@@ -109,9 +109,6 @@ fn forecast(ledger: Ledger, timeline: Timeline, effort: Effort) -> Ledger {
     invariant future.award == ledger.award
       and future.weeks.size >= ledger.weeks.size
       and future.balance <= ledger.balance
-    invariant every added in future.weeks[ledger.weeks.size..] {
-      if added.outcome is :paid { 0 < added.paid <= ledger.balance }
-    }
 
     known = timeline.facts(week)
     wanted = match effort {

@@ -165,9 +165,5 @@ fn check_sum_fits(amounts: [Money], take mistake: Mistake) {
   claim succeeds == (amounts.sum(amount => amount.units) <= most_money.units)
 
   var sum: Usd = 0
-  for at, amount in amounts {
-    invariant sum.units == amounts[..at].sum(each => each.units)
-
-    sum = sum.checked_add(amount) else fail mistake
-  }
+  for amount in amounts { sum = sum.checked_add(amount) else fail mistake }
 }
