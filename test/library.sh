@@ -8,18 +8,92 @@ trap 'rm -rf "$user"' EXIT
 stet new "$user/user" tool empty
 cd "$user/user"
 stet add "$project/src" center/benefits
+cp "$project/examples/part-time.json" src
 
+# This names every type that a case or a statement is made of, and both ways to be refused.
 cat > src/main.stet <<'END'
-import io
-import center/benefits { read_case, replay }
+import json
+import time { Date }
+import center/benefits { Statement, read_case, replay }
+import center/benefits/advice { cautions, next_steps }
+import center/benefits/decisions { Excuse, Excused }
+import center/benefits/explain { explain_excuse, explain_standing, explain_week }
+import center/benefits/history {
+  Case, Decision, Disqualification, Earning, Lifting, Mistake, RefusedJob, Reversal, WeeklyClaim,
+}
+import center/benefits/json_report { json_report }
+import center/benefits/ledger { Facts, Filing, Ledger, Obstacle, Outcome, Week }
+import center/benefits/money { Money, Multiple, Percent, PositiveMoney, dollars }
+import center/benefits/outlook { Action, Outlook, Plan, Step }
+import center/benefits/payment { Reductions, SeveranceRule, Worksheet }
+import center/benefits/penalty { Penalty, Standing }
+import center/benefits/report { text_report }
+import center/benefits/severance { Severance }
+import center/benefits/terms { Award, EndsWith, Name, PenaltyRule, Rules }
+
+const example: Str = embed "part-time.json"
+
+fn day(text: Str) -> Date { Date.parse(text) else panic("that's a date") }
+
+fn case_built_in_code() -> Case {
+  from = day("2026-01-05")
+  Case {
+    rules: Rules {
+      benefit_year_weeks: 52,
+      waiting_weeks: 0,
+      reductions: Reductions { deduct_percent: 100, severance: :deducted },
+      penalties: Map.of_pairs([("quit", PenaltyRule { earn: 2000 })]),
+    },
+    award: Award { starts: day("2026-01-04"), weekly_benefit: 400, total: 10_400 },
+    as_of: day("2026-01-10"),
+    claims: [WeeklyClaim { week_ending: day("2026-01-10") }],
+    earnings: [Earning { date: from, amount: 100 }],
+    severance: [Severance { from, total: 50 }],
+    refused_jobs: [RefusedJob { id: "a", date: from }],
+    decisions: [
+      :reversed(Reversal { id: "a" }),
+      :disqualified(Disqualification { id: "b", penalty: "quit", from }),
+      :lifted(Lifting { id: "b", from }),
+    ],
+  }
+}
+
+fn answer_to(source: [u8]) -> Text {
+  text_report(replay(read_case(source))) catch e {
+    match e {
+      json.Error(_) => "not a case"
+      Mistake(mistake) => "{mistake}"
+    }
+  }
+}
 
 fn main() {
-  statement = replay(read_case(io.reader_or_stdin(none).read_all()))
-  Console.print("{statement.ledger.balance} remains until {statement.claim_ends}")
+  statement = replay(case_built_in_code())
+  ledger = statement.ledger
+  Console.print("{ledger.balance} remains until {statement.claim_ends}")
+  Console.print(explain_week(ledger, ledger.weeks[0]))
+  Console.print(explain_standing(ledger, ledger.standings[0]))
+  Console.print(explain_excuse(statement.excused[0]))
+  Console.print(next_steps(statement)[0])
+  if statement.outlook is :payable(plan) and plan.steps[0].action is :collect(amount) {
+    Console.print(dollars(amount))
+  }
+
+  Console.print(answer_to(""))
+  Console.print(answer_to(example.replace("2026-01-17", "2026-01-10")))
+  Console.print(answer_to(example).trim_end())
 }
 END
 
-stet run src/main.stet < "$project/examples/part-time.json" > printed
-diff - printed <<'END'
-9321.00 remains until 2027-01-02
+stet run src/main.stet > printed
+cat - "$project/examples/part-time.txt" > expected <<'END'
+10150.00 remains until 2027-01-02
+Paid in part, after deducting $50.00 for severance of $50.00 and $100.00 for earnings of $100.00.
+"b" (quit, from 2026-01-05) was lifted from week 1.
+"a" was reversed, so the weeks are replayed without it.
+Claim the week ending 2026-01-17 to be paid $400.00, if nothing more is earned in it.
+$400.00
+not a case
+the week ending 2026-01-10 is claimed twice
 END
+diff expected printed
