@@ -1,4 +1,7 @@
 // Puts a statement's outlook into words.
+
+pub module
+
 import ./benefits { Statement }
 import ./ledger { Ledger }
 import ./money { dollars }

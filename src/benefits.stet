@@ -1,8 +1,11 @@
 // The library's entry point: replays a worker's case, and says where the claim stands.
+
+pub module
+
 import json
 import time { Date }
 import ./decisions { Excused, rulings_in }
-import ./history { Case }
+import ./history { Case, Mistake }
 import ./imposed { are_penalties_of, has_sound_decisions }
 import ./ledger { Ledger, penalties_in }
 import ./outlook { Outlook, outlook_for }
@@ -18,10 +21,10 @@ pub data Statement {
 }
 
 // An unknown field is refused, since a misspelled rule would otherwise change the answer unnoticed.
-pub fn read_case(source: [u8]) -> Case { json.decode_strict<Case>(source) }
+pub fn read_case(source: [u8]) -> Case fails json.Error { json.decode_strict<Case>(source) }
 
-// Fails with a `history.Mistake` if the case contradicts itself.
-pub fn replay(case: Case) -> Statement {
+// Fails if the case contradicts itself.
+pub fn replay(case: Case) -> Statement fails Mistake {
   claim succeeds == (has_sound_history(case) and has_sound_decisions(case))
 
   // So all that's proved of a ledger is about this case's award and rules.

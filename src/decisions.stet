@@ -1,4 +1,7 @@
 // Works out which penalties stand, once all the refused jobs and decisions are taken together.
+
+pub module
+
 import time { Date }
 import ./history { Case, Decision, Mistake, RefusedJob }
 import ./imposed {
@@ -18,13 +21,13 @@ pub type Excuse = good_cause | reversed
 pub data Excused { id: Name, excuse: Excuse }
 
 // Both lists are oldest first, with ties in order of id.
-pub data Rulings { penalties: List<Penalty>, excused: List<Excused> }
+internal data Rulings { penalties: List<Penalty>, excused: List<Excused> }
 
 // One refused job or disqualification, with what has been decided about it.
 data Matter { id: Name, rule: Name, from: Date, excuse: Excuse? = none, lifted: Date? = none }
 
 // The earnings have to have been checked, so that they can be added up.
-pub fn rulings_in(case: Case) -> Rulings {
+internal fn rulings_in(case: Case) -> Rulings {
   claim succeeds == has_sound_decisions(case)
   claim if succeeds { are_penalties_of(case, result.penalties) }
 

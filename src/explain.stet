@@ -1,4 +1,7 @@
 // Says in plain words what became of a week, and where a penalty stands.
+
+pub module
+
 import ./decisions { Excused }
 import ./ledger { Ledger, Obstacle, Week }
 import ./money { dollars }

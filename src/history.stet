@@ -1,5 +1,8 @@
 // What an adviser supplies about one worker, and the mistakes for which it's refused. No list here
 // has to be in any order.
+
+pub module
+
 import json { Json }
 import time { Date }
 import ./money { Money }
@@ -82,6 +85,6 @@ pub Mistake is Shown {
 }
 
 // Something that hasn't happened yet is most likely a mistyped date, and would be silently ignored.
-pub fn Case.check_has_happened(self, date: Date) {
+internal fn Case.check_has_happened(self, date: Date) {
   if date > @as_of { fail Mistake.after_as_of(date) }
 }

@@ -1,5 +1,8 @@
 // Writes a statement as JSON, for another program such as a case-management system. The types here
 // are the format, so that the library's own can change without changing it.
+
+pub module
+
 import json { Json }
 import time { Date }
 import ./advice { cautions, next_steps }

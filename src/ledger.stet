@@ -1,5 +1,8 @@
 // Takes a claim forward one week at a time, and records what became of each week. Only this module
 // can change a balance or count a week as served.
+
+pub module
+
 import time { Date }
 import ./money { Money }
 import ./payment { Worksheet, earning_more_never_pays_more }

@@ -1,4 +1,7 @@
 // Exact amounts of money, and the rates that a program's rules apply to them.
+
+pub module
+
 pub type Usd = Decimal(2)
 pub type Money = Usd where it >= 0
 pub type PositiveMoney = Usd where it > 0

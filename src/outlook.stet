@@ -1,5 +1,8 @@
 // Says how payments can resume. It runs the ledger on to the claim's end, with every week claimed,
 // so its advice comes from the same code that decides real weeks.
+
+pub module
+
 import time { Date }
 import ./ledger { Facts, Ledger, Week }
 import ./money { Money }
@@ -39,7 +42,7 @@ type Effort =
   | spread_out         // as much in each week as leaves it counting
   | lump_then_spread   // all that counts in the first week, and the rest spread out
 
-pub fn outlook_for(ledger: Ledger, timeline: Timeline) -> Outlook {
+internal fn outlook_for(ledger: Ledger, timeline: Timeline) -> Outlook {
   // Nobody is told that their claim is over while it has weeks and money left.
   claim (result is :claim_ended) == (ledger.weeks.size >= ledger.rules.benefit_year_weeks)
   claim (result is :award_used_up) == (result is not :claim_ended and ledger.balance == 0)

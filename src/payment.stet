@@ -1,4 +1,7 @@
 // Works out how much of the weekly benefit is left after a week's other income.
+
+pub module
+
 import ./money { Money, Percent, left_after, most_money, percent_of, whole_dollars }
 
 // Whether a week's severance is left out, comes off dollar for dollar, or leaves nothing to pay.
@@ -87,7 +90,7 @@ spec fn Reductions.cents_for_earnings(self, benefit: Money, earnings: Money) -> 
 
 // Returns the most that can be earned in a week that still has something due, or none if any amount
 // can be. The disregards and roundings make a formula easy to get wrong, so this searches for it.
-pub fn Reductions.earnings_limit(self, benefit: Money, severance: Money) -> Money? {
+internal fn Reductions.earnings_limit(self, benefit: Money, severance: Money) -> Money? {
   require @apply(benefit, 0, severance).due > 0
 
   claim if result is some(limit) {

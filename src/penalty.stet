@@ -1,4 +1,7 @@
 // A penalty against one worker, and how far they've come toward ending it.
+
+pub module
+
 import time { Date }
 import ./money { Money, left_after }
 import ./terms { Count, EndsWith, Name }

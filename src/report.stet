@@ -1,4 +1,7 @@
 // Lays out a statement for a person to read.
+
+pub module
+
 import ./advice { cautions, next_steps }
 import ./benefits { Statement }
 import ./explain { explain_excuse, explain_standing, explain_week }

@@ -1,4 +1,7 @@
 // Spreads a severance payment over the weeks that it covers.
+
+pub module
+
 import time { Date }
 import ./money { Money, PositiveMoney, Usd }
 

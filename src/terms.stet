@@ -1,4 +1,7 @@
 // The program's rules and the worker's award, which stay the same for a whole claim.
+
+pub module
+
 import time { Date }
 import ./money { Money, Multiple, PositiveMoney, Usd, most_money }
 import ./payment { Reductions }
