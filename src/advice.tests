@@ -1,6 +1,6 @@
 import ./benefits { replay }
 import ./history { Case, Lifting }
-import ./samples { claimed_through, disqualified, short_of_time, week_ending }
+import ./samples { claimed_through, day, disqualified, short_of_time, week_ending }
 import ./severance { Severance }
 
 fn advice_for(case: Case) -> List<Text> {
@@ -107,4 +107,23 @@ test "a missed week is pointed out only while there's something left to pay for 
 
   case.award.total = 10_000
   expect cautions(replay(case)) == []
+}
+
+test "the day after the claim's end, the worker is told to claim its last week" {
+  var case = Case { ..claimed_through(3), as_of: day("2026-02-01") }
+  case.rules.benefit_year_weeks = 4
+  expect advice_for(case) == [
+    "The week ending 2026-01-31 lacks only a claim. Ask whether it can still be filed.",
+    "Without that, nothing more can be paid on this claim, which has ended. File a new claim.",
+  ]
+}
+
+test "a worker who can only be paid by claiming last week is told to claim it" {
+  var case = Case { ..claimed_through(1), claims: [] }
+  case.rules.benefit_year_weeks = 2
+  expect advice_for(case) == [
+    "The week ending 2026-01-10 lacks only a claim. Ask whether it can still be filed.",
+    "Without that, no week can be paid before this claim ends. File a new claim after 2026-01-17.",
+    "That's so even if each coming week is claimed, whatever new earnings are made.",
+  ]
 }
