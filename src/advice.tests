@@ -1,5 +1,7 @@
 import ./benefits { replay }
-import ./history { Case, Lifting }
+import ./history { Case, Lifting, WeeklyClaim }
+import ./model { model_weeks }
+import ./random_cases { random_case }
 import ./samples { claimed_through, day, disqualified, short_of_time, week_ending }
 import ./severance { Severance }
 
@@ -126,4 +128,29 @@ test "a worker who can only be paid by claiming last week is told to claim it" {
     "Without that, no week can be paid before this claim ends. File a new claim after 2026-01-17.",
     "That's so even if each coming week is claimed, whatever new earnings are made.",
   ]
+}
+
+// Returns the case as it will be at the claim's end, if every week that lacks a claim gets one.
+fn with_every_week_claimed(case: Case) -> Case {
+  var later = case
+  for week in 1..=case.rules.benefit_year_weeks {
+    week_ending = case.award.last_day_of(week) else panic("the year is on the calendar")
+    later.as_of = max(later.as_of, week_ending)
+    if case.claims.any(filed => filed.week_ending == week_ending) { continue }
+    later.claims.push(WeeklyClaim { week_ending })
+  }
+
+  later
+}
+
+test "nobody's first step is a new claim while claiming any weeks, past or coming, would pay more" (
+  seed: u32,
+) {
+  for variation in 0..20 {
+    case = random_case(u64(seed) * 20 + u64(variation))
+    statement = replay(case)
+    if not next_steps(statement)[0].contains("new claim") { continue }
+    expect model_weeks(with_every_week_claimed(case)).sum(week => week.paid)
+      == statement.ledger.total_paid().units
+  }
 }
