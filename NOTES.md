@@ -22,7 +22,8 @@
    decision ends it.
 6. Earning more in a week never raises that week's payment.
 7. If I take the steps that I'm given, I'm paid in the week and the amount that I was told.
-8. I'm told that no week can be paid only if no coming claims or earnings would get one paid.
+8. I'm told that no week can be paid only if no claims, late or coming, or new earnings would get one
+   paid.
 
 ## Other rules that a user would notice
 - Waiting and penalty weeks don't use up any of the award, and a penalty doesn't reduce it.
@@ -45,3 +46,5 @@
 - If a week of new earnings also serves a penalty, the plan has a step to claim it too.
 - A plan's earnings limit is the lowest of any week that it says to claim.
 - There's no filing deadline. Weeks that lack only a claim are pointed out, and left out of the plan.
+  If there's no plan, asking to file them is the first step. The outlook is still `out_of_time` or
+  `claim_ended`, since it's only about the coming weeks.

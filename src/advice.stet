@@ -10,11 +10,22 @@ import ./outlook { Plan, Step }
 // Returns at least one step. The first is the one to take now.
 pub fn next_steps(statement: Statement) -> List<Text> {
   ends = statement.claim_ends
+
+  // The outlook is only about the coming weeks, and a missed one may still bring a payment.
+  missed = missed_week_advice(statement.ledger)
   match statement.outlook {
     :payable(plan) => plan.steps.map(step => describe_step(step))
-    :claim_ended => ["This claim has ended, so nothing more can be paid on it. File a new claim."]
     :award_used_up => [
       "The award is used up. Ask about an extension, or file a new claim after {ends}.",
+    ]
+    :claim_ended if missed is some(ask) => [
+      ask,
+      "Without that, nothing more can be paid on this claim, which has ended. File a new claim.",
+    ]
+    :claim_ended => ["This claim has ended, so nothing more can be paid on it. File a new claim."]
+    :out_of_time if missed is some(ask) => [
+      ask,
+      "Without that, no week can be paid before this claim ends. File a new claim after {ends}.",
     ]
     :out_of_time => ["No week can be paid before this claim ends. File a new claim after {ends}."]
   }
@@ -40,13 +51,11 @@ fn describe_step(step: Step) -> Text {
 
 // Returns what the steps depend on, and anything else that the worker should know.
 pub fn cautions(statement: Statement) -> List<Text> {
-  outlook_cautions(statement) + missed_week_caution(statement.ledger)
-}
-
-fn outlook_cautions(statement: Statement) -> List<Text> {
   match statement.outlook {
     :payable(plan) => plan_cautions(statement, plan)
-    :out_of_time => ["That's so even if each week is claimed, whatever new earnings are made."]
+    :out_of_time => [
+      "That's so even if each coming week is claimed, whatever new earnings are made.",
+    ]
     :claim_ended | :award_used_up => []
   }
 }
@@ -78,6 +87,7 @@ fn plan_cautions(statement: Statement, plan: Plan) -> List<Text> {
     )
   }
 
+  if missed_week_advice(statement.ledger) is some(ask) { lines.push(ask) }
   lines
 }
 
@@ -91,15 +101,13 @@ fn is_claimed_over_the_limit(plan: Plan, earning: Step) -> Bool {
 }
 
 // A week is claimed after it ends, so the latest one may well be open still.
-fn missed_week_caution(ledger: Ledger) -> List<Text> {
+fn missed_week_advice(ledger: Ledger) -> Text? {
+  if ledger.balance == 0 { return none }
   missed = ledger.missed_weeks()
-  latest = missed.last() else return []
-  if ledger.balance == 0 { return [] }
+  latest = try missed.last()
   if missed.size == 1 {
-    return ["The week ending {latest} lacks only a claim. Ask whether it can still be filed."]
+    return "The week ending {latest} lacks only a claim. Ask whether it can still be filed."
   }
 
-  [
-    "{missed.size} weeks lack only a claim, the latest ending {latest}. Ask whether they can still be filed.",
-  ]
+  "{missed.size} weeks lack only a claim, the latest ending {latest}. Ask whether they can still be filed."
 }

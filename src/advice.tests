@@ -94,10 +94,14 @@ test "a worker who can't be paid again is told when to file a new claim" {
     == ["The award is used up. Ask about an extension, or file a new claim after 2027-01-02."]
   expect advice_for(claimed_through(53))
     == ["This claim has ended, so nothing more can be paid on it. File a new claim."]
-  expect advice_for(Case { ..claimed_through(51), claims: [] }) == [
+  expect advice_for(Case { ..claimed_through(51), decisions: [disqualified("a", "quit", 1)] }) == [
     "No week can be paid before this claim ends. File a new claim after 2027-01-02.",
-    "That's so even if each week is claimed, whatever new earnings are made.",
+    "That's so even if each coming week is claimed, whatever new earnings are made.",
+  ]
+  expect advice_for(Case { ..claimed_through(51), claims: [] }) == [
     "51 weeks lack only a claim, the latest ending 2026-12-26. Ask whether they can still be filed.",
+    "Without that, no week can be paid before this claim ends. File a new claim after 2027-01-02.",
+    "That's so even if each coming week is claimed, whatever new earnings are made.",
   ]
 }
 
@@ -108,7 +112,8 @@ test "a missed week is pointed out only while there's something left to pay for 
     == "The week ending 2026-02-07 lacks only a claim. Ask whether it can still be filed."
 
   case.award.total = 10_000
-  expect cautions(replay(case)) == []
+  expect advice_for(case)
+    == ["The award is used up. Ask about an extension, or file a new claim after 2027-01-02."]
 }
 
 test "the day after the claim's end, the worker is told to claim its last week" {
