@@ -1,5 +1,5 @@
 import ./benefits { replay }
-import ./history { Case, Lifting, WeeklyClaim }
+import ./history { Case, Earning, Lifting, WeeklyClaim }
 import ./model { model_weeks }
 import ./random_cases { random_case }
 import ./samples { claimed_through, day, disqualified, short_of_time, week_ending }
@@ -80,6 +80,22 @@ test "a worker who has to spread earnings is told to keep to each week's amount"
     "These dates suppose that each amount is earned in its own week. Earning it sooner or later may lose the payment.",
     "A claimed week counts only if the worker is available for work, and earns at most $249.99 in it, or just what a step asks for.",
     "On this plan, $400.00 of the remaining $2,000.00 can be paid before the claim ends.",
+  ]
+}
+
+test "a later week's severance doesn't rule out this week, whatever has been earned in it" {
+  case = Case {
+    ..claimed_through(0),
+    as_of: day("2026-01-06"),
+    earnings: [Earning { date: day("2026-01-05"), amount: 300 }],
+    severance: [Severance { from: week_ending(2), total: 350 }],
+  }
+
+  expect advice_for(case) == [
+    "Claim the week ending 2026-01-10, unpaid, to serve the waiting period.",
+    "Claim the week ending 2026-01-17 to be paid $50.00, if nothing more is earned in it.",
+    usual_caution,
+    "Because of severance, the limit on earnings is $99.99 for the week ending 2026-01-17.",
   ]
 }
 
