@@ -213,6 +213,21 @@ fn expect_plan_comes_true(case: Case, plan: Plan) {
   }
 }
 
+fn limit_in(plan: Plan, _week_ending: Date) -> Money? { plan.earnings_limit }
+
+// A limit that's too high loses the worker a week, and one that's too low loses them work.
+fn expect_limits_are_exact(case: Case, plan: Plan) {
+  without_earnings = Case { ..case, earnings: [] }
+  for step in plan.steps {
+    if step.action is :earn(_) | :wait_for_lifting | :wait_for_severance { continue }
+    for week in case.award.week_of(step.from)..=case.award.week_of(step.through) {
+      date = end_of(case, week)
+      room = room_to_earn(without_earnings, date, plenty)
+      expect (limit_in(plan, date) else plenty) == room
+    }
+  }
+}
+
 fn expect_earning_the_limit_is_safe(case: Case, plan: Plan) {
   var later = after_following(case, plan)
   limit = plan.earnings_limit else 1_000_000
@@ -232,6 +247,7 @@ fn expect_earning_the_limit_is_safe(case: Case, plan: Plan) {
 fn expect_outlook_holds(case: Case) {
   if replay(case).outlook is :payable(plan) {
     expect_plan_comes_true(case, plan)
+    expect_limits_are_exact(case, plan)
     expect_earning_the_limit_is_safe(case, plan)
   } else {
     expect_no_earnings_help(case)
