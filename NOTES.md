@@ -44,7 +44,8 @@
   gives no payment, it tries working off every penalty that earnings can end: first all at once, and
   then spread over weeks that are served too. So it isn't always the soonest way to a payment.
 - If a week of new earnings also serves a penalty, the plan has a step to claim it too.
-- A plan's earnings limit is the lowest of any week that it says to claim.
+- A plan gives the limit on earnings for a week without severance, and the lower one for each week
+  that it says to claim in which severance leaves less room.
 - There's no filing deadline. Weeks that lack only a claim are pointed out, and left out of the plan.
   If there's no plan, asking to file them is the first step. The outlook is still `out_of_time` or
   `claim_ended`, since it's only about the coming weeks.

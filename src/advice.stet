@@ -2,6 +2,7 @@
 
 pub module
 
+import time { Date }
 import ./benefits { Statement }
 import ./ledger { Ledger }
 import ./money { dollars }
@@ -31,13 +32,12 @@ pub fn next_steps(statement: Statement) -> List<Text> {
   }
 }
 
-fn describe_step(step: Step) -> Text {
-  weeks = if step.weeks == 1 {
-    "the week ending {step.from}"
-  } else {
-    "the {step.weeks} weeks ending {step.from} to {step.through}"
-  }
+fn describe_weeks(count: Int, from: Date, through: Date) -> Text {
+  if count == 1 { "the week ending {from}" } else { "the {count} weeks ending {from} to {through}" }
+}
 
+fn describe_step(step: Step) -> Text {
+  weeks = describe_weeks(step.weeks, step.from, step.through)
   match step.action {
     :earn(amount) => "Earn {dollars(amount)} more in new work, from {weeks} on."
     :wait_for_lifting => "Wait out the disqualification, which still covers {weeks}."
@@ -73,12 +73,15 @@ fn plan_cautions(statement: Statement, plan: Plan) -> List<Text> {
     )
   }
 
-  var limit = plan.earnings_limit.map(most => ", and earns at most {dollars(most)} in it") else ""
-  if earning_steps.any(step => is_claimed_over_the_limit(plan, step)) {
-    limit.add(", or just what a step asks for")
-  }
-
+  limit = plan.usual_limit.map(most => ", and earns at most {dollars(most)} in it") else ""
   lines.push("A claimed week counts only if the worker is available for work{limit}.")
+  for run in plan.lower_limits {
+    weeks = describe_weeks(run.weeks, run.from, run.through)
+    each_week = if run.weeks == 1 { "" } else { "each of " }
+    lines.push(
+      "Because of severance, the limit on earnings is {dollars(run.most)} for {each_week}{weeks}."
+    )
+  }
 
   balance = statement.ledger.balance
   if plan.collectable < balance {
@@ -89,15 +92,6 @@ fn plan_cautions(statement: Statement, plan: Plan) -> List<Text> {
 
   if missed_week_advice(statement.ledger) is some(ask) { lines.push(ask) }
   lines
-}
-
-// The limit is the lowest of any week's, so a week with less severance may be asked to bear more.
-fn is_claimed_over_the_limit(plan: Plan, earning: Step) -> Bool {
-  is_over = earning.action is :earn(amount) and plan.earnings_limit is some(most) and amount > most
-  is_over
-    and plan.steps.any(
-      step => step.action is :serve_penalty(_) and step.from <= earning.from <= step.through
-    )
 }
 
 // A week is claimed after it ends, so the latest one may well be open still.

@@ -78,7 +78,8 @@ test "a worker who has to spread earnings is told to keep to each week's amount"
     `Claim the week ending 2026-01-24, unpaid, to serve the penalty "a".`,
     "Claim the week ending 2026-01-31 to be paid $400.00, if nothing more is earned in it.",
     "These dates suppose that each amount is earned in its own week. Earning it sooner or later may lose the payment.",
-    "A claimed week counts only if the worker is available for work, and earns at most $249.99 in it, or just what a step asks for.",
+    "A claimed week counts only if the worker is available for work, and earns at most $399.99 in it.",
+    "Because of severance, the limit on earnings is $249.99 for the week ending 2026-01-24.",
     "On this plan, $400.00 of the remaining $2,000.00 can be paid before the claim ends.",
   ]
 }
@@ -96,6 +97,23 @@ test "a later week's severance doesn't rule out this week, whatever has been ear
     "Claim the week ending 2026-01-17 to be paid $50.00, if nothing more is earned in it.",
     usual_caution,
     "Because of severance, the limit on earnings is $99.99 for the week ending 2026-01-17.",
+  ]
+}
+
+test "weeks in a row with the same lower limit share a caution" {
+  case = Case {
+    ..claimed_through(1),
+    severance: [
+      Severance { from: week_ending(2), total: 500, per_week: 100 },
+      Severance { from: week_ending(4), total: 900 },
+    ],
+    decisions: [disqualified("a", "misconduct", 1), disqualified("b", "misconduct", 1)],
+  }
+
+  expect cautions(replay(case)) == [
+    usual_caution,
+    "Because of severance, the limit on earnings is $349.99 for each of the 2 weeks ending 2026-01-17 to 2026-01-24.",
+    "Because of severance, the limit on earnings is $349.99 for each of the 2 weeks ending 2026-02-07 to 2026-02-14.",
   ]
 }
 

@@ -15,13 +15,15 @@ pub type Outlook = payable(Plan) | out_of_time | award_used_up | claim_ended
 // A plan supposes that nothing more is earned than it asks for. Up to the next payment it needs
 // only the claims that its steps ask for, and after that it supposes that each week is claimed.
 pub data Plan {
-  steps: List<Step>,       // in order, and ending with the next payment
-  earnings_limit: Money?,  // a week to be served or paid still counts with this much earned in it
-  collectable: Money,      // all that's paid from now until the claim ends
+  steps: List<Step>,               // in order, and ending with the next payment
+  usual_limit: Money?,             // the most that can be earned in a week to be served or paid
+  lower_limits: List<LowerLimit>,  // for those of its weeks in which severance leaves less room
+  collectable: Money,              // all that's paid from now until the claim ends
 }
 
-// One action for a run of weeks. The dates are the ends of its first and last weeks.
+// Each of these is for a run of weeks. The dates are the ends of its first and last weeks.
 pub data Step { action: Action, weeks: Int, from: Date, through: Date }
+pub data LowerLimit { most: Money, weeks: Int, from: Date, through: Date }
 
 pub type Action =
   | earn(Money)
@@ -94,9 +96,11 @@ fn plan_with(ledger: Ledger, timeline: Timeline, effort: Effort) -> Plan? {
     if action_in(future, week) is some(action) { add_step(edit steps, action, week) }
   }
 
+  usual_limit = ledger.rules.reductions.earnings_limit(ledger.award.weekly_benefit, 0)
   Plan {
     steps,
-    earnings_limit: lowest_earnings_limit(ledger, planned),
+    usual_limit,
+    lower_limits: limits_below(usual_limit, ledger, planned),
     collectable: ledger.balance - future.balance,
   }
 }
@@ -207,9 +211,22 @@ fn add_step(edit steps: List<Step>, take action: Action, week: Week) {
   }
 }
 
-// The week with the most severance has the least room for earnings.
-fn lowest_earnings_limit(ledger: Ledger, planned: [Week]) -> Money? {
-  counted = planned.filter(week => week.outcome is not :unpayable(_))
-  severance = counted.map(week => week.facts.severance).max() else panic("a plan has a paid week")
-  ledger.rules.reductions.earnings_limit(ledger.award.weekly_benefit, severance)
+fn limits_below(usual_limit: Money?, ledger: Ledger, planned: [Week]) -> List<LowerLimit> {
+  var limits = List<LowerLimit>()
+  for week in planned {
+    if week.outcome is :unpayable(_) or week.worksheet.for_severance == 0 { continue }
+    most = ledger.rules.reductions.earnings_limit(ledger.award.weekly_benefit, week.facts.severance)
+      else continue
+    if most == usual_limit { continue }
+
+    ending = week.facts.ending
+    if edit limits.last() is some(run) and run.most == most and run.through.plus_days(7) == ending {
+      run.weeks += 1
+      run.through = ending
+    } else {
+      limits.push(LowerLimit { most, weeks: 1, from: ending, through: ending })
+    }
+  }
+
+  limits
 }

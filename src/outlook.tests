@@ -17,8 +17,12 @@ fn step(action: Action, first: Int, last: Int) -> Step {
 }
 
 test "with nothing in the way, the next week is paid" {
-  expect plan_of(claimed_through(2))
-    == Plan { steps: [step(:collect(400), 3, 3)], earnings_limit: 449.99, collectable: 10_000 }
+  expect plan_of(claimed_through(2)) == Plan {
+    steps: [step(:collect(400), 3, 3)],
+    usual_limit: 449.99,
+    lower_limits: [],
+    collectable: 10_000,
+  }
 }
 
 test "the claim's end can leave part of the balance out of reach" {
@@ -39,7 +43,9 @@ test "severance is waited out, then penalties are served, and then the waiting w
     step(:serve_waiting, 6, 6),
     step(:collect(400), 7, 7),
   ]
-  expect plan.earnings_limit == 299.99
+  expect plan.usual_limit == 449.99
+  expect plan.lower_limits
+    == [LowerLimit { most: 299.99, weeks: 1, from: week_ending(4), through: week_ending(4) }]
 }
 
 test "what was earned in the unfinished week comes off the earnings still to make" {
@@ -213,7 +219,10 @@ fn expect_plan_comes_true(case: Case, plan: Plan) {
   }
 }
 
-fn limit_in(plan: Plan, _week_ending: Date) -> Money? { plan.earnings_limit }
+fn limit_in(plan: Plan, week_ending: Date) -> Money? {
+  plan.lower_limits.first_where(run => run.from <= week_ending <= run.through)?.most
+    else plan.usual_limit
+}
 
 // A limit that's too high loses the worker a week, and one that's too low loses them work.
 fn expect_limits_are_exact(case: Case, plan: Plan) {
@@ -230,11 +239,11 @@ fn expect_limits_are_exact(case: Case, plan: Plan) {
 
 fn expect_earning_the_limit_is_safe(case: Case, plan: Plan) {
   var later = after_following(case, plan)
-  limit = plan.earnings_limit else 1_000_000
   for step in plan.steps {
     if step.action is :earn(_) | :wait_for_lifting | :wait_for_severance { continue }
     for week in case.award.week_of(step.from)..=case.award.week_of(step.through) {
       in_week = later.earnings.filter(earning => case.award.week_of(earning.date) == week)
+      limit = limit_in(plan, end_of(case, week)) else 1_000_000
       amount = left_after(limit, in_week.sum(earning => Usd(earning.amount)))
       later.earnings.push(Earning { date: end_of(case, week), amount })
     }
