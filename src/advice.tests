@@ -29,6 +29,13 @@ test "a worker who has to requalify is told how much to earn, and what the claim
   ]
 }
 
+test "a worker with no week to spare is told that slow earnings may lose the payment" {
+  var case = Case { ..claimed_through(2), decisions: [disqualified("a", "quit", 2)] }
+  case.rules.benefit_year_weeks = 4
+  expect cautions(replay(case))[0]
+    == "These dates suppose that it's all earned in that week. Taking longer moves them back, and may lose the payment."
+}
+
 test "a worker who has to wait is told for what, and how long" {
   case = Case {
     ..claimed_through(1),
