@@ -1,7 +1,7 @@
 import ./benefits { replay }
 import ./history { Case, Earning, Lifting, WeeklyClaim }
 import ./model { model_weeks }
-import ./random_cases { random_case }
+import ./random_cases { penalized_case, random_case }
 import ./samples { claimed_through, day, disqualified, short_of_time, week_ending }
 import ./severance { Severance }
 
@@ -198,5 +198,26 @@ test "nobody's first step is a new claim while claiming any weeks, past or comin
     if not next_steps(statement)[0].contains("new claim") { continue }
     expect model_weeks(with_every_week_claimed(case)).sum(week => week.paid)
       == statement.ledger.total_paid().units
+  }
+}
+
+test "a worker who'd get nothing by making the plan's earnings a week late has been warned" (
+  seed: u32,
+) {
+  for variation in 0..20 {
+    var case = penalized_case(u64(seed) * 20 + u64(variation))
+    case.rules.benefit_year_weeks = 2 + variation % 5
+    statement = replay(case)
+    :payable(plan) = statement.outlook else continue
+
+    var later = with_every_week_claimed(case)
+    for step in plan.steps {
+      :earn(amount) = step.action else continue
+      date = step.from.plus_days(7) else panic("a paid week comes after it")
+      later.earnings.push(Earning { date, amount })
+    }
+
+    if model_weeks(later).any(week => week.paid > 0) { continue }
+    expect cautions(statement).any(line => line.contains("lose the payment"))
   }
 }
