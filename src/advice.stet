@@ -65,7 +65,7 @@ fn plan_cautions(statement: Statement, plan: Plan) -> List<Text> {
   earning_steps = plan.steps.filter(step => step.action is :earn(_))
   if earning_steps.size == 1 {
     lines.push(
-      "These dates suppose that it's all earned in that week. If it takes longer, they move back."
+      "These dates suppose that it's all earned in that week. Taking longer moves them back, and may lose the payment."
     )
   } else if earning_steps.size > 1 {
     lines.push(

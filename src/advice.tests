@@ -23,7 +23,7 @@ test "a worker who has to requalify is told how much to earn, and what the claim
   expect advice_for(case) == [
     "Earn $2,000.00 more in new work, from the week ending 2026-12-12 on.",
     "Claim the week ending 2026-12-19 to be paid $400.00, if nothing more is earned in it.",
-    "These dates suppose that it's all earned in that week. If it takes longer, they move back.",
+    "These dates suppose that it's all earned in that week. Taking longer moves them back, and may lose the payment.",
     usual_caution,
     "On this plan, $1,200.00 of the remaining $10,000.00 can be paid before the claim ends.",
   ]
@@ -57,7 +57,7 @@ test "a worker who has to earn in a week that's served is told to claim it too" 
     "Earn $100.00 more in new work, from the week ending 2026-01-17 on.",
     `Claim the 2 weeks ending 2026-01-17 to 2026-01-24, unpaid, to serve the penalty "a".`,
     "Claim the week ending 2026-01-31 to be paid $400.00, if nothing more is earned in it.",
-    "These dates suppose that it's all earned in that week. If it takes longer, they move back.",
+    "These dates suppose that it's all earned in that week. Taking longer moves them back, and may lose the payment.",
     "A claimed week counts only if the worker is available for work, and earns at most $399.99 in it.",
     "On this plan, $800.00 of the remaining $2,000.00 can be paid before the claim ends.",
   ]
