@@ -82,6 +82,14 @@ test "a disqualification that will be lifted is waited out" {
   expect plan_of(case).steps == [step(:wait_for_lifting, 3, 5), step(:collect(400), 6, 6)]
 }
 
+test "a disqualification that won't be lifted in time isn't waited out, even in its first week" {
+  case = Case { ..claimed_through(2), as_of: day("2026-01-18") }
+  quit = Disqualification { id: "a", penalty: "quit", from: case.as_of }
+  lifting = Lifting { id: "a", from: week_ending(80) }
+  expect plan_of(Case { ..case, decisions: [:disqualified(quit), :lifted(lifting)] }).steps
+    == [step(:earn(2000), 4, 4), step(:collect(400), 5, 5)]
+}
+
 fn refused_in(week: Int) -> Case {
   refusal = RefusedJob { id: "a", date: week_ending(week) }
   Case { ..claimed_through(2), as_of: week_ending(week), refused_jobs: [refusal] }
