@@ -227,6 +227,17 @@ fn expect_plan_comes_true(case: Case, plan: Plan) {
   }
 }
 
+// A worker is only told to wait for a lifting that comes after the wait, and in time to matter.
+fn expect_awaited_liftings_come(case: Case, plan: Plan) {
+  promised = plan.steps[plan.steps.size - 1].through
+  for step in plan.steps {
+    if step.action is not :wait_for_lifting { continue }
+    expect case.decisions.any(
+      decision => decision is :lifted(lifting) and step.through < lifting.from <= promised
+    )
+  }
+}
+
 fn limit_in(plan: Plan, week_ending: Date) -> Money? {
   plan.lower_limits.first_where(run => run.from <= week_ending <= run.through)?.most
     else plan.usual_limit
@@ -264,6 +275,7 @@ fn expect_earning_the_limit_is_safe(case: Case, plan: Plan) {
 fn expect_outlook_holds(case: Case) {
   if replay(case).outlook is :payable(plan) {
     expect_plan_comes_true(case, plan)
+    expect_awaited_liftings_come(case, plan)
     expect_limits_are_exact(case, plan)
     expect_earning_the_limit_is_safe(case, plan)
   } else {
