@@ -78,6 +78,7 @@ fn plan_with(ledger: Ledger, timeline: Timeline, effort: Effort) -> Plan? {
   coming = future.weeks[ledger.weeks.size..]
   first_paid = try coming.find_where(week => week.outcome is :paid)
   planned = coming[..first_paid + 1]
+  paid_in = coming[first_paid].number
 
   var steps = List<Step>()
   for at, week in planned {
@@ -93,7 +94,7 @@ fn plan_with(ledger: Ledger, timeline: Timeline, effort: Effort) -> Plan? {
       if week.outcome is :unpayable(_) { continue }
     }
 
-    if action_in(future, week) is some(action) { add_step(edit steps, action, week) }
+    if action_in(future, week, paid_in) is some(action) { add_step(edit steps, action, week) }
   }
 
   usual_limit = ledger.rules.reductions.earnings_limit(ledger.award.weekly_benefit, 0)
@@ -178,12 +179,16 @@ fn earnings_that_fit(ledger: Ledger, known: Facts) -> Money {
 }
 
 // Returns none for the current week if it's already lost, to its earnings or to a new penalty.
-fn action_in(future: Ledger, week: Week) -> Action? {
+fn action_in(future: Ledger, week: Week, paid_in: Int) -> Action? {
   match week.outcome {
     :paid => :collect(week.paid)
     :waiting_week => :serve_waiting
     :penalty_week(position) => :serve_penalty(future.standings[position].penalty.id)
-    :unpayable(:disqualified) => if awaits_lifting(week) { :wait_for_lifting } else { none }
+    :unpayable(:disqualified) => if awaits_lifting(week, paid_in) {
+      :wait_for_lifting
+    } else {
+      none
+    }
     :unpayable(:other_income) => if week.worksheet.for_earnings == 0 {
       :wait_for_severance
     } else {
@@ -194,9 +199,10 @@ fn action_in(future: Ledger, week: Week) -> Action? {
   }
 }
 
-fn awaits_lifting(week: Week) -> Bool {
+// A lifting that comes after the week of the payment isn't what ends its penalty.
+fn awaits_lifting(week: Week, paid_in: Int) -> Bool {
   week.standings.any(
-    standing => standing.disqualifies(week.number) and standing.penalty.lifted_in_week is not none
+    standing => standing.disqualifies(week.number) and standing.penalty.is_lifted_by(paid_in)
   )
 }
 
