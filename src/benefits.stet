@@ -67,6 +67,23 @@ pub fn replay(case: Case) -> Statement fails Mistake {
     }
   }
 
+  // The outlook is this ledger's, so it neither ends the claim early nor promises more than is
+  // left.
+  claim if succeeds {
+    (result.outlook is :claim_ended) == (case.as_of >= result.claim_ends)
+  }
+
+  claim if succeeds {
+    (result.outlook is :award_used_up)
+      == (case.as_of < result.claim_ends and result.ledger.balance == 0)
+  }
+
+  claim if succeeds {
+    if result.outlook is :payable(plan) {
+      plan.collectable <= result.ledger.balance and plan.ends_with_a_payment(result.ledger)
+    }
+  }
+
   timeline = Timeline(case)
   rulings = rulings_in(case)
   var ledger = Ledger(case.rules, case.award, rulings.penalties)

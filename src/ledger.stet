@@ -113,24 +113,14 @@ spec fn follows_the_rules(ledger: Ledger, before: [Week], week: Week) -> Bool {
     applies_after(before, position, standing.penalty)
   }
 
-  is_disqualified = any position, standing in ledger.standings {
-    applies_after(before, position, standing.penalty)
-      and standing.penalty.ends_with is :both
-      and new_cents_earned(before, standing.penalty) < standing.penalty.earnings.units
-  }
-
-  is_otherwise_payable = before.size < ledger.rules.benefit_year_weeks
-    and left > 0
-    and week.facts.filing is :claimed
-    and week.worksheet.due > 0
-    and not is_disqualified
+  is_otherwise_payable = week.facts.filing is :claimed and counts_if_claimed(ledger, before, week)
   has_waited = waiting_weeks_served(before) == ledger.rules.waiting_weeks
 
   first_obstacle: Obstacle = if before.size >= ledger.rules.benefit_year_weeks {
     :claim_ended
   } else if left == 0 {
     :award_used_up
-  } else if is_disqualified {
+  } else if is_disqualified_after(ledger, before) {
     :disqualified
   } else if week.worksheet.due == 0 {
     :other_income
@@ -157,6 +147,22 @@ spec fn follows_the_rules(ledger: Ledger, before: [Week], week: Week) -> Bool {
     and week.paid.units
       == (if week.outcome is :paid { min(week.worksheet.due.units, left) } else { 0 })
     and week.balance.units == left - week.paid.units
+}
+
+// Whether a week would be served or paid, if the worker claimed it and was available for work.
+spec fn counts_if_claimed(ledger: Ledger, before: [Week], week: Week) -> Bool {
+  before.size < ledger.rules.benefit_year_weeks
+    and cents_paid(before) < ledger.award.total.units
+    and week.worksheet.due > 0
+    and not is_disqualified_after(ledger, before)
+}
+
+spec fn is_disqualified_after(ledger: Ledger, before: [Week]) -> Bool {
+  any position, standing in ledger.standings {
+    applies_after(before, position, standing.penalty)
+      and standing.penalty.ends_with is :both
+      and new_cents_earned(before, standing.penalty) < standing.penalty.earnings.units
+  }
 }
 
 // Whether a penalty applies to the week that comes after these.
@@ -214,6 +220,15 @@ pub fn Ledger.weeks_remaining(self) -> (Count, Money) {
 
 // Returns the end of each week that lacked nothing but a claim.
 pub fn Ledger.missed_weeks(self) -> List<Date> {
+  // No such week is overlooked, and nobody is sent to claim any other.
+  claim every ending: Date {
+    result.has(ending) == any at, week in @weeks {
+      week.facts.ending == ending
+        and week.facts.filing is :unclaimed
+        and counts_if_claimed(self, @weeks[..at], week)
+    }
+  }
+
   @weeks.filter(week => week.outcome == :unpayable(:unclaimed)).map(week => week.facts.ending)
 }
 

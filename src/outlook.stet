@@ -64,7 +64,7 @@ internal fn outlook_for(ledger: Ledger, timeline: Timeline) -> Outlook {
   :out_of_time
 }
 
-spec fn Plan.ends_with_a_payment(self, ledger: Ledger) -> Bool {
+pub spec fn Plan.ends_with_a_payment(self, ledger: Ledger) -> Bool {
   @steps.last() is some(step)
     and step.action is :collect(amount)
     and 0 < amount <= min(ledger.award.weekly_benefit, ledger.balance)
