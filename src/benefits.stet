@@ -4,7 +4,7 @@ pub module
 
 import json
 import time { Date }
-import ./decisions { Excused, rulings_in }
+import ./decisions { Excused, are_all_excused, rulings_in }
 import ./history { Case, Mistake }
 import ./imposed { are_penalties_of, has_sound_decisions }
 import ./ledger { Ledger, penalties_in }
@@ -50,6 +50,8 @@ pub fn replay(case: Case) -> Statement fails Mistake {
   claim if succeeds {
     every excused in result.excused { excused.is_right_for(case) }
   }
+
+  claim if succeeds { are_all_excused(case, result.excused) }
 
   claim if succeeds {
     result.as_of == case.as_of

@@ -36,6 +36,9 @@ internal fn rulings_in(case: Case) -> Rulings {
     every excused in result.excused { excused.is_right_for(case) }
   }
 
+  // No refused job or disqualification goes unmentioned.
+  claim if succeeds { are_all_excused(case, result.excused) }
+
   matters = matters_in_order(case)
   var rulings = Rulings { penalties: [], excused: [] }
   for at, matter in matters {
@@ -46,6 +49,12 @@ internal fn rulings_in(case: Case) -> Rulings {
     invariant every done in matters[..at] {
       if done.excuse is none {
         any penalty in rulings.penalties { penalty.id == done.id }
+      }
+    }
+
+    invariant every done in matters[..at] {
+      if done.excuse is not none {
+        any excused in rulings.excused { excused.id == done.id }
       }
     }
 
@@ -74,7 +83,7 @@ fn matters_in_order(case: Case) -> List<Matter> {
 
   claim if succeeds {
     every id: Name {
-      if is_penalized(case, id) {
+      if is_known(case, id) {
         any matter in result { matter.id == id }
       }
     }
@@ -242,6 +251,15 @@ pub spec fn Excused.is_right_for(self, case: Case) -> Bool {
   not is_penalized(case, @id) and match @excuse {
     :reversed => is_reversed(case.decisions, @id)
     :good_cause => any job in case.refused_jobs { job.id == @id and job.good_cause }
+  }
+}
+
+// Whether each refused job or disqualification that has no penalty is in this list.
+pub spec fn are_all_excused(case: Case, list: [Excused]) -> Bool {
+  every id: Name {
+    if is_known(case, id) and not is_penalized(case, id) {
+      any excused in list { excused.id == id }
+    }
   }
 }
 
