@@ -1,9 +1,18 @@
 # Notes
 
 ## Open questions about the spec
+- **Which way to a payment should a plan give?** Here it avoids asking for earnings, whatever the wait
+  costs. A worker who needs $20 more, and whose penalty will be lifted in 46 weeks, is told to wait,
+  and so gets $1,200 of $10,400. Only the list of penalties shows the $20. When waiting won't do, it
+  works off every penalty, so it can ask for $4,000 where $100 and one served week would do. It could
+  instead give the soonest payment, the least earnings, or a choice.
+- **What are the "weeks remaining"?** Here they're the balance divided by the weekly benefit, before
+  any rounding down, and even if the claim has ended. They could be only those that can still be paid.
 - **Does a penalty that ends "through time" run on the calendar?** The spec says that a penalty week
   has to be otherwise payable, so a penalty of six weeks takes six such weeks, however long that is.
   A disqualification that ends on a fixed date is entered with a `lifted` decision for that date.
+  Its rule still has to ask for weeks or earnings, and the report speaks of those as owed. There
+  could be a rule that ends only by date.
 - **Can one week serve two things?** Here it can't, since a week that one penalty takes wasn't
   payable for the other. Penalties are served oldest first, and waiting weeks after them. No week
   serves anything while a penalty still requires earnings.
@@ -33,7 +42,10 @@
 - Penalties, earnings and severance may be dated before the award starts. Claims may not.
 - Only severance and a lifting may be dated after `as_of`.
 - A case is refused if a week is claimed twice, a claim's date doesn't end a week, an id is refused,
-  disqualified or lifted twice, or a decision names an id or a penalty rule that doesn't exist.
+  disqualified or lifted twice, or a decision names an id or a penalty rule that doesn't exist. So is
+  one that lifts a penalty from before it began, or needs the rule `refused_job` and doesn't have it.
+- Ids match only if they're spelled exactly alike. A disqualification "Shop" is a second penalty
+  beside the refused job "shop".
 - A reversal wins over every other decision with its id. If it's overturned, take it out of the case.
 - Entries in the week that's unfinished on `as_of` affect the next steps, but not yet the balance or
   what a penalty still needs.
