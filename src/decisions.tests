@@ -39,6 +39,12 @@ test "a decision about a refused job takes its place" {
   expect standing_rules(case) == ["a misconduct 2"]
 }
 
+test "ids that differ by more than capitals and spaces at their ends are two penalties" {
+  (id, other) = each(("shop", "shop 2"), ("my shop", "myshop"), ("a b", "a  b"), ("É", "é"))
+  case = case_with([refusal(id, 1)], [disqualified(other, "quit", 2)])
+  expect standing_rules(case) == ["{id} refused_job 1", "{other} quit 2"]
+}
+
 test "a penalty can be lifted from a date that's still to come" {
   case = case_with([refusal("a", 1)], [lifted("a", 20)])
   expect rulings_in(case).penalties[0].lifted_in_week == 20

@@ -95,3 +95,13 @@ test "a reader that goes away ends the tool with 141" with scenarios {
     expect process.wait_for_exit(1m) == 141
   })
 }
+
+test "a ruling on \"Shop\" isn't a second penalty for the refused job \"shop\"" with scenarios {
+  id = each("Shop", "shop ")
+  with_tool(() => {
+    expect_refusal(
+      penalties.replace("warehouse", "shop").replace("diner", id),
+      "the ids \"shop\" and \"{id}\" differ only in capitals or in spaces at their ends",
+    )
+  })
+}
