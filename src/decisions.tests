@@ -45,6 +45,25 @@ test "ids that differ by more than capitals and spaces at their ends are two pen
   expect standing_rules(case) == ["{id} refused_job 1", "{other} quit 2"]
 }
 
+fn add_entry(edit case: Case, kind: Str, id: Name) {
+  match kind {
+    "refusal" => case.refused_jobs.push(refusal(id, 1))
+    "ruling" => case.decisions.push(disqualified(id, "quit", 1))
+    "reversal" => case.decisions.push(:reversed(Reversal { id }))
+    else => case.decisions.push(lifted(id, 2))
+  }
+}
+
+test "two spellings of one id are refused and both named, whichever entries have them" {
+  id = each("my shop", " My shop")
+  other = each("MY SHOP", "my shop  ", " my Shop ")
+  var case = case_with([refusal("diner", 1)], [])
+  add_entry(edit case, each("refusal", "ruling", "reversal", "lifting"), id)
+  add_entry(edit case, each("refusal", "ruling", "reversal", "lifting"), other)
+  message: Text = "{rulings_in(case).penalties.size} penalties" catch mistake { "{mistake}" }
+  expect message.contains("\"{id}\"") and message.contains("\"{other}\"")
+}
+
 test "a penalty can be lifted from a date that's still to come" {
   case = case_with([refusal("a", 1)], [lifted("a", 20)])
   expect rulings_in(case).penalties[0].lifted_in_week == 20

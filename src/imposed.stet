@@ -99,7 +99,8 @@ pub spec fn is_lifted(decisions: [Decision], id: Name) -> Bool {
 
 // Whether the refused jobs and decisions can be taken together, as NOTES.md asks.
 pub spec fn has_sound_decisions(case: Case) -> Bool {
-  are_sound_refusals(case, case.refused_jobs)
+  has_no_ids_alike(case)
+    and are_sound_refusals(case, case.refused_jobs)
     and are_sound_disqualifications(case, case.decisions)
     and are_sound_appeals(case, case.decisions)
     and (every job in case.refused_jobs {
@@ -112,6 +113,21 @@ pub spec fn has_sound_decisions(case: Case) -> Bool {
         is_usable_rule(case, ruling.penalty)
       }
     }
+}
+
+// Whether no two of a case's ids differ only in capitals, or in spaces at their ends.
+pub spec fn has_no_ids_alike(case: Case) -> Bool {
+  ids = case.refused_jobs.map(job => job.id) + case.decisions.map(decision => match decision {
+    :disqualified(ruling) => ruling.id
+    :reversed(reversal) => reversal.id
+    :lifted(lifting) => lifting.id
+  })
+
+  every id in ids {
+    every other in ids {
+      id == other or id.trim().lower_ascii() != other.trim().lower_ascii()
+    }
+  }
 }
 
 pub spec fn are_sound_refusals(case: Case, jobs: [RefusedJob]) -> Bool {
