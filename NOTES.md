@@ -44,8 +44,8 @@
 - A case is refused if a week is claimed twice, a claim's date doesn't end a week, an id is refused,
   disqualified or lifted twice, or a decision names an id or a penalty rule that doesn't exist. So is
   one that lifts a penalty from before it began, or needs the rule `refused_job` and doesn't have it.
-- Ids match only if they're spelled exactly alike. A disqualification "Shop" is a second penalty
-  beside the refused job "shop".
+- A case is also refused, with both ids named, if two of its ids differ only in capitals (A to Z) or
+  in plain spaces at their ends. Ids that differ in any other way are about different matters.
 - A reversal wins over every other decision with its id. If it's overturned, take it out of the case.
 - Entries in the week that's unfinished on `as_of` affect the next steps, but not yet the balance or
   what a penalty still needs.

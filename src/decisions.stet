@@ -6,8 +6,9 @@ import time { Date }
 import ./history { Case, Decision, Mistake, RefusedJob }
 import ./imposed {
   are_penalties_of, are_sound_appeals, are_sound_disqualifications, are_sound_refusals,
-  has_begun_by, has_sound_decisions, is_known, is_usable_rule, comes_before, has_terms_of_its_rule,
-  is_disqualified, is_imposed, is_lifted, is_penalized, is_raised, is_reversed,
+  has_begun_by, has_no_ids_alike, has_sound_decisions, is_known, is_usable_rule, comes_before,
+  has_terms_of_its_rule, is_disqualified, is_imposed, is_lifted, is_penalized, is_raised,
+  is_reversed,
 }
 import ./penalty { Penalty }
 import ./terms { Name }
@@ -39,6 +40,7 @@ internal fn rulings_in(case: Case) -> Rulings {
   // No refused job or disqualification goes unmentioned.
   claim if succeeds { are_all_excused(case, result.excused) }
 
+  check_spelling_of_ids(case)
   matters = matters_in_order(case)
   var rulings = Rulings { penalties: [], excused: [] }
   for at, matter in matters {
@@ -70,6 +72,21 @@ internal fn rulings_in(case: Case) -> Rulings {
   }
 
   rulings
+}
+
+// Ids match by their exact spelling, so a retyped one would make two penalties of one matter.
+fn check_spelling_of_ids(case: Case) {
+  claim succeeds == has_no_ids_alike(case)
+
+  ids = case.refused_jobs.map(job => job.id) + case.decisions.map(decision => decision.id())
+  var spellings = Map<Text, Name>()
+  for at, id in ids {
+    invariant every seen in ids[..at] { spellings.get(seen.trim().lower_ascii()) == seen }
+    invariant every key, seen in spellings { ids.has(seen) and key == seen.trim().lower_ascii() }
+
+    first = spellings.get_or_insert(id.trim().lower_ascii(), id)
+    if first != id { fail Mistake.ids_alike(first, id) }
+  }
 }
 
 fn matters_in_order(case: Case) -> List<Matter> {

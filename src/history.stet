@@ -35,6 +35,14 @@ pub type Decision = disqualified(Disqualification) | reversed(Reversal) | lifted
 
 pub Decision is Json { tag = :member("type") }
 
+internal fn Decision.id(self) -> Name {
+  match self {
+    :disqualified(ruling) => ruling.id
+    :reversed(reversal) => reversal.id
+    :lifted(lifting) => lifting.id
+  }
+}
+
 // `penalty` names one of the rules' penalties.
 pub data Disqualification { id: Name, penalty: Name, from: Date }
 
@@ -53,6 +61,7 @@ pub type Mistake =
   | claimed_twice(Date)
   | earnings_too_large
   | severance_too_large
+  | ids_alike(Name, Name)
   | refused_twice(Name)
   | disqualified_twice(Name)
   | lifted_twice(Name)
@@ -73,6 +82,8 @@ pub Mistake is Shown {
       :claimed_twice(date) => "the week ending {date} is claimed twice"
       :earnings_too_large => "the earnings are too large to add up"
       :severance_too_large => "the severance payments are too large to add up"
+      :ids_alike(id, other) =>
+        "the ids \"{id}\" and \"{other}\" differ only in capitals or in spaces at their ends"
       :refused_twice(id) => "two refused jobs have the id \"{id}\""
       :disqualified_twice(id) => "two disqualifications have the id \"{id}\""
       :lifted_twice(id) => "\"{id}\" is lifted twice"
