@@ -1,6 +1,8 @@
 import ./benefits { replay }
 import ./history { Case, Earning, Lifting }
-import ./samples { claimed_through, disqualified, week_ending }
+import ./money { Money }
+import ./samples { claimed_through, day, disqualified, three_weeks_in, week_ending }
+import ./severance { Severance }
 import ./terms { PenaltyRule }
 
 fn explanations(case: Case) -> List<Text> {
@@ -78,4 +80,23 @@ test "a penalty that was served before its lifting is simply over" {
   ledger = replay(Case { ..claimed_through(2), decisions }).ledger
   expect explain_standing(ledger, ledger.standings[0])
     == `"a" (misconduct, from 2026-01-10) is over.`
+}
+
+fn earned_in_week_1(amount: Money) -> Case {
+  Case { ..three_weeks_in(), earnings: [Earning { date: day("2026-01-06"), amount }] }
+}
+
+test "a week that's lost to the cutoff names it, and any deduction for severance" {
+  var case = earned_in_week_1(100)
+  case.rules.reductions.earnings_cutoff = 100
+  expect replay(case).ledger.weeks[0].outcome == :unpayable(:other_income)
+  expect explanations(case)[0] == "Not payable: earnings of $100.00 reached the cutoff of $100.00."
+
+  case.severance = [Severance { from: week_ending(1), total: 150 }]
+  expect explanations(case)[0]
+    == "Not payable: earnings of $100.00 reached the cutoff of $100.00, which took what was left after deducting $150.00 for severance of $150.00."
+
+  case.severance[0].total = 900
+  expect explanations(case)[0]
+    == "Not payable: nothing was left after deducting $400.00 for severance of $900.00."
 }

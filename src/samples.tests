@@ -39,6 +39,11 @@ pub fn claimed_through(last_week: Int) -> Case {
   }
 }
 
+// Returns a case with three weeks claimed, and no waiting week.
+pub fn three_weeks_in() -> Case {
+  Case { ..claimed_through(3), rules: Rules { ..usual_rules(), waiting_weeks: 0 } }
+}
+
 pub fn disqualified(id: Name, penalty: Name, week: Int) -> Decision {
   :disqualified(Disqualification { id, penalty, from: week_ending(week) })
 }
