@@ -1,6 +1,7 @@
 import ./benefits { replay }
 import ./history { Case, Earning, Lifting }
-import ./money { Money }
+import ./money { Money, Usd }
+import ./random_cases { random_case }
 import ./samples { claimed_through, day, disqualified, three_weeks_in, week_ending }
 import ./severance { Severance }
 import ./terms { PenaltyRule }
@@ -99,4 +100,37 @@ test "a week that's lost to the cutoff names it, and any deduction for severance
   case.severance[0].total = 900
   expect explanations(case)[0]
     == "Not payable: nothing was left after deducting $400.00 for severance of $900.00."
+}
+
+// Returns the amount that comes just before these words, if the text has them.
+fn amount_before(text: Str, words: Str) -> Usd? {
+  (before, after) = text.cut_text(words)
+  if after is none { return none }
+  digits = before.cut_last('$').1 else panic("an amount comes before them")
+  Usd.units(digits.replace(",", "").replace(".", "").to_int() else panic("that's an amount"))
+}
+
+test "a week's stated deductions fit its income, and explain its loss unless the cutoff is named" (
+  seed: u32,
+) {
+  for variation in 0..20 {
+    case = random_case(u64(seed) * 20 + u64(variation))
+    ledger = replay(case).ledger
+    for week in ledger.weeks {
+      if week.outcome is not (:paid | :unpayable(:other_income)) { continue }
+      text = explain_week(ledger, week)
+      for_earnings = amount_before(text, " for earnings") else 0
+      for_severance = amount_before(text, " for severance") else 0
+      expect for_earnings <= week.facts.earnings and for_severance == week.worksheet.for_severance
+
+      stated = for_earnings + for_severance + (amount_before(text, " to round") else 0)
+      if stated + week.worksheet.due == case.award.weekly_benefit {
+        expect not text.contains("cutoff")
+      } else {
+        expect case.rules.reductions.earnings_cutoff is some(cutoff)
+          and week.facts.earnings >= cutoff
+          and text.contains("reached the cutoff of {dollars(cutoff)}")
+      }
+    }
+  }
 }
