@@ -51,6 +51,8 @@
   what a penalty still needs.
 - A week with several obstacles reports the first of: claim ended, award used up, disqualified, other
   income, and its filing. A fault in its filing is always mentioned too.
+- If the earnings cutoff takes what's left of a week's benefit, the week names it and its amount in
+  place of a deduction for earnings. A deduction for severance is still mentioned.
 - The text report leaves out unclaimed weeks after the claim's end. The JSON has them.
 - A plan asks for earnings only where a penalty can't end without them before the claim does. If that
   gives no payment, it tries working off every penalty that earnings can end: first all at once, and

@@ -5,16 +5,18 @@ pub module
 import ./decisions { Excused }
 import ./ledger { Ledger, Obstacle, Week }
 import ./money { dollars }
+import ./payment { Reductions }
 import ./penalty { Standing }
 
 pub fn explain_week(ledger: Ledger, week: Week) -> Text {
+  rules = ledger.rules.reductions
   var text = match week.outcome {
     :paid => explain_payment(week)
     :waiting_week => "Served as a waiting week, with {left_to_serve(week.waiting_weeks_left)}."
     :penalty_week(position) =>
       "Served as a penalty week for \"{ledger.standings[position].penalty.id}\"."
     :unpayable(obstacle) =>
-      "Not payable: {explain_obstacle(week, obstacle)}{filing_too(week, obstacle)}."
+      "Not payable: {explain_obstacle(rules, week, obstacle)}{filing_too(rules, week, obstacle)}."
   }
 
   for standing in week.standings {
@@ -70,24 +72,34 @@ fn explain_payment(week: Week) -> Text {
   "Paid in full: earnings of {dollars(week.facts.earnings)} were too low to reduce it."
 }
 
-fn explain_obstacle(week: Week, obstacle: Obstacle) -> Text {
+fn explain_obstacle(rules: Reductions, week: Week, obstacle: Obstacle) -> Text {
   match obstacle {
     :claim_ended => "the claim had ended"
     :award_used_up => "the award was used up"
     :unclaimed => "no weekly claim was filed"
     :unavailable => "the worker wasn't available for work"
     :disqualified => "the worker was disqualified"
-    :other_income => "nothing was left after deducting {reductions_of(week)}"
+    :other_income =>
+      explain_cutoff(rules, week) else "nothing was left after deducting {reductions_of(week)}"
   }
 }
 
+// Returns none if the cutoff took nothing, as when severance had already taken the whole benefit.
+fn explain_cutoff(rules: Reductions, week: Week) -> Text? {
+  cutoff = try rules.cutoff_reached_by(week.facts.earnings)
+  if week.worksheet.for_earnings == 0 { return none }
+  reached = "earnings of {dollars(week.facts.earnings)} reached the cutoff of {dollars(cutoff)}"
+  if week.worksheet.for_severance == 0 { return reached }
+  "{reached}, which took what was left after deducting {severance_deduction(week)}"
+}
+
 // Mentions a filing that would have stopped the week even without its obstacle.
-fn filing_too(week: Week, obstacle: Obstacle) -> Text {
+fn filing_too(rules: Reductions, week: Week, obstacle: Obstacle) -> Text {
   if obstacle is :unclaimed | :unavailable { return "" }
   match week.facts.filing {
     :claimed => ""
-    :unclaimed => ", and {explain_obstacle(week, :unclaimed)}"
-    :claimed_unavailable => ", and {explain_obstacle(week, :unavailable)}"
+    :unclaimed => ", and {explain_obstacle(rules, week, :unclaimed)}"
+    :claimed_unavailable => ", and {explain_obstacle(rules, week, :unavailable)}"
   }
 }
 
@@ -95,14 +107,15 @@ fn filing_too(week: Week, obstacle: Obstacle) -> Text {
 fn reductions_of(week: Week) -> Text {
   sheet = week.worksheet
   var parts = List<Text>()
-  if sheet.for_severance > 0 {
-    parts.push("{dollars(sheet.for_severance)} for severance of {dollars(week.facts.severance)}")
-  }
-
+  if sheet.for_severance > 0 { parts.push(severance_deduction(week)) }
   if sheet.for_earnings > 0 {
     parts.push("{dollars(sheet.for_earnings)} for earnings of {dollars(week.facts.earnings)}")
   }
 
   if sheet.for_rounding > 0 { parts.push("{dollars(sheet.for_rounding)} to round down") }
   parts.join(" and ")
+}
+
+fn severance_deduction(week: Week) -> Text {
+  "{dollars(week.worksheet.for_severance)} for severance of {dollars(week.facts.severance)}"
 }

@@ -33,8 +33,14 @@ fn Reductions.disregarded(self, benefit: Money, earnings: Money) -> Money {
   max(@disregard, max(of_benefit, of_earnings))
 }
 
+// Returns the cutoff, if these earnings reach it.
+internal fn Reductions.cutoff_reached_by(self, earnings: Money) -> Money? {
+  cutoff = try @earnings_cutoff
+  if earnings > 0 and earnings >= cutoff { cutoff } else { none }
+}
+
 fn Reductions.earnings_deduction(self, benefit: Money, earnings: Money) -> Money {
-  if @earnings_cutoff is some(cutoff) and earnings > 0 and earnings >= cutoff { return benefit }
+  if @cutoff_reached_by(earnings) is not none { return benefit }
   counted = left_after(earnings, @disregarded(benefit, earnings))
   percent_of(counted, @deduct_percent)
 }
