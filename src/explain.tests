@@ -134,3 +134,25 @@ test "a week's stated deductions fit its income, and explain its loss unless the
     }
   }
 }
+
+test "where nothing is deducted for any earnings, they aren't called too low" {
+  var case = earned_in_week_1(9000)
+  if each(true, false) {
+    case.rules.reductions.deduct_percent = 0
+  } else {
+    case.rules.reductions.disregard_percent_of_earnings = 100
+  }
+
+  expect replay(case).ledger.weeks[0].paid == 400
+  expect explanations(case)[0] == "Paid in full: nothing is deducted for earnings of $9,000.00."
+
+  case.rules.reductions.earnings_cutoff = 9000.01
+  expect explanations(case)[0]
+    == "Paid in full: nothing is deducted for earnings of $9,000.00, which were under the cutoff of $9,000.01."
+}
+
+test "a disregard of the whole benefit still leaves higher earnings to be deducted" {
+  var case = earned_in_week_1(400)
+  case.rules.reductions.disregard_percent_of_benefit = 100
+  expect explanations(case)[0] == "Paid in full: earnings of $400.00 were too low to reduce it."
+}
