@@ -156,3 +156,20 @@ test "a disregard of the whole benefit still leaves higher earnings to be deduct
   case.rules.reductions.disregard_percent_of_benefit = 100
   expect explanations(case)[0] == "Paid in full: earnings of $400.00 were too low to reduce it."
 }
+
+test "a full week's earnings are called too low just when higher ones would be deducted from" (
+  seed: u32,
+) {
+  for variation in 0..20 {
+    case = random_case(u64(seed) * 20 + u64(variation))
+    ledger = replay(case).ledger
+    without_cutoff = Reductions { ..case.rules.reductions, earnings_cutoff: none }
+    would_deduct = without_cutoff.apply(case.award.weekly_benefit, 1_000_000, 0).for_earnings > 0
+    for week in ledger.weeks {
+      if week.paid < case.award.weekly_benefit or week.facts.earnings == 0 { continue }
+      text = explain_week(ledger, week)
+      expect text.contains("too low") == would_deduct
+      expect text.contains("nothing is deducted") == not would_deduct
+    }
+  }
+}
