@@ -53,6 +53,8 @@
   income, and its filing. A fault in its filing is always mentioned too.
 - If the earnings cutoff takes what's left of a week's benefit, the week names it and its amount in
   place of a deduction for earnings. A deduction for severance is still mentioned.
+- With `deduct_percent` 0, or all earnings disregarded, a week that's paid in full says that nothing
+  is deducted for its earnings. If there's a cutoff, it adds that they were under it.
 - The text report leaves out unclaimed weeks after the claim's end. The JSON has them.
 - A plan asks for earnings only where a penalty can't end without them before the claim does. If that
   gives no payment, it tries working off every penalty that earnings can end: first all at once, and

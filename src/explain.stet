@@ -11,7 +11,7 @@ import ./penalty { Standing }
 pub fn explain_week(ledger: Ledger, week: Week) -> Text {
   rules = ledger.rules.reductions
   var text = match week.outcome {
-    :paid => explain_payment(week)
+    :paid => explain_payment(rules, week)
     :waiting_week => "Served as a waiting week, with {left_to_serve(week.waiting_weeks_left)}."
     :penalty_week(position) =>
       "Served as a penalty week for \"{ledger.standings[position].penalty.id}\"."
@@ -60,7 +60,7 @@ fn left_to_serve(weeks: Int) -> Text {
   if weeks == 0 { "none left to serve" } else { "{weeks} left to serve" }
 }
 
-fn explain_payment(week: Week) -> Text {
+fn explain_payment(rules: Reductions, week: Week) -> Text {
   reductions = reductions_of(week)
   if week.paid < week.worksheet.due {
     reason = if reductions.is_empty() { "" } else { " after deducting {reductions}" }
@@ -69,7 +69,12 @@ fn explain_payment(week: Week) -> Text {
 
   if not reductions.is_empty() { return "Paid in part, after deducting {reductions}." }
   if week.facts.earnings == 0 { return "Paid in full." }
-  "Paid in full: earnings of {dollars(week.facts.earnings)} were too low to reduce it."
+
+  earnings = "earnings of {dollars(week.facts.earnings)}"
+  if rules.deducts_for_earnings() { return "Paid in full: {earnings} were too low to reduce it." }
+  proviso =
+    rules.earnings_cutoff.map(cutoff => ", which were under the cutoff of {dollars(cutoff)}")
+  "Paid in full: nothing is deducted for {earnings}{proviso else ""}."
 }
 
 fn explain_obstacle(rules: Reductions, week: Week, obstacle: Obstacle) -> Text {

@@ -102,11 +102,12 @@ test "a week that's lost to the cutoff names it, and any deduction for severance
     == "Not payable: nothing was left after deducting $400.00 for severance of $900.00."
 }
 
-// Returns the amount that comes just before these words, if the text has them.
+// Returns the amount that comes just before these words, if there is one.
 fn amount_before(text: Str, words: Str) -> Usd? {
   (before, after) = text.cut_text(words)
   if after is none { return none }
-  digits = before.cut_last('$').1 else panic("an amount comes before them")
+  last_word = try before.cut_last(' ').1
+  digits = try last_word.strip_prefix("$")
   Usd.units(digits.replace(",", "").replace(".", "").to_int() else panic("that's an amount"))
 }
 
@@ -125,7 +126,7 @@ test "a week's stated deductions fit its income, and explain its loss unless the
 
       stated = for_earnings + for_severance + (amount_before(text, " to round") else 0)
       if stated + week.worksheet.due == case.award.weekly_benefit {
-        expect not text.contains("cutoff")
+        expect not text.contains("reached the cutoff")
       } else {
         expect case.rules.reductions.earnings_cutoff is some(cutoff)
           and week.facts.earnings >= cutoff

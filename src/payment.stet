@@ -33,6 +33,11 @@ fn Reductions.disregarded(self, benefit: Money, earnings: Money) -> Money {
   max(@disregard, max(of_benefit, of_earnings))
 }
 
+// Whether any earnings would be deducted from, leaving the cutoff aside.
+internal fn Reductions.deducts_for_earnings(self) -> Bool {
+  @deduct_percent > 0 and @disregard_percent_of_earnings < 100
+}
+
 // Returns the cutoff, if these earnings reach it.
 internal fn Reductions.cutoff_reached_by(self, earnings: Money) -> Money? {
   cutoff = try @earnings_cutoff
