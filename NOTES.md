@@ -1,24 +1,9 @@
 # Notes
 
 ## Open questions about the spec
-- **Which way to a payment should a plan give?** Here it avoids asking for earnings, whatever the wait
-  costs. A worker who needs $20 more, and whose penalty will be lifted in 46 weeks, is told to wait,
-  and so gets $1,200 of $10,400. Only the list of penalties shows the $20. When waiting won't do, it
-  works off every penalty, so it can ask for $4,000 where $100 and one served week would do. It could
-  instead give the soonest payment, the least earnings, or a choice.
-- **What are the "weeks remaining"?** Here they're the balance divided by the weekly benefit, before
-  any rounding down, and even if the claim has ended. They could be only those that can still be paid.
-- **Does a penalty that ends "through time" run on the calendar?** The spec says that a penalty week
-  has to be otherwise payable, so a penalty of six weeks takes six such weeks, however long that is.
-  A disqualification that ends on a fixed date is entered with a `lifted` decision for that date.
-  Its rule still has to ask for weeks or earnings, and the report speaks of those as owed. There
-  could be a rule that ends only by date.
-- **Can one week serve two things?** Here it can't, since a week that one penalty takes wasn't
-  payable for the other. Penalties are served oldest first, and waiting weeks after them. No week
-  serves anything while a penalty still requires earnings.
-- **Does a refused job stop payments before anyone has ruled on it?** Here it does, unless it's marked
-  as having good cause or a decision reverses it.
-- **Can a decision change the award?** Here it can't. Put the new award in the case, and replay it.
+- **Should a plan say to claim a week that serves a penalty which its earnings end anyway?** Here it
+  does, like any other week of new earnings that serves one. So $100 that ends the penalty "a" is
+  followed by a step to claim that same week for "a", though the payment doesn't depend on it.
 
 ## Rules that must always hold
 1. I'm never paid more than my award, to the cent, or more than my weekly benefit for one week.
@@ -30,12 +15,20 @@
 5. A penalty ends when I've served its weeks or made its new earnings, and not before, unless a
    decision ends it.
 6. Earning more in a week never raises that week's payment.
-7. If I take the steps that I'm given, I'm paid in the week and the amount that I was told.
+7. If I follow any way that I'm shown, I'm paid in the week and the amount that it says.
 8. I'm told that no week can be paid only if no claims, late or coming, or new earnings would get one
    paid.
+9. If earning what one of my penalties still needs would get me paid sooner, I'm told.
+10. No weeks or earnings end a penalty that lasts until it's lifted.
 
 ## Other rules that a user would notice
 - Waiting and penalty weeks don't use up any of the award, and a penalty doesn't reduce it.
+- No decision changes the award. Put a new award in the case, and replay it.
+- The full weeks remaining are the balance divided by the weekly benefit, before any rounding down,
+  but at most the weeks left in the benefit year, counting the unfinished one. If the balance is more
+  than those could pay in full, the report says how many are left, or that the claim has ended.
+- If an `until_lifted` penalty would outlast a claim that has weeks and money left, the outlook is
+  `out_of_time`, and the very first step is to ask the agency to lift it. That step names all such.
 - Penalties that begin on the same day are served in order of their ids.
 - Percentages drop a fraction of a cent. Required earnings are rounded up to a cent.
 - The last payment is all that's left, cents included, even if payments are rounded to a dollar.
@@ -56,12 +49,15 @@
 - With `deduct_percent` 0, or all earnings disregarded, a week that's paid in full says that nothing
   is deducted for its earnings. If there's a cutoff, it adds that they were under it.
 - The text report leaves out unclaimed weeks after the claim's end. The JSON has them.
-- A plan asks for earnings only where a penalty can't end without them before the claim does. If that
-  gives no payment, it tries working off every penalty that earnings can end: first all at once, and
-  then spread over weeks that are served too. So it isn't always the soonest way to a payment.
+- The amounts that a plan considers are nothing, and what each penalty in force still needs after the
+  unfinished week's earnings. Each is earned all at once, in the first week that gives the soonest
+  payment, unless spreading it pays sooner. A spread may go right up to a week's limit.
+- The next steps are for the smallest of those amounts that brings a payment. Each larger one that
+  pays sooner than every smaller one is a sooner way. If none brings a payment, the plan works off
+  every penalty that earnings can end, week by week, whatever that adds up to.
 - If a week of new earnings also serves a penalty, the plan has a step to claim it too.
 - A plan gives the limit on earnings for a week without severance, and the lower one for each week
   that it says to claim in which severance leaves less room.
 - There's no filing deadline. Weeks that lack only a claim are pointed out, and left out of the plan.
-  If there's no plan, asking to file them is the first step. The outlook is still `out_of_time` or
-  `claim_ended`, since it's only about the coming weeks.
+  If there's no plan, asking to file them is the first step, after any to ask for a lifting. The
+  outlook is still `out_of_time` or `claim_ended`, since it's only about the coming weeks.
