@@ -2,7 +2,7 @@ import ./benefits { read_case, replay }
 import ./history { Case }
 import ./model { model_weeks }
 import ./random_cases { random_case }
-import ./samples { claimed_through, day, disqualified }
+import ./samples { claimed_through, day, disqualified, two_weeks_paid }
 
 const example: Str = embed "../examples/penalties.json"
 
@@ -61,4 +61,10 @@ test "a penalty isn't in force once its last week has been served" {
   last_week = each(3, 4)
   case = Case { ..claimed_through(last_week), decisions: [disqualified("a", "misconduct", 3)] }
   expect report_on(case).penalties[0].in_force == (last_week == 3)
+}
+
+test "the full weeks remaining are no more than the claim has left" {
+  (as_of, weeks) = each(("2026-01-24", 24), ("2026-12-14", 3), ("2027-01-02", 0))
+  report = report_on(two_weeks_paid(as_of))
+  expect (report.remaining, report.full_weeks_remaining) == (9600, weeks)
 }

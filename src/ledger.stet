@@ -210,12 +210,19 @@ pub fn Ledger.total_paid(self) -> Money {
   @award.total - @balance
 }
 
-// Returns how many weeks the balance covers in full, and what's left over for one more.
+// Counts the benefit year's weeks that haven't ended.
+pub fn Ledger.weeks_left_in_year(self) -> Count { max(0, @rules.benefit_year_weeks - @weeks.size) }
+
+// Returns how many of the coming weeks the balance covers in full, and the rest of the balance.
 pub fn Ledger.weeks_remaining(self) -> (Count, Money) {
   claim result.0 * @award.weekly_benefit.units + result.1.units == @balance.units
-  claim result.1 < @award.weekly_benefit
 
-  (@balance.units / @award.weekly_benefit.units, @balance % @award.weekly_benefit)
+  // No week after the claim's end is counted, and no other full week is left out.
+  claim result.0 == 0 or @weeks.size + result.0 <= @rules.benefit_year_weeks
+  claim result.1 < @award.weekly_benefit or @weeks.size + result.0 >= @rules.benefit_year_weeks
+
+  full_weeks = min(@balance.units / @award.weekly_benefit.units, @weeks_left_in_year())
+  (full_weeks, @balance - @award.weekly_benefit * full_weeks)
 }
 
 // Returns the end of each week that lacked nothing but a claim.

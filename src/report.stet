@@ -35,6 +35,11 @@ fn summary(statement: Statement) -> Text {
 fn balance_in_weeks(ledger: Ledger) -> Text {
   (full_weeks, left_over) = ledger.weeks_remaining()
   balance = dollars(ledger.balance)
+  if full_weeks == ledger.weeks_left_in_year() and left_over > 0 {
+    if full_weeks == 0 { return "{balance}, but the claim has ended" }
+    return "{balance}, but the claim has only {full_weeks.with_noun("week", "weeks")} left"
+  }
+
   if full_weeks == 0 { return balance }
   in_weeks = "{balance}, which is {full_weeks.with_noun("full week", "full weeks")}"
   if left_over == 0 { in_weeks } else { "{in_weeks} and {dollars(left_over)}" }

@@ -1,7 +1,7 @@
 import ./benefits { replay }
 import ./history { Case }
 import ./money { Money }
-import ./samples { claimed_through, week_ending }
+import ./samples { claimed_through, two_weeks_paid, week_ending }
 
 test "after the claim's end, only the weeks that were claimed are listed" {
   var case = Case { ..claimed_through(5), as_of: week_ending(6) }
@@ -28,4 +28,21 @@ test remaining_of {
   399.99 => "$399.99"
   400    => "$400.00, which is 1 full week"
   800.01 => "$800.01, which is 2 full weeks and $0.01"
+}
+
+fn remaining_on(as_of: Str, total: Money) -> Text {
+  var case = two_weeks_paid(as_of)
+  case.award.total = total
+  balance_in_weeks(replay(case).ledger)
+}
+
+test remaining_on {
+  "2026-12-14", 10_400  => "$9,600.00, but the claim has only 3 weeks left"
+  "2026-12-14", 2000.01 => "$1,200.01, but the claim has only 3 weeks left"
+  "2026-12-14", 2000    => "$1,200.00, which is 3 full weeks"
+  "2027-01-01", 10_400  => "$9,600.00, but the claim has only 1 week left"
+  "2027-01-01", 900     => "$100.00"
+  "2027-01-02", 10_400  => "$9,600.00, but the claim has ended"
+  "2027-06-01", 900     => "$100.00, but the claim has ended"
+  "2027-06-01", 800     => "$0.00"
 }

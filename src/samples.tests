@@ -44,6 +44,10 @@ pub fn three_weeks_in() -> Case {
   Case { ..claimed_through(3), rules: Rules { ..usual_rules(), waiting_weeks: 0 } }
 }
 
+pub fn two_weeks_paid(as_of: Str) -> Case {
+  Case { ..three_weeks_in(), as_of: day(as_of), claims: claimed_through(2).claims }
+}
+
 pub fn disqualified(id: Name, penalty: Name, week: Int) -> Decision {
   :disqualified(Disqualification { id, penalty, from: week_ending(week) })
 }
