@@ -69,6 +69,20 @@ pub fn replay(case: Case) -> Statement fails Mistake {
     }
   }
 
+  // Whatever is claimed or earned, nothing is paid or served under a penalty that lasts until it's
+  // lifted.
+  claim if succeeds {
+    every standing in result.ledger.standings {
+      every week in result.ledger.weeks {
+        if standing.penalty.until_lifted
+            and standing.penalty.first_week <= week.number
+            and not standing.penalty.is_lifted_by(week.number) {
+          week.outcome is :unpayable(_) and week.paid == 0
+        }
+      }
+    }
+  }
+
   // The outlook is this ledger's, so it neither ends the claim early nor promises more than is
   // left.
   claim if succeeds {

@@ -5,7 +5,7 @@ import ./money { Money, PositiveMoney, Usd }
 import ./payment { Reductions }
 import ./random_cases { random_case }
 import ./report { text_report }
-import ./samples { claimed_through, day, disqualified, week_ending }
+import ./samples { claimed_through, day, disqualified, disqualify, on_strike, week_ending }
 import ./severance { Severance }
 import ./terms { Count, PenaltyRule }
 
@@ -51,6 +51,20 @@ test "a reversal pays the weeks that its penalty took" {
   expect payments(case) == [0, 400, 0, 0, 400]
   case.decisions.push(:reversed(Reversal { id: "a" }))
   expect payments(case) == [0, 400, 400, 400, 400]
+}
+
+test "only a lifting or a reversal ends a penalty that lasts until it's lifted" {
+  var case = on_strike()
+  expect outcomes(case) == List.filled(3, Outcome.unpayable(:disqualified))
+  expect payments(on_strike("2026-01-18")) == [0, 0, 400]
+  case.decisions.push(:reversed(Reversal { id: "strike" }))
+  expect payments(case) == [400, 0, 400]
+}
+
+test "its weeks serve no other penalty, but earnings in them count" {
+  var case = on_strike("2026-01-18")
+  disqualify(edit case, "both", PenaltyRule { weeks: 1, earn: 9000, ends_with: :both })
+  expect outcomes(case) == [:unpayable(:disqualified), :unpayable(:disqualified), :penalty_week(0)]
 }
 
 fn with_claim(date: Str) -> Case {

@@ -254,6 +254,7 @@ fn penalty_for(case: Case, matter: Matter) -> Penalty {
     weeks: rule.weeks else 0,
     earnings,
     ends_with: rule.ends_with else :both,
+    until_lifted: rule.until_lifted,
   }
 
   earned_before_claim = case.earnings.sum(earning => {

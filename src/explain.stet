@@ -33,6 +33,10 @@ pub fn explain_standing(ledger: Ledger, standing: Standing) -> Text {
   lifted = penalty.lifted_in_week else return "{subject} {what_is_owed(standing)}."
   if lifted < 1 { return "{subject} was lifted before the claim began." }
   if lifted <= ledger.next_week() { return "{subject} was lifted from week {lifted}." }
+  if penalty.until_lifted {
+    return "{subject} {what_is_owed(standing)}, from week {lifted}."
+  }
+
   "{subject} {what_is_owed(standing)}, but will be lifted from week {lifted} in any case."
 }
 
@@ -46,6 +50,7 @@ pub fn explain_excuse(excused: Excused) -> Text {
 // Returns the rest of a sentence about a penalty.
 fn what_is_owed(standing: Standing) -> Text {
   if standing.is_met() { return "is over" }
+  if standing.penalty.until_lifted { return "lasts until it's lifted" }
   weeks = "{standing.weeks_left.with_noun("week", "weeks")} served"
   earnings = "{dollars(standing.earnings_left)} of new earnings"
   if standing.earnings_left == 0 { return "still needs {weeks}" }

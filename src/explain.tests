@@ -2,7 +2,7 @@ import ./benefits { replay }
 import ./history { Case, Earning, Lifting }
 import ./money { Money, Usd }
 import ./random_cases { random_case }
-import ./samples { claimed_through, day, disqualified, three_weeks_in, week_ending }
+import ./samples { claimed_through, day, disqualified, on_strike, three_weeks_in, week_ending }
 import ./severance { Severance }
 import ./terms { PenaltyRule }
 
@@ -81,6 +81,21 @@ test "a penalty that was served before its lifting is simply over" {
   ledger = replay(Case { ..claimed_through(2), decisions }).ledger
   expect explain_standing(ledger, ledger.standings[0])
     == `"a" (misconduct, from 2026-01-10) is over.`
+}
+
+test "a penalty that lasts until it's lifted is never said to need anything" {
+  (lifted, ending) = each(
+    (none, "lasts until it's lifted."),
+    (some("2026-02-08"), "lasts until it's lifted, from week 6."),
+    (some("2026-01-25"), "was lifted from week 4."),
+  )
+  ledger = replay(on_strike(lifted)).ledger
+  expect explain_standing(ledger, ledger.standings[0])
+    == "\"strike\" (strike, from 2026-01-04) {ending}"
+  for text in explanations(on_strike(lifted)) {
+    expect text
+      == `Not payable: the worker was disqualified. Penalty "strike" lasts until it's lifted.`
+  }
 }
 
 fn earned_in_week_1(amount: Money) -> Case {

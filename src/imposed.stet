@@ -82,6 +82,7 @@ pub spec fn has_terms_of_its_rule(case: Case, penalty: Penalty) -> Bool {
   penalty.weeks == (rule.weeks else 0)
     and penalty.earnings.units == rule.cents_required(case.award.weekly_benefit)
     and (penalty.ends_with is :either) == (rule.ends_with == :either)
+    and penalty.until_lifted == rule.until_lifted
     and penalty.earned_before_claim.units == earned_before_claim
 }
 

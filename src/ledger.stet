@@ -160,8 +160,9 @@ spec fn counts_if_claimed(ledger: Ledger, before: [Week], week: Week) -> Bool {
 spec fn is_disqualified_after(ledger: Ledger, before: [Week]) -> Bool {
   any position, standing in ledger.standings {
     applies_after(before, position, standing.penalty)
-      and standing.penalty.ends_with is :both
-      and new_cents_earned(before, standing.penalty) < standing.penalty.earnings.units
+      and (standing.penalty.until_lifted
+        or (standing.penalty.ends_with is :both
+          and new_cents_earned(before, standing.penalty) < standing.penalty.earnings.units))
   }
 }
 
@@ -169,7 +170,9 @@ spec fn is_disqualified_after(ledger: Ledger, before: [Week]) -> Bool {
 spec fn applies_after(weeks: [Week], position: Int, penalty: Penalty) -> Bool {
   has_served = penalty_weeks_served(weeks, position) >= penalty.weeks
   has_earned = new_cents_earned(weeks, penalty) >= penalty.earnings.units
-  is_over = if penalty.ends_with is :both {
+  is_over = if penalty.until_lifted {
+    false
+  } else if penalty.ends_with is :both {
     has_served and has_earned
   } else {
     has_served or has_earned

@@ -61,7 +61,7 @@ test "a mistake in the case exits with 1, and says where it is" with scenarios {
     )
     expect_refusal(
       penalties.replace(`{ "weeks": 3 }`, `{}`),
-      `rules.penalties.false_statement: needs weeks, earn or earn_times_benefit`,
+      `rules.penalties.false_statement: needs weeks, earn or earn_times_benefit, unless it's until_lifted`,
     )
     expect_refusal(
       penalties.replace(`, "ends_with": "either"`, ""),
@@ -74,6 +74,20 @@ test "a mistake in the case exits with 1, and says where it is" with scenarios {
     expect_refusal(
       part_time.replace("2026-01-17", "2026-01-10"),
       "the week ending 2026-01-10 is claimed twice",
+    )
+  })
+}
+
+test "until_lifted is read alone, and refused with any other way to end" with scenarios {
+  other = each(`"weeks": 2`, `"earn": 1`, `"earn_times_benefit": 1`, `"ends_with": "both"`)
+  case =
+    penalties.replace(`"weeks": 4, "earn": 1000, "ends_with": "either"`, `"until_lifted": true`)
+  with_tool(() => {
+    expect run_command("", input: case).stdout
+      .contains(`"warehouse" (refused_job, from 2026-02-17) lasts until it's lifted.`)
+    expect_refusal(
+      case.replace(`"until_lifted"`, "{other}, \"until_lifted\""),
+      "rules.penalties.refused_job: can't have until_lifted together with weeks, earnings or ends_with",
     )
   })
 }

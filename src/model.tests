@@ -32,6 +32,7 @@ fn decide(case: Case, before: [ModelWeek], last_day: Int) -> ModelWeek {
 
   var to_serve = List<Text>()
   for penalty in imposed_in(case, last_day) {
+    if penalty.rule.until_lifted { return ModelWeek { last_day } }
     lacks_weeks = before.count(week => week.served == penalty.id) < (penalty.rule.weeks else 0)
     lacks_earnings = not has_requalified(case, penalty, last_day)
     is_either = penalty.rule.ends_with == :either

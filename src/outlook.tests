@@ -3,7 +3,7 @@ import ./history { Case, Disqualification, Earning, Lifting, RefusedJob, WeeklyC
 import ./model { ModelWeek, model_weeks, room_to_earn }
 import ./money { Usd, left_after }
 import ./random_cases { penalized_case, random_case }
-import ./samples { claimed_through, day, disqualified, short_of_time, week_ending }
+import ./samples { claimed_through, day, disqualified, on_strike, short_of_time, week_ending }
 import ./severance { Severance }
 import ./terms { PenaltyRule }
 
@@ -88,6 +88,13 @@ test "a disqualification that won't be lifted in time isn't waited out, even in 
   lifting = Lifting { id: "a", from: week_ending(80) }
   expect plan_of(Case { ..case, decisions: [:disqualified(quit), :lifted(lifting)] }).steps
     == [step(:earn(2000), 4, 4), step(:collect(400), 5, 5)]
+}
+
+test "a penalty that lasts until it's lifted can only be waited out" {
+  expect plan_of(on_strike("2026-02-08")).steps
+    == [step(:wait_for_lifting, 4, 5), step(:collect(400), 6, 6)]
+  expect replay(on_strike()).outlook == :out_of_time
+  expect replay(on_strike("2027-01-03")).outlook == :out_of_time
 }
 
 fn refused_in(week: Int) -> Case {

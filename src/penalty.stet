@@ -7,6 +7,7 @@ import ./money { Money, left_after }
 import ./terms { Count, EndsWith, Name }
 
 // A penalty with only weeks, or only earnings, `ends_with` both and asks for none of the other.
+// One that lasts `until_lifted` asks for neither.
 pub data Penalty {
   id: Name,
   rule: Name,
@@ -16,6 +17,7 @@ pub data Penalty {
   weeks: Count,
   earnings: Money,
   ends_with: EndsWith,
+  until_lifted: Bool = false,
   earned_before_claim: Money = 0,
 }
 
@@ -35,6 +37,7 @@ pub fn Penalty.is_lifted_by(self, week: Int) -> Bool {
 }
 
 pub fn Standing.is_met(self) -> Bool {
+  if @penalty.until_lifted { return false }
   match @penalty.ends_with {
     :either => @weeks_left == 0 or @earnings_left == 0
     :both => @weeks_left == 0 and @earnings_left == 0
@@ -45,9 +48,11 @@ pub fn Standing.is_in_force(self, week: Int) -> Bool {
   @penalty.first_week <= week and not @penalty.is_lifted_by(week) and not @is_met()
 }
 
-// Whether the worker is disqualified until they earn more, so that the week can't even be served.
+// Whether the worker is disqualified until they earn more or the penalty is lifted, so that the
+// week can't even be served.
 pub fn Standing.disqualifies(self, week: Int) -> Bool {
-  @is_in_force(week) and @penalty.ends_with is :both and @earnings_left > 0
+  @is_in_force(week)
+    and (@penalty.until_lifted or (@penalty.ends_with is :both and @earnings_left > 0))
 }
 
 pub fn Standing.add_earnings(edit self, week: Int, earnings: Money) {

@@ -98,6 +98,7 @@ fn random_rules(edit rng: Rng) -> Rules {
 fn random_penalty_rule(edit rng: Rng) -> PenaltyRule {
   weeks = 1 + rng.below(4)
   earn = pick(edit rng, amounts[1..])
+  if rng.below(12) == 0 { return PenaltyRule { until_lifted: true } }
   match rng.below(5) {
     0 => PenaltyRule { weeks }
     1 => PenaltyRule { earn }

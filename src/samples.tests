@@ -1,6 +1,6 @@
 // The terms that most tests start from: $400 a week for up to 26 weeks, after one waiting week.
 import time { Date }
-import ./history { Case, Decision, Disqualification, RefusedJob, WeeklyClaim }
+import ./history { Case, Decision, Disqualification, Earning, Lifting, RefusedJob, WeeklyClaim }
 import ./money { PositiveMoney }
 import ./payment { Reductions }
 import ./terms { Award, Name, PenaltyRule, Rules }
@@ -73,4 +73,26 @@ pub fn short_of_time(to_earn: PositiveMoney = 100) -> Case {
       :disqualified(Disqualification { id: "a", penalty: "late", from: day("2026-01-05") }),
     ],
   }
+}
+
+// Adds a disqualification, under a rule of the same name.
+pub fn disqualify(
+  edit case: Case,
+  id: Name,
+  rule: PenaltyRule,
+  from: Str = "2026-01-04",
+  lifted: Str? = none,
+) {
+  case.rules.penalties[id] = rule
+  case.decisions.push(:disqualified(Disqualification { id, penalty: id, from: day(from) }))
+  if lifted is some(date) {
+    case.decisions.push(:lifted(Lifting { id, from: day(date) }))
+  }
+}
+
+pub fn on_strike(lifted: Str? = none) -> Case {
+  var case = three_weeks_in()
+  case.earnings.push(Earning { date: day("2026-01-14"), amount: 9000 })
+  disqualify(edit case, "strike", PenaltyRule { until_lifted: true }, lifted: lifted)
+  case
 }

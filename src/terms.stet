@@ -19,15 +19,20 @@ fn is_printable(text: Str) -> Bool {
 // What ends a penalty that has both weeks to serve and an amount to earn.
 pub type EndsWith = either | both
 
-// How one kind of penalty ends: by serving weeks, by new earnings, or by either or both.
+// How one kind of penalty ends: by serving weeks, by new earnings, by either or both, or only when
+// it's lifted.
 pub data PenaltyRule {
   weeks: PositiveCount? = none,
   earn: PositiveMoney? = none,
   earn_times_benefit: Multiple? = none,
   ends_with: EndsWith? = none,
+  until_lifted: Bool = false,
 }
-  where weeks is not none or earn is not none or earn_times_benefit is not none,
-    "needs weeks, earn or earn_times_benefit",
+  where until_lifted or weeks is not none or earn is not none or earn_times_benefit is not none,
+    "needs weeks, earn or earn_times_benefit, unless it's until_lifted",
+    not until_lifted
+      or (weeks is none and earn is none and earn_times_benefit is none and ends_with is none),
+    "can't have until_lifted together with weeks, earnings or ends_with",
     (ends_with is not none)
       == (weeks is not none and (earn is not none or earn_times_benefit is not none)),
     "needs ends_with if it has both weeks and earnings, and not otherwise"
