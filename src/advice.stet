@@ -24,12 +24,25 @@ pub fn next_steps(statement: Statement) -> List<Text> {
       "Without that, nothing more can be paid on this claim, which has ended. File a new claim.",
     ]
     :claim_ended => ["This claim has ended, so nothing more can be paid on it. File a new claim."]
-    :out_of_time if missed is some(ask) => [
-      ask,
-      "Without that, no week can be paid before this claim ends. File a new claim after {ends}.",
-    ]
-    :out_of_time => ["No week can be paid before this claim ends. File a new claim after {ends}."]
+    :out_of_time => {
+      asks = [lifting_advice(statement.ledger), missed].filter_map(ask => ask)
+      opening = match asks.size {
+        0 => "No week"
+        1 => "Without that, no week"
+        else => "Without either, no week"
+      }
+
+      asks + ["{opening} can be paid before this claim ends. File a new claim after {ends}."]
+    }
   }
+}
+
+fn lifting_advice(ledger: Ledger) -> Text? {
+  ids = ledger.standings
+    .filter(standing => standing.penalty.lasts_through(ledger.rules.benefit_year_weeks))
+    .map(standing => "\"{standing.penalty.id}\"")
+  if ids.is_empty() { return none }
+  "Ask the agency to lift {ids.join(" and ")}, which would otherwise outlast this claim."
 }
 
 fn describe_weeks(count: Int, from: Date, through: Date) -> Text {

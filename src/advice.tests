@@ -2,8 +2,11 @@ import ./benefits { replay }
 import ./history { Case, Earning, Lifting, WeeklyClaim }
 import ./model { model_weeks }
 import ./random_cases { penalized_case, random_case }
-import ./samples { claimed_through, day, disqualified, short_of_time, week_ending }
+import ./samples {
+  claimed_through, day, disqualified, disqualify, on_strike, short_of_time, week_ending,
+}
 import ./severance { Severance }
+import ./terms { PenaltyRule }
 
 fn advice_for(case: Case) -> List<Text> {
   statement = replay(case)
@@ -173,6 +176,29 @@ test "a worker who can only be paid by claiming last week is told to claim it" {
     "The week ending 2026-01-10 lacks only a claim. Ask whether it can still be filed.",
     "Without that, no week can be paid before this claim ends. File a new claim after 2026-01-17.",
     "That's so even if each coming week is claimed, whatever new earnings are made.",
+  ]
+}
+
+test "a worker whose disqualification would outlast the claim is told to ask for a lifting" {
+  expect next_steps(replay(each(on_strike(), on_strike("2027-01-03")))) == [
+    `Ask the agency to lift "strike", which would otherwise outlast this claim.`,
+    "Without that, no week can be paid before this claim ends. File a new claim after 2027-01-02.",
+  ]
+  expect next_steps(replay(on_strike("2027-01-02")))[0].starts_with("Wait out")
+  expect next_steps(replay(Case { ..on_strike(), as_of: day("2027-01-02") }))
+    == ["This claim has ended, so nothing more can be paid on it. File a new claim."]
+}
+
+test "asking for liftings comes even before asking to file a missed week" {
+  var case = Case { ..claimed_through(3), claims: [] }
+  for id in ["a", "b"] {
+    disqualify(edit case, id, PenaltyRule { until_lifted: true }, "2026-01-11")
+  }
+
+  expect next_steps(replay(case)) == [
+    `Ask the agency to lift "a" and "b", which would otherwise outlast this claim.`,
+    "The week ending 2026-01-10 lacks only a claim. Ask whether it can still be filed.",
+    "Without either, no week can be paid before this claim ends. File a new claim after 2027-01-02.",
   ]
 }
 

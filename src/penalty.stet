@@ -36,6 +36,9 @@ pub fn Penalty.is_lifted_by(self, week: Int) -> Bool {
   @lifted_in_week is some(lifted) and lifted <= week
 }
 
+// Whether nothing that the worker can do would end it by this week.
+pub fn Penalty.lasts_through(self, week: Int) -> Bool { @until_lifted and not @is_lifted_by(week) }
+
 pub fn Standing.is_met(self) -> Bool {
   if @penalty.until_lifted { return false }
   match @penalty.ends_with {
