@@ -137,6 +137,25 @@ fn rule_named(case: Case, name: Str) -> PenaltyRule {
   case.rules.penalties.get(name) else panic("a generated case has each rule")
 }
 
+// Returns 0, and the cents that each penalty on the unfinished week still needs, smallest first.
+pub fn cents_needed(case: Case) -> List<Int> {
+  before = model_weeks(case)
+  last_day = case.award.starts.day_number() + 7 * before.size + 6
+  var amounts: List<Int> = [0]
+  for penalty in imposed_in(case, last_day) {
+    rule = penalty.rule
+    has_served = before.count(week => week.served == penalty.id) >= (rule.weeks else 0)
+    if has_served and rule.ends_with == :either { continue }
+
+    hundredths = case.award.weekly_benefit.units * (rule.earn_times_benefit?.units else 0)
+    required = max(rule.earn?.units else 0, hundredths.ceil_div(100))
+    earned = cents_earned(case, end_of_week(case, penalty.from) + 1, last_day)
+    amounts.push_unique(max(0, required - earned))
+  }
+
+  amounts.sorted()
+}
+
 fn has_requalified(case: Case, penalty: Imposed, last_day: Int) -> Bool {
   earned = cents_earned(case, end_of_week(case, penalty.from) + 1, last_day - 7)
   if penalty.rule.earn is some(amount) and earned < amount.units { return false }

@@ -4,9 +4,9 @@
 pub module
 
 import time { Date }
+import ./effort { Effort, forecast, least_effort }
 import ./ledger { Facts, Ledger, Week }
 import ./money { Money }
-import ./penalty { Standing }
 import ./terms { Name }
 import ./timeline { Timeline }
 
@@ -33,17 +33,6 @@ pub type Action =
   | serve_waiting
   | collect(Money)
 
-// How the worker is supposed to end penalties through new earnings, from the simplest way on.
-//
-// If any earnings would bring a payment, one of these does. Earning more only hurts when it stops a
-// week from counting, so a week should have either all that it can bear or all that's owed. And if
-// a week is to be given up, sooner is better: the first, or the second if a penalty has just begun.
-type Effort =
-  | only_if_required   // all at once, for the penalties that can't end without them
-  | whenever_possible  // all at once, for every penalty that they can end
-  | spread_out         // as much in each week as leaves it counting
-  | lump_then_spread   // all that counts in the first week, and the rest spread out
-
 internal fn outlook_for(ledger: Ledger, timeline: Timeline) -> Outlook {
   // Nobody is told that their claim is over while it has weeks and money left.
   claim (result is :claim_ended) == (ledger.weeks.size >= ledger.rules.benefit_year_weeks)
@@ -57,11 +46,8 @@ internal fn outlook_for(ledger: Ledger, timeline: Timeline) -> Outlook {
 
   if ledger.next_week() > ledger.rules.benefit_year_weeks { return :claim_ended }
   if ledger.balance == 0 { return :award_used_up }
-  for effort in Effort.all {
-    if plan_with(ledger, timeline, effort) is some(plan) { return :payable(plan) }
-  }
-
-  :out_of_time
+  effort = least_effort(ledger, timeline) else return :out_of_time
+  :payable(plan_with(ledger, timeline, effort))
 }
 
 pub spec fn Plan.ends_with_a_payment(self, ledger: Ledger) -> Bool {
@@ -70,13 +56,13 @@ pub spec fn Plan.ends_with_a_payment(self, ledger: Ledger) -> Bool {
     and 0 < amount <= min(ledger.award.weekly_benefit, ledger.balance)
 }
 
-// Returns none if no week would be paid.
-fn plan_with(ledger: Ledger, timeline: Timeline, effort: Effort) -> Plan? {
-  claim if result is some(plan) { plan.ends_with_a_payment(ledger) }
+fn plan_with(ledger: Ledger, timeline: Timeline, effort: Effort) -> Plan {
+  claim result.ends_with_a_payment(ledger) and result.collectable <= ledger.balance
 
-  future = forecast(ledger, timeline, effort)
+  future = forecast(ledger, timeline, effort, ledger.rules.benefit_year_weeks)
   coming = future.weeks[ledger.weeks.size..]
-  first_paid = try coming.find_where(week => week.outcome is :paid)
+  first_paid =
+    coming.find_where(week => week.outcome is :paid) else panic("the effort brings a payment")
   planned = coming[..first_paid + 1]
   paid_in = coming[first_paid].number
 
@@ -102,80 +88,17 @@ fn plan_with(ledger: Ledger, timeline: Timeline, effort: Effort) -> Plan? {
     steps,
     usual_limit,
     lower_limits: limits_below(usual_limit, ledger, planned),
-    collectable: ledger.balance - future.balance,
+    collectable: ledger.balance - balance_at_end(future, timeline),
   }
 }
 
-fn forecast(ledger: Ledger, timeline: Timeline, effort: Effort) -> Ledger {
-  claim result.award == ledger.award and result.weeks.size >= ledger.weeks.size
-  claim every week in result.weeks[ledger.weeks.size..] {
-    if week.outcome is :paid { 0 < week.paid <= ledger.balance }
-  }
-
-  var future = ledger
+// Returns the balance at the claim's end, if each week from here on is claimed.
+fn balance_at_end(take ledger: Ledger, timeline: Timeline) -> Money {
   for week in ledger.next_week()..=ledger.rules.benefit_year_weeks {
-    invariant future.award == ledger.award
-      and future.weeks.size >= ledger.weeks.size
-      and future.balance <= ledger.balance
-
-    known = timeline.facts(week)
-    wanted = match effort {
-      :only_if_required | :whenever_possible => earnings_at_once(future, effort)
-      :lump_then_spread if week == ledger.next_week() => earnings_that_count(future)
-      :spread_out | :lump_then_spread => earnings_that_fit(future, known)
-    }
-
-    future.add_week(Facts { ..known, filing: :claimed, earnings: max(known.earnings, wanted) })
+    ledger.add_week(Facts { ..timeline.facts(week), filing: :claimed })
   }
 
-  future
-}
-
-// The same earnings count toward every penalty, so the largest amount ends them all. If a
-// penalty has only just begun, they're put off for a week, so that they needn't be made twice.
-fn earnings_at_once(ledger: Ledger, effort: Effort) -> Money {
-  var most: Money = 0
-  for standing in ledger.standings {
-    if not is_worked_off(ledger, standing, effort) { continue }
-    if not standing.penalty.counts_earnings_in(ledger.next_week()) { return 0 }
-    most = max(most, standing.earnings_left)
-  }
-
-  most
-}
-
-fn is_worked_off(ledger: Ledger, standing: Standing, effort: Effort) -> Bool {
-  week = ledger.next_week()
-  if effort is :only_if_required {
-    standing.disqualifies(week)
-      and not standing.penalty.is_lifted_by(ledger.rules.benefit_year_weeks)
-  } else {
-    standing.is_in_force(week) and standing.earnings_left > 0
-  }
-}
-
-// Returns the most that any penalty would count of the next week's earnings.
-fn earnings_that_count(ledger: Ledger) -> Money {
-  week = ledger.next_week()
-  var most: Money = 0
-  for standing in ledger.standings {
-    if standing.is_in_force(week) and standing.penalty.counts_earnings_in(week) {
-      most = max(most, standing.earnings_left)
-    }
-  }
-
-  most
-}
-
-// Returns as much of that as the next week can bear. One that's lost anyway can bear any amount.
-fn earnings_that_fit(ledger: Ledger, known: Facts) -> Money {
-  owed = earnings_that_count(ledger)
-  reductions = ledger.rules.reductions
-  benefit = ledger.award.weekly_benefit
-  is_lost = reductions.apply(benefit, known.earnings, known.severance).due == 0
-    or ledger.standings.any(standing => standing.disqualifies(ledger.next_week()))
-  if owed == 0 or is_lost { return owed }
-  min(owed, reductions.earnings_limit(benefit, known.severance) else owed)
+  ledger.balance
 }
 
 // Returns none for the current week if it's already lost, to its earnings or to a new penalty.

@@ -1,9 +1,11 @@
 import ./benefits { replay }
 import ./history { Case, Disqualification, Earning, Lifting, RefusedJob, WeeklyClaim }
-import ./model { ModelWeek, model_weeks, room_to_earn }
+import ./model { ModelWeek, cents_needed, model_weeks, room_to_earn }
 import ./money { Usd, left_after }
-import ./random_cases { penalized_case, random_case }
-import ./samples { claimed_through, day, disqualified, on_strike, short_of_time, week_ending }
+import ./random_cases { penalized_case, penny_case, random_case }
+import ./samples {
+  claimed_through, day, disqualified, on_strike, short_of_time, two_ways_out, week_ending,
+}
 import ./severance { Severance }
 import ./terms { PenaltyRule }
 
@@ -132,9 +134,8 @@ test "earnings go in a week that's lost to severance anyway" {
   case.rules.reductions.severance = :blocks_week
   case.severance.push(Severance { from: week_ending(3), total: 1 })
   expect plan_of(case).steps == [
-    step(:earn(399.99), 2, 2),
     step(:serve_penalty("a"), 2, 2),
-    step(:earn(4600.01), 3, 3),
+    step(:earn(5000), 3, 3),
     step(:serve_penalty("a"), 4, 4),
     step(:collect(400), 5, 5),
   ]
@@ -154,6 +155,15 @@ test "this week is given up to end an old penalty, and a new one is worked off a
     step(:earn(100.01), 4, 4),
     step(:serve_penalty("a"), 4, 4),
     step(:collect(400), 5, 5),
+  ]
+}
+
+test "the next steps ask for the smallest amount that brings a payment" {
+  expect plan_of(two_ways_out()).steps == [
+    step(:earn(100), 4, 4),
+    step(:serve_penalty("a"), 4, 4),
+    step(:serve_penalty("b"), 5, 8),
+    step(:collect(400), 9, 9),
   ]
 }
 
@@ -351,6 +361,61 @@ test "a worker who gets paid by earning any amounts at all had been given a plan
   }
 }
 
+// One way to earn new money: its total, whether that's spread, and the end of the first paid week.
+data Trial { cents: Int, is_spread: Bool, paid_on: Int }
+
+// Tries every way to earn up to this many cents, from this week on, and returns those that pay.
+fn trials(case: Case, later: Case, week: Int, cents: Int) -> List<Trial> {
+  if cents > 0 and week < case.rules.benefit_year_weeks {
+    var found = trials(case, later, week + 1, cents)
+    for earned in 1..=cents {
+      with_more = with_earning(later, end_of(case, week), Usd.units(earned))
+      found += trials(case, with_more, week + 1, cents - earned)
+    }
+
+    return found
+  }
+
+  paid = coming_weeks(case, later).first_where(each => each.paid > 0) else return []
+  earnings = later.earnings[case.earnings.size..]
+  total = earnings.sum(earning => earning.amount.units)
+  [Trial { cents: total, is_spread: earnings.size > 1, paid_on: paid.last_day }]
+}
+
+// Returns the best trial of each amount that pays sooner than every smaller one.
+fn ways_by_trial(case: Case) -> List<Trial> {
+  amounts = cents_needed(case)
+  next_week = case.award.weeks_ended_by(case.as_of) + 1
+  all = trials(case, claimed_after(case, case.as_of), next_week, amounts[amounts.size - 1])
+  var ways = List<Trial>()
+  for cents in amounts {
+    best = all
+        .filter(trial => trial.cents <= cents)
+        .min_by(trial => (trial.paid_on, trial.is_spread))
+      else continue
+    if ways.all(way => best.paid_on < way.paid_on) { ways.push(Trial { ..best, cents }) }
+  }
+
+  ways
+}
+
+fn as_trial(plan: Plan) -> Trial {
+  earnings = plan.steps.filter_map(step => if step.action is :earn(amount) { amount } else { none })
+  Trial {
+    cents: earnings.sum(amount => amount.units),
+    is_spread: earnings.size > 1,
+    paid_on: plan.steps[plan.steps.size - 1].from.day_number(),
+  }
+}
+
+test "the plan is the best of all the ways to earn the smallest amount that pays" (seed: u32) {
+  for variation in 0..5 {
+    case = penny_case(u64(seed) * 5 + u64(variation))
+    expect_outlook_holds(case)
+    if ways_by_trial(case).first() is some(best) { expect as_trial(plan_of(case)) == best }
+  }
+}
+
 test "the generated cases reach every kind of step" {
   var actions = List<Action>()
   for seed in 0..1000 {
@@ -362,19 +427,4 @@ test "the generated cases reach every kind of step" {
   expect actions.any(action => action is :serve_penalty(_))
   expect actions.has(:wait_for_lifting) and actions.has(:wait_for_severance)
   expect actions.has(:serve_waiting)
-}
-
-test "each effort is the first to bring a payment in some generated case" {
-  var needed = List<Effort>()
-  for seed in 0..1000 {
-    for weeks in 1..=5 {
-      case = with_weeks_left(penalized_case(u64(seed)), weeks)
-      ledger = replay(case).ledger
-      first =
-        Effort.all.first_where(effort => plan_with(ledger, Timeline(case), effort) is not none)
-      if first is some(effort) { needed.push_unique(effort) }
-    }
-  }
-
-  expect needed.size == Effort.all.size
 }

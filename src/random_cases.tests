@@ -3,7 +3,7 @@
 import random { Rng }
 import time { Date }
 import ./history { Case, Disqualification, Earning, Lifting, RefusedJob, Reversal, WeeklyClaim }
-import ./money { Money, Percent }
+import ./money { Money, Percent, Usd }
 import ./payment { Reductions, SeveranceRule }
 import ./samples { day }
 import ./severance { Severance }
@@ -63,6 +63,46 @@ pub fn penalized_case(seed: u64) -> Case {
   from = days_after(as_of, rng.below(42))
   case.severance.push(Severance { from, total: pick(edit rng, amounts) })
   case
+}
+
+// Makes a case like that with six weeks left at most, and amounts of a few cents, so that a test
+// can try every way to earn them.
+pub fn penny_case(seed: u64) -> Case {
+  var rng = random.new(seed)
+  award = Award { starts: day("2027-12-01"), weekly_benefit: cents(edit rng, 2, 3), total: 1 }
+  as_of = days_after(award.starts, 7 + rng.below(7))
+  rules = Rules {
+    benefit_year_weeks: award.weeks_ended_by(as_of) + 4 + rng.below(3),
+    waiting_weeks: rng.below(4) / 3,
+    reductions: Reductions { deduct_percent: 100, severance: :deducted },
+  }
+
+  var case = Case { rules, award, as_of }
+  for id in ["a", "b", "c"] {
+    earn = cents(edit rng, 1, 6)
+    case.rules.penalties[id] = match rng.below(20) {
+      0 => PenaltyRule { until_lifted: true }
+      1 => PenaltyRule { weeks: 1, earn, ends_with: :both }
+      2 | 3 => PenaltyRule { earn }
+      4..=8 => PenaltyRule { weeks: 1 + rng.below(3) }
+      else => PenaltyRule { weeks: pick(edit rng, [1, 2, 3, 6, 6]), earn, ends_with: :either }
+    }
+
+    from = days_after(as_of, -rng.below(10))
+    case.decisions.push(:disqualified(Disqualification { id, penalty: id, from }))
+    if rng.below(4) == 0 {
+      case.decisions.push(:lifted(Lifting { id, from: days_after(as_of, rng.below(35)) }))
+    }
+  }
+
+  case.earnings.push(Earning { date: as_of, amount: Usd.units(max(0, rng.below(8) - 4)) })
+  from = days_after(as_of, rng.below(49))
+  case.severance.push(Severance { from, total: cents(edit rng, 1, 3) })
+  case
+}
+
+fn cents(edit rng: Rng, least: Int, most: Int) -> Usd {
+  Usd.units(least + rng.below(most - least + 1))
 }
 
 fn pick<T: Copy>(edit rng: Rng, choices: [T]) -> T { choices[rng.below(choices.size)] }

@@ -96,3 +96,10 @@ pub fn on_strike(lifted: Str? = none) -> Case {
   disqualify(edit case, "strike", PenaltyRule { until_lifted: true }, lifted: lifted)
   case
 }
+
+pub fn two_ways_out() -> Case {
+  var case = three_weeks_in()
+  disqualify(edit case, "a", PenaltyRule { weeks: 60, earn: 100, ends_with: :either })
+  disqualify(edit case, "b", PenaltyRule { weeks: 4, earn: 4000, ends_with: :either })
+  case
+}

@@ -1,0 +1,20 @@
+import ./benefits { replay }
+import ./random_cases { penalized_case }
+
+test "each kind of effort is the one that's chosen in some generated case" {
+  var kinds = List<(Bool, Bool, Pace)>(), has_unlimited = false
+  for seed in 0..1000 {
+    for weeks in 1..=5 {
+      var case = penalized_case(u64(seed))
+      case.rules.benefit_year_weeks = case.award.weeks_ended_by(case.as_of) + weeks
+      effort = least_effort(replay(case).ledger, Timeline(case)) else continue
+      kinds.push_unique((effort.now > 0, effort.later > 0, effort.pace))
+      if effort.later == most_money { has_unlimited = true }
+    }
+  }
+
+  expect kinds.has((false, false, :at_once)) and kinds.has((true, false, :at_once))
+  expect kinds.has((false, true, :at_once)) and kinds.has((false, true, :where_it_fits))
+  expect kinds.has((false, true, :spread_out)) and kinds.has((true, true, :spread_out))
+  expect has_unlimited
+}
