@@ -55,6 +55,8 @@
 - The next steps are for the smallest of those amounts that brings a payment. Each larger one that
   pays sooner than every smaller one is a sooner way. If none brings a payment, the plan works off
   every penalty that earnings can end, week by week, whatever that adds up to.
+- A spread never asks for earnings that no penalty would count. Where a penalty has only just begun,
+  that can leave a way's amount lower than the one that was considered.
 - If a week of new earnings also serves a penalty, the plan has a step to claim it too.
 - A plan gives the limit on earnings for a week without severance, and the lower one for each week
   that it says to claim in which severance leaves less room.

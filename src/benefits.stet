@@ -8,7 +8,7 @@ import ./decisions { Excused, are_all_excused, rulings_in }
 import ./history { Case, Mistake }
 import ./imposed { are_penalties_of, has_sound_decisions }
 import ./ledger { Ledger, penalties_in }
-import ./outlook { Outlook, outlook_for }
+import ./outlook { Outlook, SoonerWay, outlook_for }
 import ./timeline { Timeline, are_facts_of, has_sound_history }
 
 // The ledger has each week that had ended by `as_of`.
@@ -18,6 +18,7 @@ pub data Statement {
   ledger: Ledger,
   excused: List<Excused>,
   outlook: Outlook,
+  sooner_ways: List<SoonerWay>,  // each asks for more than the one before, and pays sooner
 }
 
 // An unknown field is refused, since a misspelled rule would otherwise change the answer unnoticed.
@@ -100,6 +101,12 @@ pub fn replay(case: Case) -> Statement fails Mistake {
     }
   }
 
+  claim if succeeds {
+    every way in result.sooner_ways {
+      way.plan.collectable <= result.ledger.balance and way.plan.ends_with_a_payment(result.ledger)
+    }
+  }
+
   timeline = Timeline(case)
   rulings = rulings_in(case)
   var ledger = Ledger(case.rules, case.award, rulings.penalties)
@@ -109,12 +116,13 @@ pub fn replay(case: Case) -> Statement fails Mistake {
     ledger.add_week(timeline.facts(ledger.next_week()))
   }
 
-  outlook = outlook_for(ledger, timeline)
+  (outlook, sooner_ways) = outlook_for(ledger, timeline)
   Statement {
     as_of: case.as_of,
     claim_ends: timeline.claim_ends,
     ledger,
     excused: rulings.excused,
     outlook,
+    sooner_ways,
   }
 }

@@ -12,13 +12,21 @@ pub data Effort { now: Money = 0, later: Money = 0, pace: Pace = :at_once }
 // as much as the week can bear.
 pub type Pace = at_once | where_it_fits | spread_out
 
-data Payday { effort: Effort, week: Int }
+data Payday { amount: Money, effort: Effort, week: Int }
 
-// Returns the effort for the smallest amount that brings a payment, or none if no earnings would.
-pub fn least_effort(ledger: Ledger, timeline: Timeline) -> Effort? {
-  amounts = amounts_needed(ledger, timeline, ledger.standings)
-  smallest_to_pay(ledger, timeline, amounts, ledger.rules.benefit_year_weeks)?.effort
-    else unlimited_effort(ledger, timeline)
+// Returns the effort for the smallest amount that brings a payment, and then for each larger one
+// that pays sooner than every smaller one. It's empty if no earnings would bring a payment.
+pub fn efforts_to_offer(ledger: Ledger, timeline: Timeline) -> List<Effort> {
+  var amounts = amounts_needed(ledger, timeline, ledger.standings)
+  var efforts = List<Effort>(), last_week: Int = ledger.rules.benefit_year_weeks
+  while smallest_to_pay(ledger, timeline, amounts, last_week) is some(payday) {
+    efforts.push(payday.effort)
+    amounts.retain(amount => amount > payday.amount)
+    last_week = payday.week - 1
+  }
+
+  if efforts.is_empty() and unlimited_effort(ledger, timeline) is some(effort) { return [effort] }
+  efforts
 }
 
 // Returns 0, and what each of these penalties needs beyond the unfinished week's earnings if it's
@@ -65,7 +73,7 @@ fn soonest_with(ledger: Ledger, timeline: Timeline, amount: Money, last_week: In
   for effort in efforts_for(ledger, timeline, amount) {
     deadline = soonest.map(payday => payday.week - 1) else last_week
     if week_paid(ledger, timeline, effort, deadline) is some(week) {
-      soonest = Payday { effort, week }
+      soonest = Payday { amount, effort, week }
     }
   }
 

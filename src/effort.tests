@@ -7,7 +7,7 @@ test "each kind of effort is the one that's chosen in some generated case" {
     for weeks in 1..=5 {
       var case = penalized_case(u64(seed))
       case.rules.benefit_year_weeks = case.award.weeks_ended_by(case.as_of) + weeks
-      effort = least_effort(replay(case).ledger, Timeline(case)) else continue
+      effort = efforts_to_offer(replay(case).ledger, Timeline(case)).first() else continue
       kinds.push_unique((effort.now > 0, effort.later > 0, effort.pace))
       if effort.later == most_money { has_unlimited = true }
     }

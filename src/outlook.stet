@@ -4,7 +4,7 @@
 pub module
 
 import time { Date }
-import ./effort { Effort, forecast, least_effort }
+import ./effort { Effort, efforts_to_offer, forecast }
 import ./ledger { Facts, Ledger, Week }
 import ./money { Money }
 import ./terms { Name }
@@ -21,6 +21,9 @@ pub data Plan {
   collectable: Money,              // all that's paid from now until the claim ends
 }
 
+// A plan that asks for more new earnings than the outlook's, `earn` in all, and pays sooner.
+pub data SoonerWay { earn: Money, plan: Plan }
+
 // Each of these is for a run of weeks. The dates are the ends of its first and last weeks.
 pub data Step { action: Action, weeks: Int, from: Date, through: Date }
 pub data LowerLimit { most: Money, weeks: Int, from: Date, through: Date }
@@ -33,21 +36,35 @@ pub type Action =
   | serve_waiting
   | collect(Money)
 
-internal fn outlook_for(ledger: Ledger, timeline: Timeline) -> Outlook {
+// Returns the sooner ways too, with the one that asks for least first.
+internal fn outlook_for(ledger: Ledger, timeline: Timeline) -> (Outlook, List<SoonerWay>) {
   // Nobody is told that their claim is over while it has weeks and money left.
-  claim (result is :claim_ended) == (ledger.weeks.size >= ledger.rules.benefit_year_weeks)
-  claim (result is :award_used_up) == (result is not :claim_ended and ledger.balance == 0)
+  claim (result.0 is :claim_ended) == (ledger.weeks.size >= ledger.rules.benefit_year_weeks)
+  claim (result.0 is :award_used_up) == (result.0 is not :claim_ended and ledger.balance == 0)
 
   // Nobody is promised more than they have left.
-  claim if result is :payable(plan) { plan.collectable <= ledger.balance }
+  claim if result.0 is :payable(plan) { plan.collectable <= ledger.balance }
 
   // A plan ends with a payment that one week could bring.
-  claim if result is :payable(plan) { plan.ends_with_a_payment(ledger) }
+  claim if result.0 is :payable(plan) { plan.ends_with_a_payment(ledger) }
 
-  if ledger.next_week() > ledger.rules.benefit_year_weeks { return :claim_ended }
-  if ledger.balance == 0 { return :award_used_up }
-  effort = least_effort(ledger, timeline) else return :out_of_time
-  :payable(plan_with(ledger, timeline, effort))
+  // Both go for each sooner way too.
+  claim every way in result.1 {
+    way.plan.collectable <= ledger.balance and way.plan.ends_with_a_payment(ledger)
+  }
+
+  if ledger.next_week() > ledger.rules.benefit_year_weeks { return (:claim_ended, []) }
+  if ledger.balance == 0 { return (:award_used_up, []) }
+  efforts = efforts_to_offer(ledger, timeline)
+  least = efforts.first() else return (:out_of_time, [])
+  var sooner_ways = List<SoonerWay>()
+  for effort in efforts[1..] {
+    plan = plan_with(ledger, timeline, effort)
+    earn = plan.steps.sum(step => if step.action is :earn(amount) { amount } else { 0 })
+    sooner_ways.push(SoonerWay { earn, plan })
+  }
+
+  (:payable(plan_with(ledger, timeline, least)), sooner_ways)
 }
 
 pub spec fn Plan.ends_with_a_payment(self, ledger: Ledger) -> Bool {

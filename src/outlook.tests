@@ -4,7 +4,8 @@ import ./model { ModelWeek, cents_needed, model_weeks, room_to_earn }
 import ./money { Usd, left_after }
 import ./random_cases { penalized_case, penny_case, random_case }
 import ./samples {
-  claimed_through, day, disqualified, on_strike, short_of_time, two_ways_out, week_ending,
+  also_late, claimed_through, day, disqualified, disqualify, on_strike, short_of_time,
+  three_weeks_in, twenty_dollars_short, two_ways_out, week_ending,
 }
 import ./severance { Severance }
 import ./terms { PenaltyRule }
@@ -12,6 +13,10 @@ import ./terms { PenaltyRule }
 fn plan_of(case: Case) -> Plan {
   :payable(plan) = replay(case).outlook else panic("this case has a plan")
   plan
+}
+
+fn sooner_ways_of(case: Case) -> List<(Money, List<Step>)> {
+  replay(case).sooner_ways.map(way => (way.earn, way.plan.steps))
 }
 
 fn step(action: Action, first: Int, last: Int) -> Step {
@@ -95,6 +100,7 @@ test "a disqualification that won't be lifted in time isn't waited out, even in 
 test "a penalty that lasts until it's lifted can only be waited out" {
   expect plan_of(on_strike("2026-02-08")).steps
     == [step(:wait_for_lifting, 4, 5), step(:collect(400), 6, 6)]
+  expect sooner_ways_of(on_strike("2026-02-08")) == []
   expect replay(on_strike()).outlook == :out_of_time
   expect replay(on_strike("2027-01-03")).outlook == :out_of_time
 }
@@ -165,6 +171,40 @@ test "the next steps ask for the smallest amount that brings a payment" {
     step(:serve_penalty("b"), 5, 8),
     step(:collect(400), 9, 9),
   ]
+  expect sooner_ways_of(two_ways_out())
+    == [(4000, [step(:earn(4000), 4, 4), step(:collect(400), 5, 5)])]
+}
+
+test "a worker who's told to wait is also shown what a little more work would bring" {
+  case = twenty_dollars_short()
+  expect plan_of(case).steps == [step(:wait_for_lifting, 4, 49), step(:collect(400), 50, 50)]
+  expect sooner_ways_of(case) == [(20, [step(:earn(20), 4, 4), step(:collect(400), 5, 5)])]
+  expect replay(case).sooner_ways[0].plan.collectable == 10_400
+}
+
+test "each larger amount that pays sooner than every smaller one is a sooner way" {
+  expect plan_of(also_late()).steps.last() == step(:collect(400), 51, 51)
+  expect sooner_ways_of(also_late()) == [
+    (20, [step(:earn(20), 4, 4), step(:serve_penalty("late"), 5, 5), step(:collect(400), 6, 6)]),
+    (4000, [step(:earn(4000), 4, 4), step(:collect(400), 5, 5)]),
+  ]
+}
+
+test "a sooner way doesn't ask for the part of its amount that no penalty would count" {
+  var case = Case { ..three_weeks_in(), as_of: day("2026-01-25") }
+  short = PenaltyRule { weeks: 9, earn: 100, ends_with: :either }
+  disqualify(edit case, "a", short)
+  disqualify(edit case, "b", PenaltyRule { weeks: 1 })
+  disqualify(edit case, "c", PenaltyRule { ..short, earn: 600 }, lifted: "2026-02-01")
+  disqualify(edit case, "d", short, "2026-01-25")
+  expect replay(case).sooner_ways.map(way => way.earn) == [100, 549.99]
+  expect_outlook_holds(case)
+}
+
+test "a sooner way allows for what was earned in the unfinished week" {
+  case = Case { ..twenty_dollars_short(), as_of: day("2026-01-26") }
+  expect replay(with_earning(case, case.as_of, 15)).sooner_ways.map(way => way.earn) == [5]
+  expect replay(with_earning(case, case.as_of, 20)).sooner_ways == []
 }
 
 test "the same amount in two weeks running is asked for twice" {
@@ -289,14 +329,21 @@ fn expect_earning_the_limit_is_safe(case: Case, plan: Plan) {
   expect coming_weeks(case, later).any(week => week.paid > 0 and week.last_day <= promised)
 }
 
+// Returns the outlook's plan, if it has one, and then each sooner way's.
+fn plans_of(case: Case) -> List<Plan> {
+  statement = replay(case)
+  sooner = statement.sooner_ways.map(way => way.plan)
+  if statement.outlook is :payable(plan) { [plan] + sooner } else { sooner }
+}
+
 fn expect_outlook_holds(case: Case) {
-  if replay(case).outlook is :payable(plan) {
+  plans = plans_of(case)
+  if plans.is_empty() { expect_no_earnings_help(case) }
+  for plan in plans {
     expect_plan_comes_true(case, plan)
     expect_awaited_liftings_come(case, plan)
     expect_limits_are_exact(case, plan)
     expect_earning_the_limit_is_safe(case, plan)
-  } else {
-    expect_no_earnings_help(case)
   }
 }
 
@@ -408,11 +455,41 @@ fn as_trial(plan: Plan) -> Trial {
   }
 }
 
-test "the plan is the best of all the ways to earn the smallest amount that pays" (seed: u32) {
+test "the plan and the sooner ways are the best of all the ways to earn each amount" (seed: u32) {
   for variation in 0..5 {
     case = penny_case(u64(seed) * 5 + u64(variation))
     expect_outlook_holds(case)
-    if ways_by_trial(case).first() is some(best) { expect as_trial(plan_of(case)) == best }
+    best = ways_by_trial(case)
+    expect replay(case).sooner_ways.size == max(0, best.size - 1)
+    plans = plans_of(case)
+    for at, way in best {
+      // A spread stops short of its amount if no penalty would count the rest.
+      var shown = as_trial(plans[at])
+      if shown.is_spread
+          and cents_needed(case).first_where(cents => cents >= shown.cents) is some(cents) {
+        shown.cents = cents
+      }
+
+      expect shown == way
+    }
+  }
+}
+
+test "a worker who'd be paid by earning what a penalty needs, in any one week, is shown as much" (
+  seed: u32,
+) {
+  for variation in 0..10 {
+    number = u64(seed) * 5 + u64(variation / 2)
+    case = if variation % 2 == 0 { random_case(number) } else { penalized_case(number) }
+    shown = plans_of(case).map(plan => as_trial(plan))
+    claimed = claimed_after(case, case.as_of)
+    for cents in cents_needed(case) {
+      for week in case.award.weeks_ended_by(case.as_of) + 1..case.rules.benefit_year_weeks {
+        later = with_earning(claimed, end_of(case, week), Usd.units(cents))
+        paid = coming_weeks(case, later).first_where(each => each.paid > 0) else continue
+        expect shown.any(way => way.cents <= cents and way.paid_on <= paid.last_day)
+      }
+    }
   }
 }
 

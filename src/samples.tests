@@ -103,3 +103,21 @@ pub fn two_ways_out() -> Case {
   disqualify(edit case, "b", PenaltyRule { weeks: 4, earn: 4000, ends_with: :either })
   case
 }
+
+pub fn twenty_dollars_short() -> Case {
+  var case = three_weeks_in()
+  case.earnings.push(Earning { date: day("2026-01-14"), amount: 1980 })
+  disqualify(edit case, "quit", PenaltyRule { earn: 2000 }, lifted: "2026-12-13")
+  case
+}
+
+pub fn also_late() -> Case {
+  var case = twenty_dollars_short()
+  disqualify(
+    edit case,
+    "late",
+    PenaltyRule { weeks: 1, earn: 4000, ends_with: :either },
+    "2026-01-18",
+  )
+  case
+}

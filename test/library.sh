@@ -24,7 +24,7 @@ import center/benefits/history {
 import center/benefits/json_report { json_report }
 import center/benefits/ledger { Facts, Filing, Ledger, Obstacle, Outcome, Week }
 import center/benefits/money { Money, Multiple, Percent, PositiveMoney, dollars }
-import center/benefits/outlook { Action, Outlook, Plan, Step }
+import center/benefits/outlook { Action, Outlook, Plan, SoonerWay, Step }
 import center/benefits/payment { Reductions, SeveranceRule, Worksheet }
 import center/benefits/penalty { Penalty, Standing }
 import center/benefits/report { text_report }
