@@ -15,7 +15,7 @@ pub fn next_steps(statement: Statement) -> List<Text> {
   // The outlook is only about the coming weeks, and a missed one may still bring a payment.
   missed = missed_week_advice(statement.ledger)
   match statement.outlook {
-    :payable(plan) => plan.steps.map(step => describe_step(step))
+    :payable(plan) => plan_steps(plan)
     :award_used_up => [
       "The award is used up. Ask about an extension, or file a new claim after {ends}.",
     ]
@@ -45,6 +45,9 @@ fn lifting_advice(ledger: Ledger) -> Text? {
   "Ask the agency to lift {ids.join(" and ")}, which would otherwise outlast this claim."
 }
 
+// Returns the steps of any plan, such as a sooner way's.
+pub fn plan_steps(plan: Plan) -> List<Text> { plan.steps.map(step => describe_step(step)) }
+
 fn describe_weeks(count: Int, from: Date, through: Date) -> Text {
   if count == 1 { "the week ending {from}" } else { "the {count} weeks ending {from} to {through}" }
 }
@@ -73,7 +76,8 @@ pub fn cautions(statement: Statement) -> List<Text> {
   }
 }
 
-fn plan_cautions(statement: Statement, plan: Plan) -> List<Text> {
+// Returns the cautions for any of a statement's plans, such as a sooner way's.
+pub fn plan_cautions(statement: Statement, plan: Plan) -> List<Text> {
   var lines = List<Text>()
   earning_steps = plan.steps.filter(step => step.action is :earn(_))
   if earning_steps.size == 1 {

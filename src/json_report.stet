@@ -5,12 +5,13 @@ pub module
 
 import json { Json }
 import time { Date }
-import ./advice { cautions, next_steps }
+import ./advice { cautions, next_steps, plan_cautions, plan_steps }
 import ./benefits { Statement }
 import ./decisions { Excused }
 import ./explain { explain_standing, explain_week }
 import ./ledger { Ledger, Week }
 import ./money { Money }
+import ./outlook { Plan, SoonerWay }
 import ./penalty { Standing }
 
 data Report {
@@ -24,6 +25,7 @@ data Report {
   next_payment: NextPayment?,
   next_steps: List<Text>,
   cautions: List<Text>,
+  sooner_ways: List<WayRow>,
   penalties: List<PenaltyRow>,
   excused: List<Excused>,
   weeks: List<WeekRow>,
@@ -32,6 +34,14 @@ data Report {
 Report is Json
 
 data NextPayment { week_ending: Date, amount: Money }
+
+data WayRow {
+  earn: Money,
+  next_payment: NextPayment,
+  collectable: Money,
+  next_steps: List<Text>,
+  cautions: List<Text>,
+}
 
 data PenaltyRow { id: Text, in_force: Bool, explanation: Text }
 
@@ -56,9 +66,10 @@ pub fn json_report(statement: Statement) -> Text {
     remaining: ledger.balance,
     full_weeks_remaining: ledger.weeks_remaining().0,
     outlook: outlook_name(statement),
-    next_payment: next_payment(statement),
+    next_payment: if statement.outlook is :payable(plan) { next_payment(plan) } else { none },
     next_steps: next_steps(statement),
     cautions: cautions(statement),
+    sooner_ways: statement.sooner_ways.map(way => way_row(statement, way)),
     penalties: ledger.standings.map(standing => penalty_row(ledger, standing)),
     excused: statement.excused,
     weeks: ledger.weeks.map(week => week_row(ledger, week)),
@@ -76,11 +87,20 @@ fn outlook_name(statement: Statement) -> Str {
   }
 }
 
-fn next_payment(statement: Statement) -> NextPayment? {
-  :payable(plan) = statement.outlook else return none
+fn next_payment(plan: Plan) -> NextPayment {
   last = plan.steps[plan.steps.size - 1]
   :collect(amount) = last.action else panic("a plan ends with a payment")
   NextPayment { week_ending: last.from, amount }
+}
+
+fn way_row(statement: Statement, way: SoonerWay) -> WayRow {
+  WayRow {
+    earn: way.earn,
+    next_payment: next_payment(way.plan),
+    collectable: way.plan.collectable,
+    next_steps: plan_steps(way.plan),
+    cautions: plan_cautions(statement, way.plan),
+  }
 }
 
 fn penalty_row(ledger: Ledger, standing: Standing) -> PenaltyRow {

@@ -2,7 +2,7 @@ import ./benefits { read_case, replay }
 import ./history { Case }
 import ./model { model_weeks }
 import ./random_cases { random_case }
-import ./samples { claimed_through, day, disqualified, two_weeks_paid }
+import ./samples { also_late, claimed_through, day, disqualified, two_weeks_paid }
 
 const example: Str = embed "../examples/penalties.json"
 
@@ -67,4 +67,30 @@ test "the full weeks remaining are no more than the claim has left" {
   (as_of, weeks) = each(("2026-01-24", 24), ("2026-12-14", 3), ("2027-01-02", 0))
   report = report_on(two_weeks_paid(as_of))
   expect (report.remaining, report.full_weeks_remaining) == (9600, weeks)
+}
+
+test "each sooner way has its own amount, payment, total, steps and cautions" {
+  var case = also_late()
+  case.award.total = 20_000
+  ways = report_on(case).sooner_ways
+  expect ways.map(way => way.earn) == [20, 4000]
+  expect ways[1] == WayRow {
+    earn: 4000,
+    next_payment: NextPayment { week_ending: day("2026-02-07"), amount: 400 },
+    collectable: 19_200,
+    next_steps: [
+      "Earn $4,000.00 more in new work, from the week ending 2026-01-31 on.",
+      "Claim the week ending 2026-02-07 to be paid $400.00, if nothing more is earned in it.",
+    ],
+    cautions: [
+      "These dates suppose that it's all earned in that week. Taking longer moves them back, and may lose the payment.",
+      "A claimed week counts only if the worker is available for work, and earns at most $449.99 in it.",
+      "On this plan, $19,200.00 of the remaining $20,000.00 can be paid before the claim ends.",
+    ],
+  }
+}
+
+test "the list of sooner ways is there even when it's empty" {
+  case = each(read_case(example), claimed_through(52))
+  expect json_report(replay(case)).contains(`"sooner_ways": []`)
 }

@@ -2,17 +2,22 @@
 
 pub module
 
-import ./advice { cautions, next_steps }
+import ./advice { cautions, next_steps, plan_cautions, plan_steps }
 import ./benefits { Statement }
 import ./explain { explain_excuse, explain_standing, explain_week }
 import ./ledger { Ledger }
 import ./money { dollars }
+import ./outlook { SoonerWay }
 
 pub fn text_report(statement: Statement) -> Text {
   sections: List<Text> = [
     summary(statement),
     section("Next steps", numbered(next_steps(statement))),
     section("Keep in mind", cautions(statement)),
+    section(
+      "Sooner, with more work",
+      statement.sooner_ways.flat_map(way => way_lines(statement, way)),
+    ),
     penalty_list(statement),
     week_table(statement.ledger),
   ]
@@ -43,6 +48,12 @@ fn balance_in_weeks(ledger: Ledger) -> Text {
   if full_weeks == 0 { return balance }
   in_weeks = "{balance}, which is {full_weeks.with_noun("full week", "full weeks")}"
   if left_over == 0 { in_weeks } else { "{in_weeks} and {dollars(left_over)}" }
+}
+
+fn way_lines(statement: Statement, way: SoonerWay) -> List<Text> {
+  in_all = "{dollars(way.plan.collectable)} can be paid in all before the claim ends"
+  details = numbered(plan_steps(way.plan)) + plan_cautions(statement, way.plan)
+  ["With {dollars(way.earn)} of new earnings, {in_all}:"] + details.map(line => "  {line}")
 }
 
 fn penalty_list(statement: Statement) -> Text {

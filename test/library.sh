@@ -8,14 +8,14 @@ trap 'rm -rf "$user"' EXIT
 stet new "$user/user" tool empty
 cd "$user/user"
 stet add "$project/src" center/benefits
-cp "$project/examples/part-time.json" src
+cp "$project/examples/part-time.json" "$project/examples/sooner.json" src
 
 # This names every type that a case or a statement is made of, and both ways to be refused.
 cat > src/main.stet <<'END'
 import json
 import time { Date }
 import center/benefits { Statement, read_case, replay }
-import center/benefits/advice { cautions, next_steps }
+import center/benefits/advice { cautions, next_steps, plan_cautions, plan_steps }
 import center/benefits/decisions { Excuse, Excused }
 import center/benefits/explain { explain_excuse, explain_standing, explain_week }
 import center/benefits/history {
@@ -32,6 +32,7 @@ import center/benefits/severance { Severance }
 import center/benefits/terms { Award, EndsWith, Name, PenaltyRule, Rules }
 
 const example: Str = embed "part-time.json"
+const sooner: Str = embed "sooner.json"
 
 fn day(text: Str) -> Date { Date.parse(text) else panic("that's a date") }
 
@@ -79,6 +80,11 @@ fn main() {
     Console.print(dollars(amount))
   }
 
+  waiting = replay(read_case(sooner))
+  for way in waiting.sooner_ways {
+    Console.print("{way.earn}: {plan_steps(way.plan).size}, {plan_cautions(waiting, way.plan).size}")
+  }
+
   Console.print(answer_to(""))
   Console.print(answer_to(example.replace("2026-01-17", "2026-01-10")))
   Console.print(answer_to(example).trim_end())
@@ -93,6 +99,8 @@ Paid in part, after deducting $50.00 for severance of $50.00 and $100.00 for ear
 "a" was reversed, so the weeks are replayed without it.
 Claim the week ending 2026-01-17 to be paid $400.00, if nothing more is earned in it.
 $400.00
+20.00: 3, 2
+4000.00: 2, 2
 not a case
 the week ending 2026-01-10 is claimed twice
 END
