@@ -1,7 +1,7 @@
 import ./benefits { replay }
 import ./history { Case, Disqualification, Earning, Lifting, RefusedJob, WeeklyClaim }
 import ./model { ModelWeek, cents_needed, model_weeks, room_to_earn }
-import ./money { Usd, left_after }
+import ./money { Usd, left_after, most_money }
 import ./random_cases { penalized_case, penny_case, random_case }
 import ./samples {
   also_late, claimed_through, day, disqualified, disqualify, on_strike, short_of_time,
@@ -199,6 +199,12 @@ test "a sooner way doesn't ask for the part of its amount that no penalty would 
   disqualify(edit case, "d", short, "2026-01-25")
   expect replay(case).sooner_ways.map(way => way.earn) == [100, 549.99]
   expect_outlook_holds(case)
+}
+
+test "the largest amount can be needed on top of the unfinished week's earnings" {
+  var case = Case { ..three_weeks_in(), as_of: day("2026-01-25") }
+  disqualify(edit case, "a", PenaltyRule { earn: most_money }, "2026-01-25", lifted: "2026-06-01")
+  expect replay(with_earning(case, case.as_of, 1)).sooner_ways.map(way => way.earn) == [most_money]
 }
 
 test "a sooner way allows for what was earned in the unfinished week" {

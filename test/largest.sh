@@ -27,3 +27,27 @@ grep -qF 'On this plan, $208,708,800.00 of the remaining' out
 write_case 9999-12-31 | "$PROGRAM" > out
 grep -qF 'This claim has ended' out
 test "$(grep -c 'Not payable' out)" = 521775
+
+# A thousand penalties each need a different amount, and so give a way for nearly every week.
+rules= decisions=
+for n in $(seq 1000 1999); do
+  rules="$rules, \"$n\": { \"weeks\": 1, \"earn\": $n, \"ends_with\": \"either\" }"
+  decisions="$decisions,
+    { \"type\": \"disqualified\", \"id\": \"$n\", \"penalty\": \"$n\", \"from\": \"2026-01-04\" }"
+done
+
+"$PROGRAM" > out <<END
+{
+  "rules": {
+    "benefit_year_weeks": 52,
+    "waiting_weeks": 0,
+    "reductions": { "deduct_percent": 100, "severance": "deducted" },
+    "penalties": { ${rules#,} }
+  },
+  "award": { "starts": "2026-01-04", "weekly_benefit": 400, "total": 10400 },
+  "as_of": "2026-01-10",
+  "decisions": [${decisions#,}]
+}
+END
+grep -qF 'With $1,999.00 of new earnings' out
+test "$(grep -c '^  With ' out)" = 49
