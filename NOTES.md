@@ -1,9 +1,9 @@
 # Notes
 
 ## Open questions about the spec
-- **Should a plan say to claim a week that serves a penalty which its earnings end anyway?** Here it
-  does, like any other week of new earnings that serves one. So $100 that ends the penalty "a" is
-  followed by a step to claim that same week for "a", though the payment doesn't depend on it.
+- **Should `next_payment` be null in the JSON of every case that has no plan?** The ticket speaks of
+  it as null, but it has always been left out, and a case without `agency` has to print what it did.
+  So it's null with `agency`, and left out without.
 
 ## Rules that must always hold
 1. I'm never paid more than my award, to the cent, or more than my weekly benefit for one week.
@@ -20,6 +20,11 @@
    paid.
 9. If earning what one of my penalties still needs would get me paid sooner, I'm told.
 10. No weeks or earnings end a penalty that lasts until it's lifted.
+11. Every cent is accounted for: what the rules pay for covered weeks, plus what I repaid, less what I
+    was sent and my earlier debt, is my back pay less my overpayment.
+12. After the agency's record, nothing is kept beyond what I owe or the share that the rules allow.
+13. If I follow any way that I'm shown, I first get money in the week and the amount that it says.
+14. The agency's record changes no week's outcome, payment or balance, nor which ways I'm shown.
 
 ## Other rules that a user would notice
 - Waiting and penalty weeks don't use up any of the award, and a penalty doesn't reduce it.
@@ -48,7 +53,8 @@
   place of a deduction for earnings. A deduction for severance is still mentioned.
 - With `deduct_percent` 0, or all earnings disregarded, a week that's paid in full says that nothing
   is deducted for its earnings. If there's a cutoff, it adds that they were under it.
-- The text report leaves out unclaimed weeks after the claim's end. The JSON has them.
+- The text report leaves out unclaimed weeks after the claim's end, unless the agency sent something
+  for them. The JSON has them all.
 - The amounts that a plan considers are nothing, and what each penalty in force still needs after the
   unfinished week's earnings. Each is earned all at once, in the first week that gives the soonest
   payment, unless spreading it pays sooner. A spread may go right up to a week's limit.
@@ -57,9 +63,24 @@
   every penalty that earnings can end, week by week, whatever that adds up to.
 - A spread never asks for earnings that no penalty would count. Where a penalty has only just begun,
   that can leave a way's amount lower than the one that was considered.
-- If a week of new earnings also serves a penalty, the plan has a step to claim it too.
+- If a week of new earnings also serves a penalty, the plan has a step to claim it too, even if those
+  earnings end that penalty anyway.
 - A plan gives the limit on earnings for a week without severance, and the lower one for each week
   that it says to claim in which severance leaves less room.
 - There's no filing deadline. Weeks that lack only a claim are pointed out, and left out of the plan.
   If there's no plan, asking to file them is the first step, after any to ask for a lifting. The
   outlook is still `out_of_time` or `claim_ended`, since it's only about the coming weeks.
+- `through` has to end week 1 or a later week, which may be after the claim's end. A record is refused
+  as too large if what was sent and the earlier debt can't be added up, or what was repaid and the most
+  that the award could pay for the covered weeks.
+- With `agency`, the report always has "Sent:", and names `through` if there is one.
+- "Overpaid:" is the debt at the end of the record, before anything is kept from later weeks.
+  `debt_left` is the debt when payments end, or after the weeks that have ended if there's no plan.
+- A week says nothing of the agency if it's covered and nothing was due or sent, or if it comes after
+  the record and nothing is kept.
+- If the agency keeps all of a plan's first payment, the steps say to claim each week up to the first
+  money, and to wait out any severance. If no money will come, they stop at that payment, and say so.
+- The week that clears the debt, which may have ended already, or what's left of the debt, is one of
+  a way's cautions. It isn't mentioned if nothing was overpaid.
+- Back pay isn't `first_money`, and only the next steps ask for it, not each sooner way's. With back
+  pay, a worker who's out of time is told that no coming week can be paid.
