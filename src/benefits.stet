@@ -9,6 +9,7 @@ import ./history { Case, Mistake }
 import ./imposed { are_penalties_of, has_sound_decisions }
 import ./ledger { Ledger, penalties_in }
 import ./outlook { Outlook, SoonerWay, outlook_for }
+import ./record { check_record, has_sound_record }
 import ./timeline { Timeline, are_facts_of, has_sound_history }
 
 // The ledger has each week that had ended by `as_of`.
@@ -26,7 +27,8 @@ pub fn read_case(source: [u8]) -> Case fails json.Error { json.decode_strict<Cas
 
 // Fails if the case contradicts itself.
 pub fn replay(case: Case) -> Statement fails Mistake {
-  claim succeeds == (has_sound_history(case) and has_sound_decisions(case))
+  claim succeeds
+    == (has_sound_history(case) and has_sound_decisions(case) and has_sound_record(case))
 
   // So all that's proved of a ledger is about this case's award and rules.
   claim if succeeds {
@@ -109,6 +111,7 @@ pub fn replay(case: Case) -> Statement fails Mistake {
 
   timeline = Timeline(case)
   rulings = rulings_in(case)
+  if case.agency is some(record) { check_record(case, record) }
   var ledger = Ledger(case.rules, case.award, rulings.penalties)
   for _ in 0..case.award.weeks_ended_by(case.as_of) {
     invariant penalties_in(ledger.standings) == rulings.penalties

@@ -19,6 +19,7 @@ pub data Case {
   severance: List<Severance> = [],
   refused_jobs: List<RefusedJob> = [],
   decisions: List<Decision> = [],
+  agency: AgencyRecord? = none,
 }
 
 pub Case is Json
@@ -52,6 +53,17 @@ pub data Reversal { id: Name }
 // The penalty no longer applies from the week of this date, which may still be to come.
 pub data Lifting { id: Name, from: Date }
 
+// What the agency sent and got back. It covers the weeks up to `through`, or none without that.
+pub data AgencyRecord {
+  through: Date? = none,
+  sent: List<Remittance> = [],
+  repaid: List<Repayment> = [],
+  earlier_debt: Money = 0,
+}
+
+pub data Remittance { week_ending: Date, amount: Money }
+pub data Repayment { date: Date, amount: Money }
+
 pub type Mistake =
   | year_too_long
   | as_of_before_award
@@ -69,6 +81,11 @@ pub type Mistake =
   | unknown_id(Name)
   | unknown_penalty(Name)
   | penalty_too_large(Name)
+  | through_not_ended(Date)
+  | sent_not_covered(Date)
+  | repaid_out_of_range(Date)
+  | sent_too_large
+  | repaid_too_large
 
 pub Mistake is Shown {
   fn text(self) -> Text {
@@ -91,6 +108,12 @@ pub Mistake is Shown {
       :unknown_id(id) => "no refused job or disqualification has the id \"{id}\""
       :unknown_penalty(rule) => "the rules have no penalty named \"{rule}\""
       :penalty_too_large(rule) => "the penalty \"{rule}\" requires earnings too large to work out"
+      :through_not_ended(date) => "agency.through: {date} isn't the last day of a week that has ended, counting from the award's start"
+      :sent_not_covered(date) => "agency.sent: the week_ending {date} isn't the last day of a week that agency.through covers"
+      :repaid_out_of_range(date) =>
+        "agency.repaid: the date {date} isn't between the award's start and as_of"
+      :sent_too_large => "agency.sent and agency.earlier_debt are too large to add up"
+      :repaid_too_large => "agency.repaid and the covered weeks' benefits are too large to add up"
     }
   }
 }

@@ -6,6 +6,7 @@ const part_time: Str = embed "../examples/part-time.json"
 const part_time_report: Str = embed "../examples/part-time.txt"
 const penalties: Str = embed "../examples/penalties.json"
 const penalties_report: Str = embed "../examples/penalties.txt"
+const sooner: Str = embed "../examples/sooner.json"
 
 fn with_tool(scene: fn()) {
   scenarios.run(main, autostart: false, files: [("case.json", part_time)], scene)
@@ -117,5 +118,73 @@ test "a ruling on \"Shop\" isn't a second penalty for the refused job \"shop\"" 
       penalties.replace("warehouse", "shop").replace("diner", id),
       "the ids \"shop\" and \"{id}\" differ only in capitals or in spaces at their ends",
     )
+  })
+}
+
+// The example's week 3 ends on this `as_of`, and its week 4 hasn't begun.
+fn with_agency(fields: Str) -> Text {
+  sooner.replace(`"claims"`, "\"agency\": \{ {fields} }, \"claims\"")
+}
+
+test "a mistake in the agency's record is refused, with its field named" with scenarios {
+  not_ended = "isn't the last day of a week that has ended, counting from the award's start"
+  not_covered = "isn't the last day of a week that agency.through covers"
+  out_of_range = "isn't between the award's start and as_of"
+  with_tool(() => {
+    for date in ["2026-01-03", "2026-01-23", "2026-01-31"] {
+      expect_refusal(with_agency("\"through\": \"{date}\""), "agency.through: {date} {not_ended}")
+    }
+
+    sent = `"sent": [{ "week_ending": "DATE", "amount": 1 }]`
+    for (through, date) in [
+      (`"through": "2026-01-24",`, "2026-01-03"),
+      (`"through": "2026-01-24",`, "2026-01-16"),
+      (`"through": "2026-01-17",`, "2026-01-24"),
+      ("", "2026-01-24"),
+    ] {
+      expect_refusal(
+        with_agency(through + sent.replace("DATE", date)),
+        "agency.sent: the week_ending {date} {not_covered}",
+      )
+    }
+
+    for date in ["2026-01-03", "2026-01-25"] {
+      expect_refusal(
+        with_agency(`"repaid": [{ "date": "DATE", "amount": 1 }]`.replace("DATE", date)),
+        "agency.repaid: the date {date} {out_of_range}",
+      )
+    }
+  })
+}
+
+test "an amount in the agency's record may be 0, but not negative" with scenarios {
+  (fields, path) = each(
+    (
+      `"through": "2026-01-24", "sent": [{ "week_ending": "2026-01-24", "amount": N }]`,
+      "sent[0].amount",
+    ),
+    (`"repaid": [{ "date": "2026-01-24", "amount": N }]`, "repaid[0].amount"),
+    (`"earlier_debt": N`, "earlier_debt"),
+  )
+  with_tool(() => {
+    expect run_command("", input: with_agency(fields.replace("N", "0"))).exit_code == 0
+    expect_refusal(with_agency(fields.replace("N", "-1")), "agency.{path}: must be at least 0")
+  })
+}
+
+fn recovering(percent: Int) -> Text {
+  part_time.replace(`"waiting_weeks"`, "\"recover_percent\": {percent}, \"waiting_weeks\"")
+}
+
+test "recover_percent is from 0 to 100, and changes nothing without a record" with scenarios {
+  with_tool(() => {
+    for percent in [0, 100] {
+      expect run_command("", input: recovering(percent))
+        == CommandResult { stdout: part_time_report }
+    }
+
+    for percent in [-1, 101] {
+      expect_refusal(recovering(percent), "rules.recover_percent: must be 0 to 100")
+    }
   })
 }

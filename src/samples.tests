@@ -1,7 +1,10 @@
 // The terms that most tests start from: $400 a week for up to 26 weeks, after one waiting week.
 import time { Date }
-import ./history { Case, Decision, Disqualification, Earning, Lifting, RefusedJob, WeeklyClaim }
-import ./money { PositiveMoney }
+import ./history {
+  AgencyRecord, Case, Decision, Disqualification, Earning, Lifting, RefusedJob, Remittance,
+  WeeklyClaim,
+}
+import ./money { Money, PositiveMoney }
 import ./payment { Reductions }
 import ./terms { Award, Name, PenaltyRule, Rules }
 
@@ -120,4 +123,14 @@ pub fn also_late() -> Case {
     "2026-01-18",
   )
   case
+}
+
+// Returns a record of the first three weeks, with what was sent for week 1, week 2 and so on.
+pub fn record_of(amounts: [Money]) -> AgencyRecord {
+  sent = List.filled_by(amounts.size, at => Remittance {
+    week_ending: week_ending(at + 1),
+    amount: amounts[at],
+  })
+
+  AgencyRecord { through: week_ending(3), sent }
 }

@@ -3,7 +3,7 @@
 pub module
 
 import time { Date }
-import ./money { Money, Multiple, PositiveMoney, Usd, most_money }
+import ./money { Money, Multiple, Percent, PositiveMoney, Usd, most_money }
 import ./payment { Reductions }
 
 pub type Count = Int where it >= 0
@@ -62,6 +62,7 @@ pub data Rules {
   waiting_weeks: Count,
   reductions: Reductions,
   penalties: Map<Name, PenaltyRule> = Map(),
+  recover_percent: Percent = 100,  // how much of a week's payment the agency may keep for a debt
 }
 
 // `starts` is the first day of week 1, so it also says on which weekday each week begins.
