@@ -4,6 +4,7 @@ pub module
 
 import json
 import time { Date }
+import ./account { Account, account_for }
 import ./decisions { Excused, are_all_excused, rulings_in }
 import ./history { Case, Mistake }
 import ./imposed { are_penalties_of, has_sound_decisions }
@@ -20,6 +21,7 @@ pub data Statement {
   excused: List<Excused>,
   outlook: Outlook,
   sooner_ways: List<SoonerWay>,  // each asks for more than the one before, and pays sooner
+  account: Account? = none,      // if the case has the agency's record
 }
 
 // An unknown field is refused, since a misspelled rule would otherwise change the answer unnoticed.
@@ -119,6 +121,7 @@ pub fn replay(case: Case) -> Statement fails Mistake {
     ledger.add_week(timeline.facts(ledger.next_week()))
   }
 
+  account = case.agency.map(record => account_for(record, ledger))
   (outlook, sooner_ways) = outlook_for(ledger, timeline)
   Statement {
     as_of: case.as_of,
@@ -127,5 +130,6 @@ pub fn replay(case: Case) -> Statement fails Mistake {
     excused: rulings.excused,
     outlook,
     sooner_ways,
+    account,
   }
 }

@@ -1,7 +1,7 @@
 // A slow, plain version of the replay, written from README.md. It works in cents and day numbers,
 // and calls none of the library's functions.
 import time { Date }
-import ./history { Case, Earning }
+import ./history { AgencyRecord, Case, Earning }
 import ./money { Money, Usd }
 import ./terms { PenaltyRule }
 
@@ -161,4 +161,33 @@ fn has_requalified(case: Case, penalty: Imposed, last_day: Int) -> Bool {
   if penalty.rule.earn is some(amount) and earned < amount.units { return false }
   multiple = penalty.rule.earn_times_benefit else return true
   earned * 100 >= case.award.weekly_benefit.units * multiple.units
+}
+
+// `sent` is none if the record doesn't cover the week, and `debt` is what's owed at the week's end.
+pub data ModelEntry { last_day: Int, paid: Int, sent: Int?, kept: Int, debt: Int }
+
+// Returns the debt at the end of the record, which is negative for back pay, and each week's entry.
+pub fn model_account(case: Case) -> (Int, List<ModelEntry>) {
+  record = case.agency else AgencyRecord {}
+  through = record.through?.day_number() else case.award.starts.day_number() - 1
+  weeks = model_weeks(case)
+  var debt = record.earlier_debt.units, entries = List<ModelEntry>()
+  for week in weeks.filter(week => week.last_day <= through) {
+    debt -= cents_repaid(record, week.last_day - 6, week.last_day)
+    sent = record.sent
+      .filter(each => each.week_ending.day_number() == week.last_day)
+      .sum(each => each.amount.units)
+    kept = max(0, min(week.paid - sent, debt))
+    debt += sent - week.paid
+    entries.push(ModelEntry { last_day: week.last_day, paid: week.paid, sent, kept, debt })
+  }
+
+  debt -= cents_repaid(record, through + 1, case.as_of.day_number())
+  (debt, entries)
+}
+
+fn cents_repaid(record: AgencyRecord, first_day: Int, last_day: Int) -> Int {
+  record.repaid
+    .filter(each => first_day <= each.date.day_number() <= last_day)
+    .sum(each => each.amount.units)
 }

@@ -2,7 +2,10 @@
 // so that penalties overlap and thresholds are met exactly.
 import random { Rng }
 import time { Date }
-import ./history { Case, Disqualification, Earning, Lifting, RefusedJob, Reversal, WeeklyClaim }
+import ./history {
+  AgencyRecord, Case, Disqualification, Earning, Lifting, RefusedJob, Remittance, Repayment,
+  Reversal, WeeklyClaim,
+}
 import ./money { Money, Percent, Usd }
 import ./payment { Reductions, SeveranceRule }
 import ./samples { day }
@@ -98,6 +101,28 @@ pub fn penny_case(seed: u64) -> Case {
   case.earnings.push(Earning { date: as_of, amount: Usd.units(max(0, rng.below(8) - 4)) })
   from = days_after(as_of, rng.below(49))
   case.severance.push(Severance { from, total: cents(edit rng, 1, 3) })
+  case
+}
+
+// Adds the agency's record to a case.
+pub fn with_record(take case: Case, seed: u64) -> Case {
+  var rng = random.new(~seed)
+  starts = case.award.starts
+  covered = rng.below(case.award.weeks_ended_by(case.as_of) + 1)
+  var record = AgencyRecord { earlier_debt: pick(edit rng, amounts) * rng.below(4) }
+  if covered > 0 { record.through = days_after(starts, 7 * covered - 1) }
+  for _ in 0..rng.below(2 * covered + 1) {
+    week_ending = days_after(starts, 7 * rng.below(covered) + 6)
+    record.sent.push(Remittance { week_ending, amount: pick(edit rng, amounts[..7]) })
+  }
+
+  for _ in 0..rng.below(3) {
+    date = days_after(starts, rng.below(time.days_between(starts, case.as_of) + 1))
+    record.repaid.push(Repayment { date, amount: pick(edit rng, amounts) })
+  }
+
+  case.rules.recover_percent = if rng.below(2) == 0 { 100 } else { pick(edit rng, percents) }
+  case.agency = record
   case
 }
 

@@ -2,7 +2,7 @@
 import time { Date }
 import ./history {
   AgencyRecord, Case, Decision, Disqualification, Earning, Lifting, RefusedJob, Remittance,
-  WeeklyClaim,
+  Repayment, Reversal, WeeklyClaim,
 }
 import ./money { Money, PositiveMoney }
 import ./payment { Reductions }
@@ -133,4 +133,57 @@ pub fn record_of(amounts: [Money]) -> AgencyRecord {
   })
 
   AgencyRecord { through: week_ending(3), sent }
+}
+
+// The agency sent $400 for each of three weeks, which a disqualification then took.
+pub fn overpaid() -> Case {
+  var case = Case { ..three_weeks_in(), agency: record_of([400, 400, 400]) }
+  disqualify(edit case, "quit", PenaltyRule { weeks: 3 })
+  case
+}
+
+pub fn repaid_in_week_3(record: AgencyRecord, amount: Money) -> AgencyRecord {
+  AgencyRecord { ..record, repaid: [Repayment { date: day("2026-01-20"), amount }] }
+}
+
+pub fn a_third_recovered() -> Case {
+  var case = Case { ..overpaid(), agency: repaid_in_week_3(record_of([400, 400, 400]), 100) }
+  case.rules.recover_percent = 33.33
+  case
+}
+
+// The worker repaid the one week that was sent, and then won their appeal.
+pub fn owed_back_pay() -> Case {
+  var case = Case { ..overpaid(), agency: repaid_in_week_3(record_of([400]), 400) }
+  case.decisions.push(:reversed(Reversal { id: "quit" }))
+  case
+}
+
+pub fn too_much_kept() -> Case {
+  var record = AgencyRecord { ..record_of([200]), earlier_debt: 500 }
+  for amount in [Money(150), 100] {
+    record.sent.push(Remittance { week_ending: week_ending(3), amount })
+  }
+
+  var case = Case { ..three_weeks_in(), agency: record }
+  case.rules.recover_percent = 50
+  case
+}
+
+pub fn one_week_covered() -> Case {
+  Case {
+    ..three_weeks_in(),
+    earnings: [Earning { date: day("2026-01-14"), amount: 150 }],
+    agency: AgencyRecord {
+      through: week_ending(1),
+      repaid: [Repayment { date: day("2026-01-22"), amount: 50 }],
+      earlier_debt: 1000,
+    },
+  }
+}
+
+pub fn sent_beyond_the_award() -> Case {
+  var case = Case { ..three_weeks_in(), agency: record_of([400, 400, 400]) }
+  case.award.total = 1000
+  case
 }

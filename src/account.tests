@@ -1,0 +1,89 @@
+import ./benefits { replay }
+import ./history { Case, Repayment }
+import ./model { model_account }
+import ./random_cases { random_case, with_record }
+import ./samples {
+  a_third_recovered, day, one_week_covered, overpaid, owed_back_pay, record_of,
+  sent_beyond_the_award, three_weeks_in, too_much_kept,
+}
+
+fn account_of(case: Case) -> Account { replay(case).account else panic("this case has a record") }
+
+fn totals(case: Case) -> (Money, Money, Money) {
+  account = account_of(case)
+  (account.sent, account.overpaid, account.back_pay)
+}
+
+test "there's no account without the agency's record" {
+  expect replay(three_weeks_in()).account is none
+  expect totals(Case { ..three_weeks_in(), agency: AgencyRecord {} }) == (0, 0, 0)
+}
+
+test "what was sent for weeks that the rules don't pay is overpaid, less what was repaid" {
+  expect account_of(overpaid()).weeks == List.filled(3, Entry { sent: 400, too_much: 400 })
+  expect totals(overpaid()) == (1200, 1200, 0)
+  expect totals(a_third_recovered()) == (1200, 1100, 0)
+  expect account_of(sent_beyond_the_award()).weeks[2] == Entry { sent: 400, too_much: 200 }
+  expect totals(sent_beyond_the_award()) == (1200, 200, 0)
+}
+
+test "after a reversal, both the weeks that weren't sent and the repayment are back pay" {
+  too_little = Entry { sent: 0, too_little: 400 }
+  expect account_of(owed_back_pay()).weeks == [Entry { sent: 400 }, too_little, too_little]
+  expect totals(owed_back_pay()) == (400, 0, 1200)
+}
+
+test "a shortfall counts as kept up to the debt, even beyond the share that the rules allow" {
+  expect account_of(too_much_kept()).weeks == [
+    Entry { sent: 200, kept: 200 },
+    Entry { sent: 0, kept: 300, kept_beyond_share: 100, too_little: 100 },
+    Entry { sent: 250, too_little: 150 },
+  ]
+  expect totals(too_much_kept()) == (450, 0, 250)
+}
+
+test "a repayment comes off before the week it's dated in, or after the record if it's later" {
+  (date, kept) = each(("2026-01-17", 0), ("2026-01-18", 100))
+  var record = AgencyRecord { ..record_of([400]), earlier_debt: 100 }
+  record.repaid = [Repayment { date: day(date), amount: 100 }]
+  expect account_of(Case { ..three_weeks_in(), agency: record }).weeks[1].kept == Money(kept)
+  expect totals(one_week_covered()) == (0, 550, 0)
+}
+
+test "each week's entry and the totals are what a plain model makes them" (seed: u32) {
+  for variation in 0..20 {
+    number = u64(seed) * 20 + u64(variation)
+    case = with_record(random_case(number), number)
+    account = account_of(case)
+    (debt, entries) = model_account(case)
+    expect (account.overpaid.units, account.back_pay.units) == (max(debt, 0), max(-debt, 0))
+    expect account.sent.units == entries.sum(entry => entry.sent else 0)
+    for at, expected in entries {
+      entry = account.weeks[at]
+      expect (entry.sent?.units, entry.kept.units) == (expected.sent, expected.kept)
+
+      sent = expected.sent else continue
+      share = expected.paid * case.rules.recover_percent.units / 10_000
+      expect entry.too_much.units == max(0, sent - expected.paid)
+      expect entry.too_little.units == max(0, expected.paid - sent - expected.kept)
+      expect entry.kept_beyond_share.units == max(0, expected.kept - share)
+    }
+  }
+}
+
+test "a record with amounts of any size is accounted for, or refused as too large" (
+  seed: u64,
+  amounts: [Money; 6],
+) {
+  var case = three_weeks_in(), record = record_of(amounts[..2])
+  case.award.weekly_benefit = max(amounts[2], 0.01)
+  case.award.total = amounts[3]
+  record.earlier_debt = amounts[4]
+  record.repaid = [Repayment { date: case.claims[Int(seed % 3)].week_ending, amount: amounts[5] }]
+  statement = replay(Case { ..case, agency: record }) catch mistake {
+    expect mistake is :sent_too_large | :repaid_too_large
+    return
+  }
+
+  expect statement.account?.sent == amounts[0] + amounts[1]
+}
