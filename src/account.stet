@@ -5,7 +5,7 @@ pub module
 
 import time { Date }
 import ./history { AgencyRecord }
-import ./ledger { Ledger }
+import ./ledger { Ledger, Week }
 import ./money { Money, Percent, Usd, left_after, percent_of }
 import ./record { weeks_covered }
 
@@ -16,7 +16,12 @@ pub data Account {
   overpaid: Money,
   back_pay: Money,
   weeks: List<Entry>,  // one for each of the ledger's weeks
+  debt: Debt,          // as it stands after those weeks
 }
+
+// What's still owed of an overpayment. `cleared_in` is the end of the week that took the last of
+// it.
+pub data Debt { left: Money = 0, cleared_in: Date? = none }
 
 // What became of one week's payment.
 pub data Entry {
@@ -40,21 +45,24 @@ internal fn account_for(record: AgencyRecord, ledger: Ledger) -> Account {
     repaid[min(award.week_of(entry.date) - 1, covered)] += entry.amount
   }
 
+  percent = ledger.rules.recover_percent
   var debt: Usd = record.earlier_debt, weeks = List<Entry>()
   for at, week in ledger.weeks[..covered] {
     debt -= repaid[at]
-    weeks.push(covered_entry(week.paid, sent[at], max(debt, 0), ledger.rules.recover_percent))
+    weeks.push(covered_entry(week.paid, sent[at], max(debt, 0), percent))
     debt += Usd(sent[at]) - week.paid
   }
 
   debt -= repaid[covered]
-  weeks.grow_to(ledger.weeks.size, Entry {})
+  overpaid: Money = max(debt, 0)
+  (kept_later, debt_now) = recover(Debt { left: overpaid }, ledger.weeks[covered..], percent)
   Account {
     through: record.through,
     sent: sent.sum(),
-    overpaid: max(debt, 0),
+    overpaid,
     back_pay: max(-debt, 0),
-    weeks,
+    weeks: weeks + kept_later.map(kept => Entry { kept }),
+    debt: debt_now,
   }
 }
 
@@ -68,4 +76,17 @@ fn covered_entry(paid: Money, sent: Money, debt: Money, percent: Percent) -> Ent
     kept,
     kept_beyond_share: left_after(kept, percent_of(paid, percent)),
   }
+}
+
+// Returns what the agency keeps of each of these weeks after the record, and the debt after them.
+internal fn recover(take debt: Debt, weeks: [Week], percent: Percent) -> (List<Money>, Debt) {
+  var amounts = List<Money>()
+  for week in weeks {
+    kept = min(debt.left, percent_of(week.paid, percent))
+    debt.left -= kept
+    if kept > 0 and debt.left == 0 { debt.cleared_in = week.facts.ending }
+    amounts.push(kept)
+  }
+
+  (amounts, debt)
 }

@@ -50,6 +50,24 @@ test "a repayment comes off before the week it's dated in, or after the record i
   expect totals(one_week_covered()) == (0, 550, 0)
 }
 
+test "after the record, the weeks that have ended are kept from until the debt is cleared" {
+  account = account_of(one_week_covered())
+  expect account.weeks == [Entry { sent: 0, kept: 400 }, Entry { kept: 300 }, Entry { kept: 250 }]
+  expect account.debt == Debt { left: 0, cleared_in: day("2026-01-24") }
+
+  ledger = replay(one_week_covered()).ledger
+  expect ledger.weeks.map(week => week.paid) == [400, 300, 400] and ledger.balance == 9300
+}
+
+test "the agency's share drops a fraction of a cent, and may be nothing" {
+  (percent, kept) = each((Percent(33.33), Money(133.32)), (Percent(0), Money(0)))
+  var case = Case { ..three_weeks_in(), agency: AgencyRecord { earlier_debt: 1000 } }
+  case.award.weekly_benefit = 400.02
+  case.rules.recover_percent = percent
+  expect account_of(case).weeks == List.filled(3, Entry { kept })
+  expect account_of(case).debt == Debt { left: 1000 - kept * 3 }
+}
+
 test "each week's entry and the totals are what a plain model makes them" (seed: u32) {
   for variation in 0..20 {
     number = u64(seed) * 20 + u64(variation)
@@ -58,6 +76,7 @@ test "each week's entry and the totals are what a plain model makes them" (seed:
     (debt, entries) = model_account(case)
     expect (account.overpaid.units, account.back_pay.units) == (max(debt, 0), max(-debt, 0))
     expect account.sent.units == entries.sum(entry => entry.sent else 0)
+    expect account.weeks.size == entries.size
     for at, expected in entries {
       entry = account.weeks[at]
       expect (entry.sent?.units, entry.kept.units) == (expected.sent, expected.kept)
