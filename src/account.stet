@@ -32,6 +32,8 @@ pub data Entry {
   kept_beyond_share: Money = 0,  // the part of `kept` that the rules didn't allow
 }
 
+pub fn Account.entry_for(self, week: Week) -> Entry { @weeks[week.number - 1] }
+
 // The record has to have been checked, and the ledger has to have each week that it covers.
 internal fn account_for(record: AgencyRecord, ledger: Ledger) -> Account {
   award = ledger.award

@@ -2,13 +2,15 @@
 
 pub module
 
+import ./account { Account, Entry }
 import ./decisions { Excused }
 import ./ledger { Ledger, Obstacle, Week }
-import ./money { dollars }
+import ./money { Money, dollars }
 import ./payment { Reductions }
 import ./penalty { Standing }
 
-pub fn explain_week(ledger: Ledger, week: Week) -> Text {
+// Given the statement's account, it also says what the agency sent and kept.
+pub fn explain_week(ledger: Ledger, week: Week, account: Account? = none) -> Text {
   rules = ledger.rules.reductions
   var text = match week.outcome {
     :paid => explain_payment(rules, week)
@@ -23,7 +25,39 @@ pub fn explain_week(ledger: Ledger, week: Week) -> Text {
     text.add(" Penalty \"{standing.penalty.id}\" {what_is_owed(standing)}.")
   }
 
+  if account?.entry_for(week) is some(entry) and explain_entry(week, entry) is some(more) {
+    text.add(" {more}")
+  }
+
   text
+}
+
+// Returns none if the agency had nothing to do with the week.
+fn explain_entry(week: Week, entry: Entry) -> Text? {
+  sent = entry.sent
+    else return if entry.kept > 0 { explain_kept(week.paid, entry.kept) } else { none }
+  if sent == 0 and week.paid == 0 { return none }
+
+  var text = "The agency sent {dollars(sent)}"
+  if entry.too_much > 0 { text.add(", which was {dollars(entry.too_much)} too much") }
+  if entry.kept > 0 { text.add(" and kept {dollars(entry.kept)} for the debt") }
+  if entry.kept_beyond_share > 0 {
+    text.add(", which was {dollars(entry.kept_beyond_share)} more than the rules allow")
+  }
+
+  if entry.too_little == 0 { return "{text}." }
+  too_little = "{dollars(entry.too_little)} too little"
+  if entry.kept > 0 {
+    "{text}. Besides that, it sent {too_little}."
+  } else {
+    "{text}, which was {too_little}."
+  }
+}
+
+// Returns a sentence about a payment that comes after the agency's record.
+internal fn explain_kept(paid: Money, kept: Money) -> Text {
+  share = if kept == 0 { "none of it" } else { "{dollars(kept)} for the debt" }
+  "The agency keeps {share}, so the worker gets {dollars(paid - kept)}."
 }
 
 pub fn explain_standing(ledger: Ledger, standing: Standing) -> Text {

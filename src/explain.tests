@@ -1,14 +1,17 @@
 import ./benefits { replay }
-import ./history { Case, Earning, Lifting }
+import ./history { AgencyRecord, Case, Earning, Lifting }
 import ./money { Money, Usd }
 import ./random_cases { random_case }
-import ./samples { claimed_through, day, disqualified, on_strike, three_weeks_in, week_ending }
+import ./samples {
+  claimed_through, day, disqualified, on_strike, one_week_covered, overpaid, owed_back_pay,
+  three_weeks_in, too_much_kept, week_ending,
+}
 import ./severance { Severance }
 import ./terms { PenaltyRule }
 
 fn explanations(case: Case) -> List<Text> {
-  ledger = replay(case).ledger
-  ledger.weeks.map(week => explain_week(ledger, week))
+  statement = replay(case)
+  statement.ledger.weeks.map(week => explain_week(statement.ledger, week, statement.account))
 }
 
 test "the last payment and the weeks after it are explained" {
@@ -188,4 +191,27 @@ test "a full week's earnings are called too low just when higher ones would be d
       expect text.contains("nothing is deducted") == not would_deduct
     }
   }
+}
+
+test "a covered week says what was sent, and whether that was too much or too little" {
+  expect explanations(overpaid())[2]
+    == `Served as a penalty week for "quit". Penalty "quit" is over. The agency sent $400.00, which was $400.00 too much.`
+  expect explanations(owed_back_pay())[..2] == [
+    "Paid in full. The agency sent $400.00.",
+    "Paid in full. The agency sent $0.00, which was $400.00 too little.",
+  ]
+}
+
+test "a covered week says what was kept, and how much more that was than the rules allow" {
+  expect explanations(too_much_kept()) == [
+    "Paid in full. The agency sent $200.00 and kept $200.00 for the debt.",
+    "Paid in full. The agency sent $0.00 and kept $300.00 for the debt, which was $100.00 more than the rules allow. Besides that, it sent $100.00 too little.",
+    "Paid in full. The agency sent $250.00, which was $150.00 too little.",
+  ]
+}
+
+test "a week after the record says what's kept of it, if anything is" {
+  expect explanations(one_week_covered())[2]
+    == "Paid in full. The agency keeps $250.00 for the debt, so the worker gets $150.00."
+  expect explanations(Case { ..three_weeks_in(), agency: AgencyRecord {} })[2] == "Paid in full."
 }

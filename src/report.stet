@@ -2,6 +2,7 @@
 
 pub module
 
+import ./account { Account }
 import ./advice { cautions, next_steps, plan_cautions, plan_steps }
 import ./benefits { Statement }
 import ./explain { explain_excuse, explain_standing, explain_week }
@@ -19,7 +20,7 @@ pub fn text_report(statement: Statement) -> Text {
       statement.sooner_ways.flat_map(way => way_lines(statement, way)),
     ),
     penalty_list(statement),
-    week_table(statement.ledger),
+    week_table(statement.ledger, statement.account),
   ]
   sections.filter(text => not text.is_empty()).join("\n")
 }
@@ -27,14 +28,24 @@ pub fn text_report(statement: Statement) -> Text {
 fn summary(statement: Statement) -> Text {
   ledger = statement.ledger
   award = ledger.award
+  under_paid = statement.account.map(account => account_lines(account)) else ""
   """
     As of:       {statement.as_of}
     Award:       {dollars(award.total)}, at {dollars(award.weekly_benefit)} a week
-    Paid:        {dollars(ledger.total_paid())}
+    Paid:        {dollars(ledger.total_paid())}{under_paid}
     Remaining:   {balance_in_weeks(ledger)}
     Claim ends:  {statement.claim_ends}
 
     """
+}
+
+// Each of these lines begins with its line break.
+fn account_lines(account: Account) -> Text {
+  var lines = "\nSent:        {dollars(account.sent)}"
+  if account.through is some(date) { lines.add(", through {date}") }
+  if account.overpaid > 0 { lines.add("\nOverpaid:    {dollars(account.overpaid)}") }
+  if account.back_pay > 0 { lines.add("\nBack pay:    {dollars(account.back_pay)}") }
+  lines
 }
 
 fn balance_in_weeks(ledger: Ledger) -> Text {
@@ -72,18 +83,21 @@ fn section(title: Str, lines: [Text]) -> Text {
   if lines.is_empty() { "" } else { "{title}\n  {lines.join("\n  ")}\n" }
 }
 
-fn week_table(ledger: Ledger) -> Text {
+fn week_table(ledger: Ledger, account: Account? = none) -> Text {
   if ledger.weeks.is_empty() { return "" }
   width = max(dollars(ledger.award.total).size, "Balance".size)
   var lines = "Week  Ending      {"Paid".pad_start(width)}  {"Balance".pad_start(width)}  Why\n"
   for week in ledger.weeks {
     // Someone who asks long after the claim ended doesn't need a line for each week since.
-    if week.outcome == :unpayable(:claim_ended) and week.facts.filing is :unclaimed { continue }
+    is_idle = week.facts.filing is :unclaimed and (account?.entry_for(week).sent else 0) == 0
+    if week.outcome == :unpayable(:claim_ended) and is_idle { continue }
 
     number = "{week.number}".pad_start(4)
     paid = dollars(week.paid).pad_start(width)
     balance = dollars(week.balance).pad_start(width)
-    lines.add("{number}  {week.facts.ending}  {paid}  {balance}  {explain_week(ledger, week)}\n")
+    lines.add(
+      "{number}  {week.facts.ending}  {paid}  {balance}  {explain_week(ledger, week, account)}\n"
+    )
   }
 
   lines

@@ -1,7 +1,9 @@
 import ./benefits { replay }
-import ./history { Case }
+import ./history { AgencyRecord, Case }
 import ./money { Money }
-import ./samples { claimed_through, two_weeks_paid, week_ending }
+import ./samples {
+  claimed_through, overpaid, owed_back_pay, record_of, three_weeks_in, two_weeks_paid, week_ending,
+}
 
 test "after the claim's end, only the weeks that were claimed are listed" {
   var case = Case { ..claimed_through(5), as_of: week_ending(6) }
@@ -45,4 +47,39 @@ test remaining_on {
   "2027-01-02", 10_400  => "$9,600.00, but the claim has ended"
   "2027-06-01", 900     => "$100.00, but the claim has ended"
   "2027-06-01", 800     => "$0.00"
+}
+
+fn lines_under_paid(case: Case) -> List<Text> {
+  lines = summary(replay(case)).lines()
+  lines[3..lines.size - 2].map(line => "{line}")
+}
+
+test "what was sent comes under what was paid, and then any overpayment or back pay" {
+  expect summary(replay(overpaid())) == """
+    As of:       2026-01-24
+    Award:       $10,400.00, at $400.00 a week
+    Paid:        $0.00
+    Sent:        $1,200.00, through 2026-01-24
+    Overpaid:    $1,200.00
+    Remaining:   $10,400.00, which is 26 full weeks
+    Claim ends:  2027-01-02
+
+    """
+  expect lines_under_paid(owed_back_pay())
+    == ["Sent:        $400.00, through 2026-01-24", "Back pay:    $1,200.00"]
+  expect lines_under_paid(Case { ..three_weeks_in(), agency: AgencyRecord {} })
+    == ["Sent:        $0.00"]
+}
+
+test "an unclaimed week after the claim's end is listed if the agency sent something for it" {
+  var case = Case { ..claimed_through(1), as_of: week_ending(4), agency: record_of([0, 0, 400]) }
+  case.rules.benefit_year_weeks = 1
+  case.award.total = 400
+  statement = replay(case)
+  expect week_table(statement.ledger, statement.account) == """
+    Week  Ending         Paid  Balance  Why
+       1  2026-01-10    $0.00  $400.00  Served as a waiting week, with none left to serve.
+       3  2026-01-24    $0.00  $400.00  Not payable: the claim had ended, and no weekly claim was filed. The agency sent $400.00, which was $400.00 too much.
+
+    """
 }
