@@ -122,7 +122,7 @@ pub fn replay(case: Case) -> Statement fails Mistake {
   }
 
   account = case.agency.map(record => account_for(record, ledger))
-  (outlook, sooner_ways) = outlook_for(ledger, timeline)
+  (outlook, sooner_ways) = outlook_for(ledger, timeline, account)
   Statement {
     as_of: case.as_of,
     claim_ends: timeline.claim_ends,

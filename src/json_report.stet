@@ -88,9 +88,9 @@ fn outlook_name(statement: Statement) -> Str {
 }
 
 fn next_payment(plan: Plan) -> NextPayment {
-  last = plan.steps[plan.steps.size - 1]
-  :collect(amount) = last.action else panic("a plan ends with a payment")
-  NextPayment { week_ending: last.from, amount }
+  step = plan.next_payment()
+  :collect(amount) = step.action else panic("the next payment is collected")
+  NextPayment { week_ending: step.from, amount }
 }
 
 fn way_row(statement: Statement, way: SoonerWay) -> WayRow {

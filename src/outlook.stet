@@ -4,6 +4,7 @@
 pub module
 
 import time { Date }
+import ./account { Account, Debt, recover }
 import ./effort { Effort, efforts_to_offer, forecast }
 import ./ledger { Facts, Ledger, Week }
 import ./money { Money }
@@ -12,20 +13,27 @@ import ./timeline { Timeline }
 
 pub type Outlook = payable(Plan) | out_of_time | award_used_up | claim_ended
 
-// A plan supposes that nothing more is earned than it asks for. Up to the next payment it needs
+// A plan supposes that nothing more is earned than it asks for. Up to its last step it needs
 // only the claims that its steps ask for, and after that it supposes that each week is claimed.
 pub data Plan {
-  steps: List<Step>,               // in order, and ending with the next payment
+  steps: List<Step>,               // up to the first money, or the next payment if none will come
   usual_limit: Money?,             // the most that can be earned in a week to be served or paid
   lower_limits: List<LowerLimit>,  // for those of its weeks in which severance leaves less room
   collectable: Money,              // all that's paid from now until the claim ends
+  recovery: Recovery? = none,      // if the case has the agency's record
 }
+
+// `first_money` is the first that the agency doesn't keep, and `debt` is as it stands when payments
+// end.
+pub data Recovery { first_money: Receipt?, debt: Debt }
+pub data Receipt { week_ending: Date, amount: Money }
 
 // A plan that asks for more new earnings than the outlook's, `earn` in all, and pays sooner.
 pub data SoonerWay { earn: Money, plan: Plan }
 
-// Each of these is for a run of weeks. The dates are the ends of its first and last weeks.
-pub data Step { action: Action, weeks: Int, from: Date, through: Date }
+// Each of these is for a run of weeks. The dates are the ends of its first and last weeks. A
+// payment is for each of those weeks, and includes what the agency keeps.
+pub data Step { action: Action, weeks: Int, from: Date, through: Date, kept: Money = 0 }
 pub data LowerLimit { most: Money, weeks: Int, from: Date, through: Date }
 
 pub type Action =
@@ -37,7 +45,11 @@ pub type Action =
   | collect(Money)
 
 // Returns the sooner ways too, with the one that asks for least first.
-internal fn outlook_for(ledger: Ledger, timeline: Timeline) -> (Outlook, List<SoonerWay>) {
+internal fn outlook_for(
+  ledger: Ledger,
+  timeline: Timeline,
+  account: Account?,
+) -> (Outlook, List<SoonerWay>) {
   // Nobody is told that their claim is over while it has weeks and money left.
   claim (result.0 is :claim_ended) == (ledger.weeks.size >= ledger.rules.benefit_year_weeks)
   claim (result.0 is :award_used_up) == (result.0 is not :claim_ended and ledger.balance == 0)
@@ -59,12 +71,12 @@ internal fn outlook_for(ledger: Ledger, timeline: Timeline) -> (Outlook, List<So
   least = efforts.first() else return (:out_of_time, [])
   var sooner_ways = List<SoonerWay>()
   for effort in efforts[1..] {
-    plan = plan_with(ledger, timeline, effort)
+    plan = plan_with(ledger, timeline, account, effort)
     earn = plan.steps.sum(step => if step.action is :earn(amount) { amount } else { 0 })
     sooner_ways.push(SoonerWay { earn, plan })
   }
 
-  (:payable(plan_with(ledger, timeline, least)), sooner_ways)
+  (:payable(plan_with(ledger, timeline, account, least)), sooner_ways)
 }
 
 pub spec fn Plan.ends_with_a_payment(self, ledger: Ledger) -> Bool {
@@ -73,18 +85,28 @@ pub spec fn Plan.ends_with_a_payment(self, ledger: Ledger) -> Bool {
     and 0 < amount <= min(ledger.award.weekly_benefit, ledger.balance)
 }
 
-fn plan_with(ledger: Ledger, timeline: Timeline, effort: Effort) -> Plan {
+// Returns the step that collects the next payment, which is for one week.
+pub fn Plan.next_payment(self) -> Step {
+  @steps.first_where(step => step.action is :collect(_)) else panic("a plan brings a payment")
+}
+
+fn plan_with(ledger: Ledger, timeline: Timeline, account: Account?, effort: Effort) -> Plan {
   claim result.ends_with_a_payment(ledger) and result.collectable <= ledger.balance
 
-  future = forecast(ledger, timeline, effort, ledger.rules.benefit_year_weeks)
+  future = claimed_to_the_end(
+    forecast(ledger, timeline, effort, ledger.rules.benefit_year_weeks),
+    timeline,
+  )
   coming = future.weeks[ledger.weeks.size..]
   first_paid =
     coming.find_where(week => week.outcome is :paid) else panic("the effort brings a payment")
-  planned = coming[..first_paid + 1]
+  (kept, debt) = recover(account?.debt else Debt {}, coming, ledger.rules.recover_percent)
+  first_money = find_money(coming, kept)
+  planned = coming[..(first_money else first_paid) + 1]
   paid_in = coming[first_paid].number
 
   var steps = List<Step>()
-  for at, week in planned {
+  for at, week in coming[..first_paid + 1] {
     invariant if at > 0 and planned[at - 1].outcome is :paid {
       steps.last() is some(step) and step.action == :collect(planned[at - 1].paid)
     }
@@ -97,25 +119,48 @@ fn plan_with(ledger: Ledger, timeline: Timeline, effort: Effort) -> Plan {
       if week.outcome is :unpayable(_) { continue }
     }
 
-    if action_in(future, week, paid_in) is some(action) { add_step(edit steps, action, week) }
+    action = action_in(future, week, paid_in) else continue
+    add_step(edit steps, action, week, kept[at])
+  }
+
+  // These are listed apart, so that the next payment has a step of its own.
+  var later_steps = List<Step>()
+  for at in first_paid + 1..planned.size {
+    action = action_in(future, coming[at], paid_in) else continue
+    add_step(edit later_steps, action, coming[at], kept[at])
   }
 
   usual_limit = ledger.rules.reductions.earnings_limit(ledger.award.weekly_benefit, 0)
+  receipt = first_money.map(at => Receipt {
+    week_ending: coming[at].facts.ending,
+    amount: coming[at].paid - kept[at],
+  })
+
   Plan {
-    steps,
+    steps: steps + later_steps,
     usual_limit,
     lower_limits: limits_below(usual_limit, ledger, planned),
-    collectable: ledger.balance - balance_at_end(future, timeline),
+    collectable: ledger.balance - future.balance,
+    recovery: if account is none { none } else { Recovery { first_money: receipt, debt } },
   }
 }
 
-// Returns the balance at the claim's end, if each week from here on is claimed.
-fn balance_at_end(take ledger: Ledger, timeline: Timeline) -> Money {
+// Runs the ledger on to the claim's end, with each week from here on claimed.
+fn claimed_to_the_end(take ledger: Ledger, timeline: Timeline) -> Ledger {
   for week in ledger.next_week()..=ledger.rules.benefit_year_weeks {
     ledger.add_week(Facts { ..timeline.facts(week), filing: :claimed })
   }
 
-  ledger.balance
+  ledger
+}
+
+// Returns the position of the first week that pays more than is kept of it.
+fn find_money(weeks: [Week], kept: [Money]) -> Size? {
+  for at, week in weeks {
+    if week.paid > kept[at] { return at }
+  }
+
+  none
 }
 
 // Returns none for the current week if it's already lost, to its earnings or to a new penalty.
@@ -147,13 +192,16 @@ fn awaits_lifting(week: Week, paid_in: Int) -> Bool {
 }
 
 // Earnings are never joined into a run, since each amount is for one week.
-fn add_step(edit steps: List<Step>, take action: Action, week: Week) {
+fn add_step(edit steps: List<Step>, take action: Action, week: Week, kept: Money = 0) {
   ending = week.facts.ending
-  if edit steps.last() is some(step) and step.action == action and action is not :earn(_) {
+  if edit steps.last() is some(step)
+      and step.action == action
+      and step.kept == kept
+      and action is not :earn(_) {
     step.weeks += 1
     step.through = ending
   } else {
-    steps.push(Step { action, weeks: 1, from: ending, through: ending })
+    steps.push(Step { action, weeks: 1, from: ending, through: ending, kept })
   }
 }
 

@@ -1,11 +1,12 @@
 import ./benefits { replay }
-import ./history { Case, Disqualification, Earning, Lifting, RefusedJob, WeeklyClaim }
-import ./model { ModelWeek, cents_needed, model_weeks, room_to_earn }
+import ./history { AgencyRecord, Case, Disqualification, Earning, Lifting, RefusedJob, WeeklyClaim }
+import ./model { ModelWeek, cents_needed, model_account, model_weeks, room_to_earn }
 import ./money { Usd, left_after, most_money }
-import ./random_cases { penalized_case, penny_case, random_case }
+import ./random_cases { penalized_case, penny_case, random_case, with_record }
 import ./samples {
-  also_late, claimed_through, day, disqualified, disqualify, on_strike, short_of_time,
-  three_weeks_in, twenty_dollars_short, two_ways_out, week_ending,
+  a_third_recovered, also_late, claimed_through, day, disqualified, disqualify, in_debt_and_short,
+  on_strike, one_week_covered, overpaid, overpaid_with_severance, short_of_time, three_weeks_in,
+  twenty_dollars_short, two_ways_out, week_ending,
 }
 import ./severance { Severance }
 import ./terms { PenaltyRule }
@@ -225,6 +226,60 @@ test "there's no plan once the award is used up or the claim has ended" {
   expect replay(Case { ..claimed_through(2), as_of: day("2027-01-02") }).outlook == :claim_ended
 }
 
+fn collect(amount: Money, kept: Money, first: Int, last: Int) -> Step {
+  Step { ..step(:collect(amount), first, last), kept }
+}
+
+fn money_and_clearing(amount: Money, money_in: Int, cleared_in: Int) -> Recovery {
+  Recovery {
+    first_money: Receipt { week_ending: week_ending(money_in), amount },
+    debt: Debt { left: 0, cleared_in: week_ending(cleared_in) },
+  }
+}
+
+test "if all of the next payment is kept, the steps go on to the first money" {
+  plan = plan_of(overpaid())
+  expect plan.steps == [collect(400, 400, 4, 4), collect(400, 400, 5, 6), collect(400, 0, 7, 7)]
+  expect plan.next_payment() == plan.steps[0]
+  expect plan.recovery == money_and_clearing(400, 7, 6)
+}
+
+test "severance on the way to the first money puts it off, and lowers that week's limit" {
+  plan = plan_of(overpaid_with_severance())
+  expect plan.steps[1..]
+    == [collect(150, 150, 5, 5), collect(400, 400, 6, 6), collect(400, 250, 7, 7)]
+  expect plan.recovery == money_and_clearing(150, 7, 7)
+  expect plan.lower_limits
+    == [LowerLimit { most: 199.99, weeks: 1, from: week_ending(5), through: week_ending(5) }]
+
+  var case = overpaid_with_severance()
+  case.severance[0].total = 400
+  expect plan_of(case).steps[1..]
+    == [step(:wait_for_severance, 5, 5), collect(400, 400, 6, 7), collect(400, 0, 8, 8)]
+}
+
+test "if only a share of the next payment is kept, the rest is the first money" {
+  plan = plan_of(a_third_recovered())
+  expect plan.steps == [collect(400, 133.32, 4, 4)]
+  expect plan.recovery == money_and_clearing(266.68, 4, 12)
+}
+
+test "nothing is kept of the next payment if a week that has ended cleared the debt" {
+  plan = plan_of(one_week_covered())
+  expect plan.steps == [collect(400, 0, 4, 4)] and plan.recovery == money_and_clearing(400, 4, 3)
+}
+
+test "waiting may bring no money where a sooner way does" {
+  plan = plan_of(in_debt_and_short())
+  expect plan.steps == [step(:wait_for_lifting, 4, 49), collect(400, 400, 50, 50)]
+  expect plan.recovery == Recovery { first_money: none, debt: Debt { left: 300 } }
+
+  way = replay(in_debt_and_short()).sooner_ways[0]
+  expect (way.earn, way.plan.collectable) == (20, 10_400)
+  expect way.plan.next_payment() == collect(400, 400, 5, 5)
+  expect way.plan.recovery == money_and_clearing(100, 8, 8)
+}
+
 // Returns the case as it will be at the claim's end, if each week after this date is claimed.
 fn claimed_after(case: Case, date: Date) -> Case {
   var later = case
@@ -240,7 +295,7 @@ fn end_of(case: Case, week: Int) -> Date {
   case.award.last_day_of(week) else panic("the year is on the calendar")
 }
 
-// Until the promised payment, the worker claims and earns nothing that a step doesn't ask for.
+// Until the last step, the worker claims and earns nothing that a step doesn't ask for.
 fn after_following(case: Case, plan: Plan) -> Case {
   var later = claimed_after(case, plan.steps[plan.steps.size - 1].through)
   for step in plan.steps {
@@ -270,9 +325,8 @@ fn expect_plan_comes_true(case: Case, plan: Plan) {
   weeks = coming_weeks(case, after_following(case, plan))
   expect weeks.sum(week => week.paid) == plan.collectable.units
 
-  last = plan.steps[plan.steps.size - 1]
-  expect last.action is :collect(_)
-  expect weeks.first_where(week => week.paid > 0)?.last_day == last.from.day_number()
+  expect plan.steps[plan.steps.size - 1].action is :collect(_)
+  expect weeks.first_where(week => week.paid > 0)?.last_day == plan.next_payment().from.day_number()
 
   for step in plan.steps {
     covered =
@@ -292,7 +346,7 @@ fn expect_plan_comes_true(case: Case, plan: Plan) {
 
 // A worker is only told to wait for a lifting that comes after the wait, and in time to matter.
 fn expect_awaited_liftings_come(case: Case, plan: Plan) {
-  promised = plan.steps[plan.steps.size - 1].through
+  promised = plan.next_payment().through
   for step in plan.steps {
     if step.action is not :wait_for_lifting { continue }
     expect case.decisions.any(
@@ -331,7 +385,7 @@ fn expect_earning_the_limit_is_safe(case: Case, plan: Plan) {
     }
   }
 
-  promised = plan.steps[plan.steps.size - 1].from.day_number()
+  promised = plan.next_payment().from.day_number()
   expect coming_weeks(case, later).any(week => week.paid > 0 and week.last_day <= promised)
 }
 
@@ -497,6 +551,73 @@ test "a worker who'd be paid by earning what a penalty needs, in any one week, i
       }
     }
   }
+}
+
+fn expect_recovery_comes_true(case: Case, plan: Plan) {
+  recovery = plan.recovery else panic("this case has a record")
+  (debt, entries) = model_account(after_following(case, plan))
+  coming = entries.filter(entry => entry.last_day > case.as_of.day_number())
+  money = coming.first_where(entry => entry.paid > entry.kept)
+  expect recovery.first_money.map(first => (first.week_ending.day_number(), first.amount.units))
+    == money.map(entry => (entry.last_day, entry.paid - entry.kept))
+
+  last = plan.steps[plan.steps.size - 1]
+  expect last.through == (recovery.first_money?.week_ending else plan.next_payment().from)
+  for step in plan.steps {
+    for entry in coming {
+      if step.from.day_number() <= entry.last_day <= step.through.day_number() {
+        expect entry.kept == step.kept.units
+      }
+    }
+  }
+
+  clearing = entries.first_where(entry => debt > 0 and entry.sent is none and entry.debt == 0)
+  expect recovery.debt.cleared_in?.day_number() == clearing?.last_day
+  expect recovery.debt.left.units == entries.last()?.debt
+}
+
+fn case_with_record(number: u64) -> Case {
+  with_record(if number % 2 == 0 { random_case(number) } else { penalized_case(number) }, number)
+}
+
+test "a worker who follows any way first gets money when it says, and owes what it says" (
+  seed: u32,
+) {
+  for variation in 0..20 {
+    case = case_with_record(u64(seed) * 20 + u64(variation))
+    for plan in plans_of(case) {
+      expect_plan_comes_true(case, plan)
+      expect_limits_are_exact(case, plan)
+      expect_recovery_comes_true(case, plan)
+    }
+  }
+}
+
+test "the agency's record changes no week, and no way up to its next payment" (seed: u32) {
+  for variation in 0..20 {
+    case = case_with_record(u64(seed) * 20 + u64(variation))
+    without = Case { ..case, agency: none }
+    expect replay(case).ledger.weeks == replay(without).ledger.weeks
+
+    (plans, usual_plans) = (plans_of(case), plans_of(without))
+    expect plans.size == usual_plans.size
+    for at, usual in usual_plans {
+      expect plans[at].steps[..usual.steps.size].map(step => Step { ..step, kept: 0 })
+        == usual.steps
+      expect plans[at].collectable == usual.collectable and usual.recovery is none
+    }
+  }
+}
+
+test "the generated records reach every way for a plan to go on" {
+  plans = List.filled_by(1000, seed => plans_of(case_with_record(u64(seed)))).flat_map(each => each)
+  expect plans.any(plan => plan.recovery is some(recovery) and recovery.first_money is none)
+  expect plans.any(plan => plan.steps.any(step => step.kept > 0 and step.weeks > 1))
+  expect plans.any(
+    plan => plan.steps.any(
+      step => step.action is :wait_for_severance and step.from > plan.next_payment().from
+    )
+  )
 }
 
 test "the generated cases reach every kind of step" {

@@ -6,6 +6,7 @@ import ./history {
 }
 import ./money { Money, PositiveMoney }
 import ./payment { Reductions }
+import ./severance { Severance }
 import ./terms { Award, Name, PenaltyRule, Rules }
 
 pub fn day(text: Str) -> Date { Date.parse(text) else panic("a test's dates are valid") }
@@ -186,4 +187,12 @@ pub fn sent_beyond_the_award() -> Case {
   var case = Case { ..three_weeks_in(), agency: record_of([400, 400, 400]) }
   case.award.total = 1000
   case
+}
+
+pub fn overpaid_with_severance() -> Case {
+  Case { ..overpaid(), severance: [Severance { from: day("2026-02-02"), total: 250 }] }
+}
+
+pub fn in_debt_and_short() -> Case {
+  Case { ..twenty_dollars_short(), agency: AgencyRecord { earlier_debt: 1500 } }
 }
