@@ -3,7 +3,9 @@
 pub module
 
 import time { Date }
+import ./account { Debt }
 import ./benefits { Statement }
+import ./explain { explain_kept }
 import ./ledger { Ledger }
 import ./money { dollars }
 import ./outlook { Plan, Step }
@@ -46,7 +48,15 @@ fn lifting_advice(ledger: Ledger) -> Text? {
 }
 
 // Returns the steps of any plan, such as a sooner way's.
-pub fn plan_steps(plan: Plan) -> List<Text> { plan.steps.map(step => describe_step(step)) }
+pub fn plan_steps(plan: Plan) -> List<Text> {
+  recovery = plan.recovery else return plan.steps.map(step => describe_step(step))
+  var lines = plan.steps.map(step => describe_step_and_kept(step))
+  if recovery.first_money is none {
+    lines.push("No week will bring money on this plan, since the agency keeps every payment.")
+  }
+
+  lines
+}
 
 fn describe_weeks(count: Int, from: Date, through: Date) -> Text {
   if count == 1 { "the week ending {from}" } else { "the {count} weeks ending {from} to {through}" }
@@ -60,20 +70,37 @@ fn describe_step(step: Step) -> Text {
     :wait_for_severance => "Wait out the severance, which leaves nothing to pay for {weeks}."
     :serve_penalty(id) => "Claim {weeks}, unpaid, to serve the penalty \"{id}\"."
     :serve_waiting => "Claim {weeks}, unpaid, to serve the waiting period."
+    :collect(amount) if step.weeks > 1 =>
+      "Claim {weeks} to be paid {dollars(amount)} each, if nothing more is earned in them."
     :collect(amount) =>
       "Claim {weeks} to be paid {dollars(amount)}, if nothing more is earned in it."
   }
 }
 
+fn describe_step_and_kept(step: Step) -> Text {
+  text = describe_step(step)
+  :collect(amount) = step.action else return text
+
+  // The steps stop at the first money, so none of a run's weeks brings any.
+  if step.weeks > 1 { return "{text} The agency keeps all of that for the debt." }
+  "{text} {explain_kept(amount, step.kept)}"
+}
+
 // Returns what the steps depend on, and anything else that the worker should know.
 pub fn cautions(statement: Statement) -> List<Text> {
-  match statement.outlook {
-    :payable(plan) => plan_cautions(statement, plan)
+  var lines: List<Text> = match statement.outlook {
+    :payable(plan) => return plan_cautions(statement, plan)
     :out_of_time => [
       "That's so even if each coming week is claimed, whatever new earnings are made.",
     ]
     :claim_ended | :award_used_up => []
   }
+
+  if statement.account is some(account) and describe_debt(account.debt) is some(line) {
+    lines.push(line)
+  }
+
+  lines
 }
 
 // Returns the cautions for any of a statement's plans, such as a sooner way's.
@@ -107,8 +134,30 @@ pub fn plan_cautions(statement: Statement, plan: Plan) -> List<Text> {
     )
   }
 
+  if debt_advice(statement, plan) is some(line) { lines.push(line) }
   if missed_week_advice(statement.ledger) is some(ask) { lines.push(ask) }
   lines
+}
+
+// Says where a debt stands after the weeks that have ended, or returns none if nothing was
+// overpaid.
+fn describe_debt(debt: Debt) -> Text? {
+  if debt.left > 0 { return "{dollars(debt.left)} of the debt is left." }
+  debt.cleared_in.map(date => "The week ending {date} cleared the debt, so none of it is left.")
+}
+
+fn debt_advice(statement: Statement, plan: Plan) -> Text? {
+  now = try statement.account?.debt
+  if now.left == 0 { return describe_debt(now) }
+
+  at_end = try plan.recovery?.debt
+  result = if at_end.cleared_in is some(date) {
+    "the week ending {date} clears the debt"
+  } else {
+    "{dollars(at_end.left)} of the debt is left when payments end"
+  }
+
+  "On this plan, {result}, if later weeks are claimed with no more earnings."
 }
 
 // A week is claimed after it ends, so the latest one may well be open still.

@@ -1,9 +1,10 @@
 import ./benefits { replay }
-import ./history { Case, Earning, Lifting, WeeklyClaim }
+import ./history { AgencyRecord, Case, Earning, Lifting, WeeklyClaim }
 import ./model { model_weeks }
 import ./random_cases { penalized_case, random_case }
 import ./samples {
-  claimed_through, day, disqualified, disqualify, on_strike, short_of_time, week_ending,
+  a_third_recovered, claimed_through, day, disqualified, disqualify, in_debt_and_short, on_strike,
+  one_week_covered, overpaid, sent_beyond_the_award, short_of_time, three_weeks_in, week_ending,
 }
 import ./severance { Severance }
 import ./terms { PenaltyRule }
@@ -200,6 +201,54 @@ test "asking for liftings comes even before asking to file a missed week" {
     "The week ending 2026-01-10 lacks only a claim. Ask whether it can still be filed.",
     "Without either, no week can be paid before this claim ends. File a new claim after 2027-01-02.",
   ]
+}
+
+fn on_this_plan(result: Str) -> Text {
+  "On this plan, {result}, if later weeks are claimed with no more earnings."
+}
+
+test "a worker in debt is told what's kept, when money comes and when the debt is cleared" {
+  expect advice_for(overpaid()) == [
+    "Claim the week ending 2026-01-31 to be paid $400.00, if nothing more is earned in it. The agency keeps $400.00 for the debt, so the worker gets $0.00.",
+    "Claim the 2 weeks ending 2026-02-07 to 2026-02-14 to be paid $400.00 each, if nothing more is earned in them. The agency keeps all of that for the debt.",
+    "Claim the week ending 2026-02-21 to be paid $400.00, if nothing more is earned in it. The agency keeps none of it, so the worker gets $400.00.",
+    usual_caution,
+    on_this_plan("the week ending 2026-02-14 clears the debt"),
+  ]
+  expect advice_for(a_third_recovered()) == [
+    "Claim the week ending 2026-01-31 to be paid $400.00, if nothing more is earned in it. The agency keeps $133.32 for the debt, so the worker gets $266.68.",
+    usual_caution,
+    on_this_plan("the week ending 2026-03-28 clears the debt"),
+  ]
+}
+
+test "a way that brings no money says so, and a sooner one has its own answer" {
+  statement = replay(in_debt_and_short())
+  expect next_steps(statement)[1..] == [
+    "Claim the week ending 2026-12-19 to be paid $400.00, if nothing more is earned in it. The agency keeps $400.00 for the debt, so the worker gets $0.00.",
+    "No week will bring money on this plan, since the agency keeps every payment.",
+  ]
+  expect cautions(statement).last() == on_this_plan("$300.00 of the debt is left when payments end")
+
+  sooner = statement.sooner_ways[0].plan
+  expect plan_steps(sooner).last()
+    == "Claim the week ending 2026-02-28 to be paid $400.00, if nothing more is earned in it. The agency keeps $300.00 for the debt, so the worker gets $100.00."
+  expect plan_cautions(statement, sooner).last()
+    == on_this_plan("the week ending 2026-02-28 clears the debt")
+}
+
+test "a debt that's already cleared is mentioned, but not one that never was" {
+  expect cautions(replay(one_week_covered()))
+    == [usual_caution, "The week ending 2026-01-24 cleared the debt, so none of it is left."]
+  expect cautions(replay(Case { ..three_weeks_in(), agency: AgencyRecord {} })) == [usual_caution]
+}
+
+test "with no plan, a worker is still told what debt is left" {
+  expect cautions(replay(sent_beyond_the_award())) == ["$200.00 of the debt is left."]
+  expect cautions(replay(Case { ..one_week_covered(), as_of: day("2027-01-02") }))
+    == ["The week ending 2026-01-24 cleared the debt, so none of it is left."]
+  expect cautions(replay(Case { ..on_strike(), agency: AgencyRecord { earlier_debt: 5 } }))[1..]
+    == ["$5.00 of the debt is left."]
 }
 
 // Returns the case as it will be at the claim's end, if every week that lacks a claim gets one.
