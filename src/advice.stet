@@ -12,6 +12,17 @@ import ./outlook { Plan, Step }
 
 // Returns at least one step. The first is the one to take now.
 pub fn next_steps(statement: Statement) -> List<Text> {
+  back_pay = statement.account?.back_pay else 0
+  steps = outlook_steps(statement, has_back_pay: back_pay > 0)
+  if back_pay == 0 {
+    steps
+  } else {
+    steps + ["Ask the agency for {dollars(back_pay)} of back pay."]
+  }
+}
+
+// A worker who's owed back pay mustn't be told that nothing more can be paid.
+fn outlook_steps(statement: Statement, has_back_pay: Bool) -> List<Text> {
   ends = statement.claim_ends
 
   // The outlook is only about the coming weeks, and a missed one may still bring a payment.
@@ -21,6 +32,8 @@ pub fn next_steps(statement: Statement) -> List<Text> {
     :award_used_up => [
       "The award is used up. Ask about an extension, or file a new claim after {ends}.",
     ]
+    :claim_ended if has_back_pay =>
+      [missed, "This claim has ended. File a new claim."].filter_map(step => step)
     :claim_ended if missed is some(ask) => [
       ask,
       "Without that, nothing more can be paid on this claim, which has ended. File a new claim.",
@@ -29,12 +42,13 @@ pub fn next_steps(statement: Statement) -> List<Text> {
     :out_of_time => {
       asks = [lifting_advice(statement.ledger), missed].filter_map(ask => ask)
       opening = match asks.size {
-        0 => "No week"
-        1 => "Without that, no week"
-        else => "Without either, no week"
+        0 => "No"
+        1 => "Without that, no"
+        else => "Without either, no"
       }
 
-      asks + ["{opening} can be paid before this claim ends. File a new claim after {ends}."]
+      week = if has_back_pay { "coming week" } else { "week" }
+      asks + ["{opening} {week} can be paid before this claim ends. File a new claim after {ends}."]
     }
   }
 }

@@ -1,10 +1,12 @@
 import ./benefits { replay }
 import ./history { AgencyRecord, Case, Earning, Lifting, WeeklyClaim }
-import ./model { model_weeks }
-import ./random_cases { penalized_case, random_case }
+import ./model { model_account, model_weeks }
+import ./money { Usd }
+import ./random_cases { penalized_case, random_case, with_record }
 import ./samples {
   a_third_recovered, claimed_through, day, disqualified, disqualify, in_debt_and_short, on_strike,
-  one_week_covered, overpaid, sent_beyond_the_award, short_of_time, three_weeks_in, week_ending,
+  one_week_covered, overpaid, owed_back_pay, record_of, repaid_in_week_3, sent_beyond_the_award,
+  short_of_time, three_weeks_in, week_ending,
 }
 import ./severance { Severance }
 import ./terms { PenaltyRule }
@@ -249,6 +251,53 @@ test "with no plan, a worker is still told what debt is left" {
     == ["The week ending 2026-01-24 cleared the debt, so none of it is left."]
   expect cautions(replay(Case { ..on_strike(), agency: AgencyRecord { earlier_debt: 5 } }))[1..]
     == ["$5.00 of the debt is left."]
+}
+
+test "asking for back pay is the last step, whatever the outlook" {
+  ask = "Ask the agency for $1,200.00 of back pay."
+  var case = owed_back_pay()
+  expect next_steps(replay(case)) == [
+    "Claim the week ending 2026-01-31 to be paid $400.00, if nothing more is earned in it. The agency keeps none of it, so the worker gets $400.00.",
+    ask,
+  ]
+  expect next_steps(replay(Case { ..case, as_of: day("2027-01-02") })) == [
+    "49 weeks lack only a claim, the latest ending 2027-01-02. Ask whether they can still be filed.",
+    "This claim has ended. File a new claim.",
+    ask,
+  ]
+  expect next_steps(replay(Case {
+    ..on_strike(),
+    agency: repaid_in_week_3(record_of([]), 1200),
+  }))[1..]
+    == [
+      "Without that, no coming week can be paid before this claim ends. File a new claim after 2027-01-02.",
+      ask,
+    ]
+
+  case.award.total = 1200
+  expect next_steps(replay(case))
+    == ["The award is used up. Ask about an extension, or file a new claim after 2027-01-02.", ask]
+
+  case.rules.benefit_year_weeks = 3
+  expect next_steps(replay(case)) == ["This claim has ended. File a new claim.", ask]
+}
+
+test "a worker is told to ask for back pay just when it's owed, and never then that nothing is" (
+  seed: u32,
+) {
+  for variation in 0..20 {
+    number = u64(seed) * 20 + u64(variation)
+    case = with_record(random_case(number), number)
+    steps = next_steps(replay(case))
+    (debt, _) = model_account(case)
+    expect steps.any(step => step.contains("back pay")) == (debt < 0)
+    if debt >= 0 { continue }
+
+    expect steps.last() == "Ask the agency for {dollars(Usd.units(-debt))} of back pay."
+    expect not steps.any(
+      step => step.contains("nothing more can") or step.lower_ascii().contains("no week")
+    )
+  }
 }
 
 // Returns the case as it will be at the claim's end, if every week that lacks a claim gets one.
