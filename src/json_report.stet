@@ -5,24 +5,32 @@ pub module
 
 import json { Json }
 import time { Date }
+import ./account { Account }
 import ./advice { cautions, next_steps, plan_cautions, plan_steps }
 import ./benefits { Statement }
 import ./decisions { Excused }
 import ./explain { explain_standing, explain_week }
 import ./ledger { Ledger, Week }
 import ./money { Money }
-import ./outlook { Plan, SoonerWay }
+import ./outlook { Plan, Recovery, SoonerWay }
 import ./penalty { Standing }
 
+// A field that's none is left out, as all that come from the agency's record are if there isn't
+// one. A `T??` that's `some(none)` is written as null.
 data Report {
   as_of: Date,
   claim_ends: Date,
   award: Money,
   paid: Money,
+  sent: Money?,
+  overpaid: Money?,
+  back_pay: Money?,
   remaining: Money,
   full_weeks_remaining: Int,
   outlook: Text,
-  next_payment: NextPayment?,
+  next_payment: NextPayment??,
+  first_money: FirstMoney??,
+  debt_left: Money?,
   next_steps: List<Text>,
   cautions: List<Text>,
   sooner_ways: List<WayRow>,
@@ -33,11 +41,14 @@ data Report {
 
 Report is Json
 
-data NextPayment { week_ending: Date, amount: Money }
+data NextPayment { week_ending: Date, amount: Money, kept: Money? = none }
+data FirstMoney { week_ending: Date, amount: Money }
 
 data WayRow {
   earn: Money,
   next_payment: NextPayment,
+  first_money: FirstMoney?? = none,
+  debt_left: Money? = none,
   collectable: Money,
   next_steps: List<Text>,
   cautions: List<Text>,
@@ -52,27 +63,42 @@ data WeekRow {
   earnings: Money,
   severance: Money,
   paid: Money,
+  sent: Money??,
+  kept: Money?,
   balance: Money,
   explanation: Text,
 }
 
 pub fn json_report(statement: Statement) -> Text {
   ledger = statement.ledger
+  account = statement.account
+  plan = if statement.outlook is :payable(found) { found } else { none }
+  recovery =
+    plan?.recovery else account.map(each => Recovery { first_money: none, debt: each.debt })
   report = Report {
     as_of: statement.as_of,
     claim_ends: statement.claim_ends,
     award: ledger.award.total,
     paid: ledger.total_paid(),
+    sent: account?.sent,
+    overpaid: account?.overpaid,
+    back_pay: account?.back_pay,
     remaining: ledger.balance,
     full_weeks_remaining: ledger.weeks_remaining().0,
     outlook: outlook_name(statement),
-    next_payment: if statement.outlook is :payable(plan) { next_payment(plan) } else { none },
+    next_payment: if plan is none and account is none {
+      none
+    } else {
+      some(plan.map(each => next_payment(each)))
+    },
+    first_money: recovery.map(each => first_money(each)),
+    debt_left: recovery?.debt.left,
     next_steps: next_steps(statement),
     cautions: cautions(statement),
     sooner_ways: statement.sooner_ways.map(way => way_row(statement, way)),
     penalties: ledger.standings.map(standing => penalty_row(ledger, standing)),
     excused: statement.excused,
-    weeks: ledger.weeks.map(week => week_row(ledger, week)),
+    weeks: ledger.weeks.map(week => week_row(ledger, account, week)),
   }
 
   "{json.pretty(json.encode(report))}\n"
@@ -90,13 +116,24 @@ fn outlook_name(statement: Statement) -> Str {
 fn next_payment(plan: Plan) -> NextPayment {
   step = plan.next_payment()
   :collect(amount) = step.action else panic("the next payment is collected")
-  NextPayment { week_ending: step.from, amount }
+  NextPayment {
+    week_ending: step.from,
+    amount,
+    kept: if plan.recovery is none { none } else { step.kept },
+  }
+}
+
+fn first_money(recovery: Recovery) -> FirstMoney? {
+  receipt = try recovery.first_money
+  FirstMoney { week_ending: receipt.week_ending, amount: receipt.amount }
 }
 
 fn way_row(statement: Statement, way: SoonerWay) -> WayRow {
   WayRow {
     earn: way.earn,
     next_payment: next_payment(way.plan),
+    first_money: way.plan.recovery.map(each => first_money(each)),
+    debt_left: way.plan.recovery?.debt.left,
     collectable: way.plan.collectable,
     next_steps: plan_steps(way.plan),
     cautions: plan_cautions(statement, way.plan),
@@ -111,7 +148,7 @@ fn penalty_row(ledger: Ledger, standing: Standing) -> PenaltyRow {
   }
 }
 
-fn week_row(ledger: Ledger, week: Week) -> WeekRow {
+fn week_row(ledger: Ledger, account: Account?, week: Week) -> WeekRow {
   outcome = match week.outcome {
     :paid => "paid"
     :waiting_week => "waiting_week"
@@ -119,6 +156,7 @@ fn week_row(ledger: Ledger, week: Week) -> WeekRow {
     :unpayable(obstacle) => obstacle.name
   }
 
+  entry = account?.entry_for(week)
   WeekRow {
     week: week.number,
     ending: week.facts.ending,
@@ -126,7 +164,9 @@ fn week_row(ledger: Ledger, week: Week) -> WeekRow {
     earnings: week.facts.earnings,
     severance: week.facts.severance,
     paid: week.paid,
+    sent: entry.map(each => each.sent),
+    kept: entry?.kept,
     balance: week.balance,
-    explanation: explain_week(ledger, week),
+    explanation: explain_week(ledger, week, account),
   }
 }

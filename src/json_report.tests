@@ -1,8 +1,12 @@
 import ./benefits { read_case, replay }
 import ./history { Case }
-import ./model { model_weeks }
-import ./random_cases { random_case }
-import ./samples { also_late, claimed_through, day, disqualified, two_weeks_paid }
+import ./model { model_account, model_weeks }
+import ./random_cases { random_case, with_record }
+import ./samples {
+  a_third_recovered, also_late, claimed_through, day, disqualified, in_debt_and_short,
+  one_week_covered, overpaid, overpaid_with_severance, owed_back_pay, sent_beyond_the_award,
+  too_much_kept, two_weeks_paid,
+}
 
 const example: Str = embed "../examples/penalties.json"
 
@@ -93,4 +97,70 @@ test "each sooner way has its own amount, payment, total, steps and cautions" {
 test "the list of sooner ways is there even when it's empty" {
   case = each(read_case(example), claimed_through(52))
   expect json_report(replay(case)).contains(`"sooner_ways": []`)
+}
+
+// Returns these members of an object as they're written, with "-" for one that's left out.
+fn members(object: json.Node, names: Str) -> Text {
+  names.words().map(name => object.get(name)?.json() else "-").join(" ")
+}
+
+fn written(case: Case, names: Str) -> Text {
+  members(json.parse(json_report(replay(case))).root(), names)
+}
+
+const totals = "paid remaining sent overpaid back_pay"
+const prospects = "next_payment first_money debt_left"
+
+test "the account's totals are written beside what was paid" {
+  expect written(overpaid(), totals) == "0.00 10400.00 1200.00 1200.00 0.00"
+  expect written(a_third_recovered(), totals) == "0.00 10400.00 1200.00 1100.00 0.00"
+  expect written(owed_back_pay(), totals) == "1200.00 9200.00 400.00 0.00 1200.00"
+  expect written(too_much_kept(), totals) == "1200.00 9200.00 450.00 0.00 250.00"
+  expect written(one_week_covered(), totals) == "1100.00 9300.00 0.00 550.00 0.00"
+  expect written(sent_beyond_the_award(), totals) == "1000.00 0.00 1200.00 200.00 0.00"
+}
+
+test "the first money and the debt left are written beside each next payment, null or not" {
+  all_kept = `{"week_ending":"2026-01-31","amount":400.00,"kept":400.00}`
+  expect written(overpaid(), prospects)
+    == all_kept + ` {"week_ending":"2026-02-21","amount":400.00} 0.00`
+  expect written(overpaid_with_severance(), prospects)
+    == all_kept + ` {"week_ending":"2026-02-21","amount":150.00} 0.00`
+  expect written(a_third_recovered(), prospects)
+    == `{"week_ending":"2026-01-31","amount":400.00,"kept":133.32} {"week_ending":"2026-01-31","amount":266.68} 0.00`
+  expect written(one_week_covered(), prospects)
+    == `{"week_ending":"2026-01-31","amount":400.00,"kept":0.00} {"week_ending":"2026-01-31","amount":400.00} 0.00`
+  expect written(sent_beyond_the_award(), "outlook {prospects}")
+    == `"award_used_up" null null 200.00`
+  expect written(Case { ..owed_back_pay(), as_of: day("2027-01-02") }, "outlook {prospects}")
+    == `"claim_ended" null null 0.00`
+
+  report = json.parse(json_report(replay(in_debt_and_short())))
+  expect members(report.root(), prospects)
+    == `{"week_ending":"2026-12-19","amount":400.00,"kept":400.00} null 300.00`
+  expect members(report.at("sooner_ways").item(0), "collectable {prospects}")
+    == `10400.00 {"week_ending":"2026-02-07","amount":400.00,"kept":400.00} {"week_ending":"2026-02-28","amount":100.00} 0.00`
+}
+
+test "a week's sent is null if the record doesn't cover it" {
+  report = json.parse(json_report(replay(one_week_covered())))
+  expect List.filled_by(3, at => members(report.at("weeks").item(at), "paid sent kept"))
+    == ["400.00 0.00 400.00", "300.00 null 300.00", "400.00 null 250.00"]
+  expect report.at("weeks").item(2).at("explanation").text().contains("keeps $250.00")
+}
+
+test "what's written of the account is what the plain model gives" (seed: u64) {
+  case = with_record(random_case(seed), seed)
+  report = report_on(case)
+  (debt, entries) = model_account(case)
+  expect (report.overpaid?.units, report.back_pay?.units) == (max(debt, 0), max(-debt, 0))
+  expect report.weeks.map(row => ((row.sent else none)?.units, row.kept?.units))
+    == entries.map(entry => (entry.sent, some(entry.kept)))
+}
+
+test "nothing about the agency is written without its record, and nothing is null" (seed: u64) {
+  text = json_report(replay(random_case(seed)))
+  for word in "sent overpaid back_pay kept first_money debt_left null".words() {
+    expect not text.contains(word)
+  }
 }
