@@ -13,6 +13,7 @@ write_case() {
   },
   "award": { "starts": "0000-01-01", "weekly_benefit": 400, "total": 92233720368547758.07 },
   "as_of": "$1",
+  "agency": ${2:-null},
   "decisions": [{ "type": "disqualified", "id": "a", "penalty": "quit", "from": "0000-01-01" }]
 }
 END
@@ -27,6 +28,18 @@ grep -qF 'On this plan, $208,708,800.00 of the remaining' out
 write_case 9999-12-31 | "$PROGRAM" > out
 grep -qF 'This claim has ended' out
 test "$(grep -c 'Not payable' out)" = 521775
+
+# A debt takes every payment but the last.
+write_case 0000-01-01 '{ "earlier_debt": 208708400 }' | "$PROGRAM" > out
+grep -qF 'Claim the week ending 9999-12-31 to be paid $400.00' out
+grep -qF 'the week ending 9999-12-24 clears the debt' out
+
+# The agency's record covers all of it.
+write_case 9999-12-31 '{
+  "through": "9999-12-31",
+  "sent": [{ "week_ending": "9999-12-31", "amount": 92233720368547758.07 }]
+}' | "$PROGRAM" > out
+grep -qF 'Overpaid:    $92,233,720,368,547,758.07' out
 
 # A thousand penalties each need a different amount, and so give a way for nearly every week.
 rules= decisions=

@@ -8,23 +8,25 @@ trap 'rm -rf "$user"' EXIT
 stet new "$user/user" tool empty
 cd "$user/user"
 stet add "$project/src" center/benefits
-cp "$project/examples/part-time.json" "$project/examples/sooner.json" src
+for name in part-time sooner overpaid; do cp "$project/examples/$name.json" src; done
 
 # This names every type that a case or a statement is made of, and both ways to be refused.
 cat > src/main.stet <<'END'
 import json
 import time { Date }
 import center/benefits { Statement, read_case, replay }
+import center/benefits/account { Account, Debt, Entry }
 import center/benefits/advice { cautions, next_steps, plan_cautions, plan_steps }
 import center/benefits/decisions { Excuse, Excused }
 import center/benefits/explain { explain_excuse, explain_standing, explain_week }
 import center/benefits/history {
-  Case, Decision, Disqualification, Earning, Lifting, Mistake, RefusedJob, Reversal, WeeklyClaim,
+  AgencyRecord, Case, Decision, Disqualification, Earning, Lifting, Mistake, RefusedJob, Remittance,
+  Repayment, Reversal, WeeklyClaim,
 }
 import center/benefits/json_report { json_report }
 import center/benefits/ledger { Facts, Filing, Ledger, Obstacle, Outcome, Week }
 import center/benefits/money { Money, Multiple, Percent, PositiveMoney, dollars }
-import center/benefits/outlook { Action, Outlook, Plan, SoonerWay, Step }
+import center/benefits/outlook { Action, Outlook, Plan, Receipt, Recovery, SoonerWay, Step }
 import center/benefits/payment { Reductions, SeveranceRule, Worksheet }
 import center/benefits/penalty { Penalty, Standing }
 import center/benefits/report { text_report }
@@ -33,6 +35,7 @@ import center/benefits/terms { Award, EndsWith, Name, PenaltyRule, Rules }
 
 const example: Str = embed "part-time.json"
 const sooner: Str = embed "sooner.json"
+const overpaid: Str = embed "overpaid.json"
 
 fn day(text: Str) -> Date { Date.parse(text) else panic("that's a date") }
 
@@ -85,6 +88,15 @@ fn main() {
     Console.print("{way.earn}: {plan_steps(way.plan).size}, {plan_cautions(waiting, way.plan).size}")
   }
 
+  in_debt = replay(read_case(overpaid))
+  if in_debt.account is some(account) {
+    Console.print("{account.overpaid} overpaid, {account.weeks[0].too_much} of it in week 1")
+  }
+
+  if in_debt.outlook is :payable(plan) and plan.recovery?.first_money is some(money) {
+    Console.print("{plan.next_payment().kept} kept, then {money.amount} for {money.week_ending}")
+  }
+
   Console.print(answer_to(""))
   Console.print(answer_to(example.replace("2026-01-17", "2026-01-10")))
   Console.print(answer_to(example).trim_end())
@@ -101,6 +113,8 @@ Claim the week ending 2026-01-17 to be paid $400.00, if nothing more is earned i
 $400.00
 20.00: 3, 2
 4000.00: 2, 2
+1100.00 overpaid, 400.00 of it in week 1
+400.00 kept, then 250.00 for 2026-02-21
 not a case
 the week ending 2026-01-10 is claimed twice
 END
