@@ -4,10 +4,11 @@
 pub module
 
 import time { Date }
-import ./history { AgencyRecord }
-import ./ledger { Ledger, Week }
+import ./history { AgencyRecord, Remittance, Repayment }
+import ./ledger { Ledger, Week, cents_paid }
 import ./money { Money, Percent, Usd, left_after, percent_of }
 import ./record { weeks_covered }
+import ./terms { Award }
 
 // `overpaid` and `back_pay` are as they stood at the end of the record. At most one isn't 0.
 pub data Account {
@@ -34,22 +35,113 @@ pub data Entry {
 
 pub fn Account.entry_for(self, week: Week) -> Entry { @weeks[week.number - 1] }
 
+// Whether every cent of the record, and of what the rules pay for its weeks, is accounted for.
+pub spec fn Account.adds_up(self, record: AgencyRecord, ledger: Ledger) -> Bool {
+  covered = weeks_covered(ledger.award, record)
+  repaid = record.repaid.sum(entry => entry.amount.units)
+  covered <= ledger.weeks.size
+    and @sent.units == record.sent.sum(entry => entry.amount.units)
+    and cents_paid(ledger.weeks[..covered]) + repaid - @sent.units - record.earlier_debt.units
+      == @back_pay.units - @overpaid.units
+    and (@back_pay == 0 or @overpaid == 0)
+}
+
+// Whether each covered week is set against just what was sent for it, and the debt at that point.
+pub spec fn Account.follows_the_record(self, record: AgencyRecord, ledger: Ledger) -> Bool {
+  covered = weeks_covered(ledger.award, record)
+  covered <= ledger.weeks.size
+    and @weeks.size == ledger.weeks.size
+    and @through == record.through
+    and every at in 0..covered { is_covered_entry(record, ledger, at, @weeks[at]) }
+}
+
+spec fn is_covered_entry(record: AgencyRecord, ledger: Ledger, at: Int, entry: Entry) -> Bool {
+  week = ledger.weeks.get(at) else return false
+  sent = cents_sent_for(ledger.award, record.sent, at + 1)
+  debt = debt_after(record, ledger, at) - cents_repaid_in(ledger.award, record.repaid, at + 1)
+  shortfall = max(0, week.paid.units - sent)
+  entry.sent is some(amount)
+    and amount.units == sent
+    and entry.too_much.units == max(0, sent - week.paid.units)
+    and entry.kept.units == min(shortfall, max(0, debt))
+    and entry.too_little.units == shortfall - entry.kept.units
+    and entry.kept_beyond_share.units
+      == max(0, entry.kept.units - share_of(week.paid, ledger.rules.recover_percent))
+}
+
+// Returns the cents that were owed at the end of a covered week.
+spec fn debt_after(record: AgencyRecord, ledger: Ledger, week: Int) -> Int {
+  if week < 1 or week > ledger.weeks.size { return record.earlier_debt.units }
+  debt_after(record, ledger, week - 1)
+    - cents_repaid_in(ledger.award, record.repaid, week)
+    + cents_sent_for(ledger.award, record.sent, week)
+    - ledger.weeks[week - 1].paid.units
+}
+
+spec fn cents_sent_for(award: Award, sent: [Remittance], week: Int) -> Int {
+  sent.sum(entry => if award.is_in_week(entry.week_ending, week) { entry.amount.units } else { 0 })
+}
+
+spec fn cents_repaid_in(award: Award, repaid: [Repayment], week: Int) -> Int {
+  repaid.sum(entry => if award.is_in_week(entry.date, week) { entry.amount.units } else { 0 })
+}
+
+// Returns the cents that the agency may keep of a payment. A percentage's units are hundredths.
+pub spec fn share_of(paid: Money, percent: Percent) -> Int { paid.units * percent.units / 10_000 }
+
+// Whether each week after the record gives up its whole share, or all that's still owed if that's
+// less.
+pub spec fn Account.recovers_the_debt(self, record: AgencyRecord, ledger: Ledger) -> Bool {
+  covered = weeks_covered(ledger.award, record)
+  covered <= @weeks.size
+    and @weeks.size == ledger.weeks.size
+    and (every entry in @weeks[covered..] { entry == Entry { kept: entry.kept } })
+    and is_recovery(
+      @overpaid,
+      ledger.weeks[covered..],
+      ledger.rules.recover_percent,
+      @weeks[covered..].map(entry => entry.kept),
+      @debt.left,
+    )
+}
+
+spec fn is_recovery(
+  owed: Money,
+  weeks: [Week],
+  percent: Percent,
+  kept: [Money],
+  left: Money,
+) -> Bool {
+  kept.size == weeks.size
+    and cents_in(kept) + left.units == owed.units
+    and every at, week in weeks {
+      kept[at].units == min(share_of(week.paid, percent), owed.units - cents_in(kept[..at]))
+    }
+}
+
+spec fn cents_in(amounts: [Money]) -> Int { amounts.sum(amount => amount.units) }
+
 // The record has to have been checked, and the ledger has to have each week that it covers.
 internal fn account_for(record: AgencyRecord, ledger: Ledger) -> Account {
-  award = ledger.award
-  covered = weeks_covered(award, record)
-  var sent = List.filled(covered, Money(0))
-  for entry in record.sent { sent[award.week_of(entry.week_ending) - 1] += entry.amount }
+  claim result.adds_up(record, ledger)
+  claim result.follows_the_record(record, ledger)
+  claim result.recovers_the_debt(record, ledger)
 
-  // The last of these is for all that was repaid after the covered weeks.
-  var repaid = List.filled(covered + 1, Money(0))
-  for entry in record.repaid {
-    repaid[min(award.week_of(entry.date) - 1, covered)] += entry.amount
-  }
-
+  covered = weeks_covered(ledger.award, record)
+  sent = sent_by_week(ledger.award, record.sent, covered)
+  repaid = repaid_by_week(ledger.award, record.repaid, covered)
   percent = ledger.rules.recover_percent
   var debt: Usd = record.earlier_debt, weeks = List<Entry>()
   for at, week in ledger.weeks[..covered] {
+    invariant debt.units == debt_after(record, ledger, at)
+    invariant debt.units
+      == record.earlier_debt.units
+        + cents_in(sent[..at])
+        - cents_in(repaid[..at])
+        - cents_paid(ledger.weeks[..at])
+    invariant weeks.size == at
+      and every earlier in 0..at { is_covered_entry(record, ledger, earlier, weeks[earlier]) }
+
     debt -= repaid[at]
     weeks.push(covered_entry(week.paid, sent[at], max(debt, 0), percent))
     debt += Usd(sent[at]) - week.paid
@@ -68,6 +160,41 @@ internal fn account_for(record: AgencyRecord, ledger: Ledger) -> Account {
   }
 }
 
+fn sent_by_week(award: Award, sent: [Remittance], covered: Size) -> List<Money> {
+  claim result.size == covered and cents_in(result) == sent.sum(entry => entry.amount.units)
+  claim every at, total in result { total.units == cents_sent_for(award, sent, at + 1) }
+
+  var totals = List.filled(covered, Money(0))
+  for done, entry in sent {
+    invariant cents_in(totals) == sent[..done].sum(each => each.amount.units)
+    invariant every at, total in totals {
+      total.units == cents_sent_for(award, sent[..done], at + 1)
+    }
+
+    totals[award.week_of(entry.week_ending) - 1] += entry.amount
+  }
+
+  totals
+}
+
+// Returns a total for each covered week, and then one for all that was repaid later.
+fn repaid_by_week(award: Award, repaid: [Repayment], covered: Size) -> List<Money> {
+  claim result.size == covered + 1 and cents_in(result) == repaid.sum(entry => entry.amount.units)
+  claim every at in 0..covered { result[at].units == cents_repaid_in(award, repaid, at + 1) }
+
+  var totals = List.filled(covered + 1, Money(0))
+  for done, entry in repaid {
+    invariant cents_in(totals) == repaid[..done].sum(each => each.amount.units)
+    invariant every at in 0..covered {
+      totals[at].units == cents_repaid_in(award, repaid[..done], at + 1)
+    }
+
+    totals[min(award.week_of(entry.date) - 1, covered)] += entry.amount
+  }
+
+  totals
+}
+
 fn covered_entry(paid: Money, sent: Money, debt: Money, percent: Percent) -> Entry {
   shortfall = left_after(paid, sent)
   kept = min(shortfall, debt)
@@ -82,8 +209,17 @@ fn covered_entry(paid: Money, sent: Money, debt: Money, percent: Percent) -> Ent
 
 // Returns what the agency keeps of each of these weeks after the record, and the debt after them.
 internal fn recover(take debt: Debt, weeks: [Week], percent: Percent) -> (List<Money>, Debt) {
+  claim is_recovery((old debt).left, weeks, percent, result.0, result.1.left)
+
+  // No week gives up more than is owed, or than the rules allow.
+  claim every at, kept in result.0 {
+    kept <= (old debt).left and kept.units * 10_000 <= weeks[at].paid.units * percent.units
+  }
+
   var amounts = List<Money>()
-  for week in weeks {
+  for at, week in weeks {
+    invariant is_recovery((old debt).left, weeks[..at], percent, amounts, debt.left)
+
     kept = min(debt.left, percent_of(week.paid, percent))
     debt.left -= kept
     if kept > 0 and debt.left == 0 { debt.cleared_in = week.facts.ending }

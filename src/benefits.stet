@@ -111,6 +111,23 @@ pub fn replay(case: Case) -> Statement fails Mistake {
     }
   }
 
+  claim if succeeds {
+    (if result.outlook is :payable(plan) { plan.has_fair_payments(result.ledger, result.account) })
+      and every way in result.sooner_ways {
+        way.plan.has_fair_payments(result.ledger, result.account)
+      }
+  }
+
+  // There's an account just if the case has the agency's record, and it's that record's.
+  claim if succeeds { (result.account is none) == (case.agency is none) }
+  claim if succeeds {
+    if result.account is some(account) and case.agency is some(record) {
+      account.adds_up(record, result.ledger)
+        and account.follows_the_record(record, result.ledger)
+        and account.recovers_the_debt(record, result.ledger)
+    }
+  }
+
   timeline = Timeline(case)
   rulings = rulings_in(case)
   if case.agency is some(record) { check_record(case, record) }

@@ -133,6 +133,7 @@ fn week_paid(ledger: Ledger, timeline: Timeline, effort: Effort, last_week: Int)
 // Runs the ledger on to its next payment, or to `last_week` if that comes first.
 pub fn forecast(ledger: Ledger, timeline: Timeline, effort: Effort, last_week: Int) -> Ledger {
   claim result.award == ledger.award and result.weeks.size >= ledger.weeks.size
+  claim result.balance <= ledger.balance
   claim every week in result.weeks[ledger.weeks.size..] {
     if week.outcome is :paid { 0 < week.paid <= ledger.balance }
   }

@@ -182,7 +182,7 @@ spec fn applies_after(weeks: [Week], position: Int, penalty: Penalty) -> Bool {
   penalty.first_week <= weeks.size + 1 and not is_lifted and not is_over
 }
 
-spec fn cents_paid(weeks: [Week]) -> Int { weeks.sum(week => week.paid.units) }
+pub spec fn cents_paid(weeks: [Week]) -> Int { weeks.sum(week => week.paid.units) }
 
 spec fn waiting_weeks_served(weeks: [Week]) -> Int {
   weeks.count(week => week.outcome is :waiting_week)

@@ -4,7 +4,7 @@
 pub module
 
 import time { Date }
-import ./account { Account, Debt, recover }
+import ./account { Account, Debt, recover, share_of }
 import ./effort { Effort, efforts_to_offer, forecast }
 import ./ledger { Facts, Ledger, Week }
 import ./money { Money }
@@ -60,9 +60,14 @@ internal fn outlook_for(
   // A plan ends with a payment that one week could bring.
   claim if result.0 is :payable(plan) { plan.ends_with_a_payment(ledger) }
 
-  // Both go for each sooner way too.
+  // One week could bring each of its other payments too, and no more is kept than may be.
+  claim if result.0 is :payable(plan) { plan.has_fair_payments(ledger, account) }
+
+  // All of that goes for each sooner way too.
   claim every way in result.1 {
-    way.plan.collectable <= ledger.balance and way.plan.ends_with_a_payment(ledger)
+    way.plan.collectable <= ledger.balance
+      and way.plan.ends_with_a_payment(ledger)
+      and way.plan.has_fair_payments(ledger, account)
   }
 
   if ledger.next_week() > ledger.rules.benefit_year_weeks { return (:claim_ended, []) }
@@ -85,6 +90,18 @@ pub spec fn Plan.ends_with_a_payment(self, ledger: Ledger) -> Bool {
     and 0 < amount <= min(ledger.award.weekly_benefit, ledger.balance)
 }
 
+// Whether each payment is one that a week could bring, and no more is kept of it than is owed or
+// allowed.
+pub spec fn Plan.has_fair_payments(self, ledger: Ledger, account: Account?) -> Bool {
+  every step in @steps {
+    if step.action is :collect(amount) {
+      0 < amount <= min(ledger.award.weekly_benefit, ledger.balance)
+        and step.kept <= (account?.debt.left else 0)
+        and step.kept.units <= share_of(amount, ledger.rules.recover_percent)
+    }
+  }
+}
+
 // Returns the step that collects the next payment, which is for one week.
 pub fn Plan.next_payment(self) -> Step {
   @steps.first_where(step => step.action is :collect(_)) else panic("a plan brings a payment")
@@ -92,43 +109,37 @@ pub fn Plan.next_payment(self) -> Step {
 
 fn plan_with(ledger: Ledger, timeline: Timeline, account: Account?, effort: Effort) -> Plan {
   claim result.ends_with_a_payment(ledger) and result.collectable <= ledger.balance
+  claim result.has_fair_payments(ledger, account)
 
-  future = claimed_to_the_end(
-    forecast(ledger, timeline, effort, ledger.rules.benefit_year_weeks),
-    timeline,
-  )
+  to_next_payment = forecast(ledger, timeline, effort, ledger.rules.benefit_year_weeks)
+  future = claimed_to_the_end(to_next_payment, timeline)
   coming = future.weeks[ledger.weeks.size..]
+  prove every week in coming {
+    if week.outcome is :paid {
+      0 < week.paid <= min(ledger.award.weekly_benefit, ledger.balance)
+    } else {
+      week.paid == 0
+    }
+  }
+
   first_paid =
     coming.find_where(week => week.outcome is :paid) else panic("the effort brings a payment")
   (kept, debt) = recover(account?.debt else Debt {}, coming, ledger.rules.recover_percent)
   first_money = find_money(coming, kept)
   planned = coming[..(first_money else first_paid) + 1]
+  prove planned.size > first_paid and planned[planned.size - 1].outcome is :paid
+  prove every at, week in coming {
+    kept[at] <= (account?.debt.left else 0)
+      and kept[at].units <= share_of(week.paid, ledger.rules.recover_percent)
+  }
+
+  // The weeks after the next payment are listed apart, so that it has a step of its own.
   paid_in = coming[first_paid].number
-
-  var steps = List<Step>()
-  for at, week in coming[..first_paid + 1] {
-    invariant if at > 0 and planned[at - 1].outcome is :paid {
-      steps.last() is some(step) and step.action == :collect(planned[at - 1].paid)
-    }
-
-    new_earnings = week.facts.earnings - timeline.facts(week.number).earnings
-    if new_earnings > 0 {
-      add_step(edit steps, :earn(new_earnings), week)
-
-      // There's no waiting in such a week, but if it counts, the plan depends on its claim too.
-      if week.outcome is :unpayable(_) { continue }
-    }
-
-    action = action_in(future, week, paid_in) else continue
-    add_step(edit steps, action, week, kept[at])
-  }
-
-  // These are listed apart, so that the next payment has a step of its own.
-  var later_steps = List<Step>()
-  for at in first_paid + 1..planned.size {
-    action = action_in(future, coming[at], paid_in) else continue
-    add_step(edit later_steps, action, coming[at], kept[at])
-  }
+  split = first_paid + 1
+  steps = steps_in(future, timeline, planned[..split], kept[..split], paid_in)
+    + steps_in(future, timeline, planned[split..], kept[split..], paid_in)
+  prove steps.last() is some(last) and last.action == :collect(planned[planned.size - 1].paid)
+  prove every step in steps { collects_from(step, coming, kept) }
 
   usual_limit = ledger.rules.reductions.earnings_limit(ledger.award.weekly_benefit, 0)
   receipt = first_money.map(at => Receipt {
@@ -137,7 +148,7 @@ fn plan_with(ledger: Ledger, timeline: Timeline, account: Account?, effort: Effo
   })
 
   Plan {
-    steps: steps + later_steps,
+    steps,
     usual_limit,
     lower_limits: limits_below(usual_limit, ledger, planned),
     collectable: ledger.balance - future.balance,
@@ -147,6 +158,12 @@ fn plan_with(ledger: Ledger, timeline: Timeline, account: Account?, effort: Effo
 
 // Runs the ledger on to the claim's end, with each week from here on claimed.
 fn claimed_to_the_end(take ledger: Ledger, timeline: Timeline) -> Ledger {
+  claim result.award == (old ledger).award and result.weeks.size >= (old ledger).weeks.size
+  claim result.weeks[..(old ledger).weeks.size] == (old ledger).weeks
+  claim every week in result.weeks[(old ledger).weeks.size..] {
+    if week.outcome is :paid { 0 < week.paid <= (old ledger).balance }
+  }
+
   for week in ledger.next_week()..=ledger.rules.benefit_year_weeks {
     ledger.add_week(Facts { ..timeline.facts(week), filing: :claimed })
   }
@@ -156,11 +173,62 @@ fn claimed_to_the_end(take ledger: Ledger, timeline: Timeline) -> Ledger {
 
 // Returns the position of the first week that pays more than is kept of it.
 fn find_money(weeks: [Week], kept: [Money]) -> Size? {
+  claim if result is some(at) { at < weeks.size and weeks[at].paid > 0 }
+
   for at, week in weeks {
     if week.paid > kept[at] { return at }
   }
 
   none
+}
+
+// `kept` begins with an amount for each of the weeks, and `paid_in` is the week of the next
+// payment.
+fn steps_in(
+  future: Ledger,
+  timeline: Timeline,
+  weeks: [Week],
+  kept: [Money],
+  paid_in: Int,
+) -> List<Step> {
+  claim if weeks.last() is some(week) and week.outcome is :paid {
+    result.last() is some(step) and step.action == :collect(week.paid)
+  }
+
+  claim if weeks.is_empty() { result.is_empty() }
+  claim every step in result { collects_from(step, weeks, kept) }
+
+  var steps = List<Step>()
+  for at, week in weeks {
+    invariant if at > 0 and weeks[at - 1].outcome is :paid {
+      steps.last() is some(step) and step.action == :collect(weeks[at - 1].paid)
+    }
+
+    invariant every step in steps { collects_from(step, weeks, kept) }
+
+    new_earnings = week.facts.earnings - timeline.facts(week.number).earnings
+    if new_earnings > 0 {
+      add_step(edit steps, :earn(new_earnings), week)
+
+      // There's no waiting in such a week, but if it counts, the plan depends on its claim too.
+      if week.outcome is :unpayable(_) { continue }
+    }
+
+    if action_in(future, week, paid_in) is some(action) {
+      add_step(edit steps, action, week, kept[at])
+    }
+  }
+
+  steps
+}
+
+// Whether a step promises nothing but what one of these weeks pays, and what's kept of it.
+spec fn collects_from(step: Step, weeks: [Week], kept: [Money]) -> Bool {
+  if step.action is :collect(amount) {
+    any at, week in weeks {
+      week.outcome is :paid and week.paid == amount and kept.get(at) == step.kept
+    }
+  }
 }
 
 // Returns none for the current week if it's already lost, to its earnings or to a new penalty.

@@ -27,6 +27,14 @@ spec fn is_week_end_by(award: Award, date: Date, latest: Date) -> Bool {
 }
 
 pub fn weeks_covered(award: Award, record: AgencyRecord) -> Count {
+  // These are just the weeks that end by `through`.
+  claim every week: Int {
+    if week >= 1 {
+      (week <= result)
+        == (record.through is some(through) and award.end_of(week) <= through.day_number())
+    }
+  }
+
   if record.through is some(through) { award.weeks_ended_by(through) } else { 0 }
 }
 
