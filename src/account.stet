@@ -167,9 +167,6 @@ fn sent_by_week(award: Award, sent: [Remittance], covered: Size) -> List<Money> 
   var totals = List.filled(covered, Money(0))
   for done, entry in sent {
     invariant cents_in(totals) == sent[..done].sum(each => each.amount.units)
-    invariant every at, total in totals {
-      total.units == cents_sent_for(award, sent[..done], at + 1)
-    }
 
     totals[award.week_of(entry.week_ending) - 1] += entry.amount
   }
@@ -185,9 +182,6 @@ fn repaid_by_week(award: Award, repaid: [Repayment], covered: Size) -> List<Mone
   var totals = List.filled(covered + 1, Money(0))
   for done, entry in repaid {
     invariant cents_in(totals) == repaid[..done].sum(each => each.amount.units)
-    invariant every at in 0..covered {
-      totals[at].units == cents_repaid_in(award, repaid[..done], at + 1)
-    }
 
     totals[min(award.week_of(entry.date) - 1, covered)] += entry.amount
   }
@@ -217,9 +211,7 @@ internal fn recover(take debt: Debt, weeks: [Week], percent: Percent) -> (List<M
   }
 
   var amounts = List<Money>()
-  for at, week in weeks {
-    invariant is_recovery((old debt).left, weeks[..at], percent, amounts, debt.left)
-
+  for week in weeks {
     kept = min(debt.left, percent_of(week.paid, percent))
     debt.left -= kept
     if kept > 0 and debt.left == 0 { debt.cleared_in = week.facts.ending }

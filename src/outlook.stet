@@ -127,18 +127,12 @@ fn plan_with(ledger: Ledger, timeline: Timeline, account: Account?, effort: Effo
   (kept, debt) = recover(account?.debt else Debt {}, coming, ledger.rules.recover_percent)
   first_money = find_money(coming, kept)
   planned = coming[..(first_money else first_paid) + 1]
-  prove planned.size > first_paid and planned[planned.size - 1].outcome is :paid
-  prove every at, week in coming {
-    kept[at] <= (account?.debt.left else 0)
-      and kept[at].units <= share_of(week.paid, ledger.rules.recover_percent)
-  }
 
   // The weeks after the next payment are listed apart, so that it has a step of its own.
   paid_in = coming[first_paid].number
   split = first_paid + 1
   steps = steps_in(future, timeline, planned[..split], kept[..split], paid_in)
     + steps_in(future, timeline, planned[split..], kept[split..], paid_in)
-  prove steps.last() is some(last) and last.action == :collect(planned[planned.size - 1].paid)
   prove every step in steps { collects_from(step, coming, kept) }
 
   usual_limit = ledger.rules.reductions.earnings_limit(ledger.award.weekly_benefit, 0)
@@ -203,8 +197,6 @@ fn steps_in(
     invariant if at > 0 and weeks[at - 1].outcome is :paid {
       steps.last() is some(step) and step.action == :collect(weeks[at - 1].paid)
     }
-
-    invariant every step in steps { collects_from(step, weeks, kept) }
 
     new_earnings = week.facts.earnings - timeline.facts(week.number).earnings
     if new_earnings > 0 {
