@@ -1,9 +1,9 @@
 # Notes
 
 ## Open questions about the spec
-- **Should `next_payment` be null in the JSON of every case that has no plan?** The ticket speaks of
-  it as null, but it has always been left out, and a case without `agency` has to print what it did.
-  So it's null with `agency`, and left out without.
+- **May an agreement have the agency keep more of a week than `recover_percent` allows?** The ticket
+  says that it keeps `per_week`, but rule 12 says never more than the share, and the ticket doesn't
+  lift that. So the share still limits it: at 25%, an agreement for $150 takes $100 of a $400 week.
 
 ## Rules that must always hold
 1. I'm never paid more than my award, to the cent, or more than my weekly benefit for one week.
@@ -25,6 +25,9 @@
 12. After the agency's record, nothing is kept beyond what I owe or the share that the rules allow.
 13. If I follow any way that I'm shown, I first get money in the week and the amount that it says.
 14. The agency's record changes no week's outcome, payment or balance, nor which ways I'm shown.
+15. An agreement never changes what a week pays, my balance, what I was overpaid, or which ways I'm
+    shown.
+16. What's kept after the record and the debt that's left add up to what I was overpaid, to the cent.
 
 ## Other rules that a user would notice
 - Waiting and penalty weeks don't use up any of the award, and a penalty doesn't reduce it.
@@ -74,6 +77,10 @@
   as too large if what was sent and the earlier debt can't be added up, or what was repaid and the most
   that the award could pay for the covered weeks.
 - With `agency`, the report always has "Sent:", and names `through` if there is one.
+- With no plan, the JSON's `next_payment` is null with `agency`, and left out without it.
+- Under an agreement, a week that pays less than `per_week` gives up its share, which is all of it by
+  default. What it falls short by isn't made up later.
+- "Agreed:" gives the amount and the date as they were entered, even if less is kept or nothing is owed.
 - "Overpaid:" is the debt at the end of the record, before anything is kept from later weeks.
   `debt_left` is the debt when payments end, or after the weeks that have ended if there's no plan.
 - A week says nothing of the agency if it's covered and nothing was due or sent, or if it comes after
