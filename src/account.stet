@@ -4,7 +4,7 @@
 pub module
 
 import time { Date }
-import ./history { AgencyRecord, Remittance, Repayment }
+import ./history { AgencyRecord, Agreement, Remittance, Repayment }
 import ./ledger { Ledger, Week, cents_paid }
 import ./money { Money, Percent, Usd, left_after, percent_of }
 import ./record { weeks_covered }
@@ -16,6 +16,7 @@ pub data Account {
   sent: Money,
   overpaid: Money,
   back_pay: Money,
+  agreement: Agreement? = none,
   weeks: List<Entry>,  // one for each of the ledger's weeks
   debt: Debt,          // as it stands after those weeks
 }
@@ -155,6 +156,7 @@ internal fn account_for(record: AgencyRecord, ledger: Ledger) -> Account {
     sent: sent.sum(),
     overpaid,
     back_pay: max(-debt, 0),
+    agreement: record.agreement,
     weeks: weeks + kept_later.map(kept => Entry { kept }),
     debt: debt_now,
   }

@@ -59,10 +59,14 @@ pub data AgencyRecord {
   sent: List<Remittance> = [],
   repaid: List<Repayment> = [],
   earlier_debt: Money = 0,
+  agreement: Agreement? = none,
 }
 
 pub data Remittance { week_ending: Date, amount: Money }
 pub data Repayment { date: Date, amount: Money }
+
+// What the worker has agreed to give up of each paid week, from the week of any date.
+pub data Agreement { per_week: Money, from: Date }
 
 pub type Mistake =
   | year_too_long

@@ -165,10 +165,24 @@ test "an amount in the agency's record may be 0, but not negative" with scenario
     ),
     (`"repaid": [{ "date": "2026-01-24", "amount": N }]`, "repaid[0].amount"),
     (`"earlier_debt": N`, "earlier_debt"),
+    (`"agreement": { "per_week": N, "from": "2026-01-25" }`, "agreement.per_week"),
   )
   with_tool(() => {
     expect run_command("", input: with_agency(fields.replace("N", "0"))).exit_code == 0
     expect_refusal(with_agency(fields.replace("N", "-1")), "agency.{path}: must be at least 0")
+  })
+}
+
+test "an agreement that lacks a field is refused, with that field named" with scenarios {
+  with_tool(() => {
+    expect_refusal(
+      with_agency(`"agreement": { "per_week": 100 }`),
+      "agency.agreement.from: is needed",
+    )
+    expect_refusal(
+      with_agency(`"agreement": { "from": "2026-01-25" }`),
+      "agency.agreement.per_week: is needed",
+    )
   })
 }
 

@@ -45,6 +45,10 @@ fn account_lines(account: Account) -> Text {
   if account.through is some(date) { lines.add(", through {date}") }
   if account.overpaid > 0 { lines.add("\nOverpaid:    {dollars(account.overpaid)}") }
   if account.back_pay > 0 { lines.add("\nBack pay:    {dollars(account.back_pay)}") }
+  if account.agreement is some(agreed) {
+    lines.add("\nAgreed:      {dollars(agreed.per_week)} a week, from {agreed.from}")
+  }
+
   lines
 }
 

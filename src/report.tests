@@ -2,7 +2,8 @@ import ./benefits { replay }
 import ./history { AgencyRecord, Case }
 import ./money { Money }
 import ./samples {
-  claimed_through, overpaid, owed_back_pay, record_of, three_weeks_in, two_weeks_paid, week_ending,
+  claimed_through, nothing_owed, overpaid, owed_back_pay, record_of, three_weeks_in, two_weeks_paid,
+  week_ending, with_agreement,
 }
 
 test "after the claim's end, only the weeks that were claimed are listed" {
@@ -69,6 +70,15 @@ test "what was sent comes under what was paid, and then any overpayment or back 
     == ["Sent:        $400.00, through 2026-01-24", "Back pay:    $1,200.00"]
   expect lines_under_paid(Case { ..three_weeks_in(), agency: AgencyRecord {} })
     == ["Sent:        $0.00"]
+}
+
+test "an agreement comes just above what remains, as it was entered, whatever is owed" {
+  sent = "Sent:        $1,200.00, through 2026-01-24"
+  agreed = "Agreed:      $100.00 a week, from 2026-01-25"
+  expect lines_under_paid(with_agreement(overpaid())) == [sent, "Overpaid:    $1,200.00", agreed]
+  expect lines_under_paid(with_agreement(nothing_owed())) == [sent, agreed]
+  expect lines_under_paid(with_agreement(owed_back_pay(), 0, "2026-02-10"))[1..]
+    == ["Back pay:    $1,200.00", "Agreed:      $0.00 a week, from 2026-02-10"]
 }
 
 test "an unclaimed week after the claim's end is listed if the agency sent something for it" {

@@ -1,8 +1,8 @@
 // The terms that most tests start from: $400 a week for up to 26 weeks, after one waiting week.
 import time { Date }
 import ./history {
-  AgencyRecord, Case, Decision, Disqualification, Earning, Lifting, RefusedJob, Remittance,
-  Repayment, Reversal, WeeklyClaim,
+  AgencyRecord, Agreement, Case, Decision, Disqualification, Earning, Lifting, RefusedJob,
+  Remittance, Repayment, Reversal, WeeklyClaim,
 }
 import ./money { Money, PositiveMoney }
 import ./payment { Reductions }
@@ -195,4 +195,19 @@ pub fn overpaid_with_severance() -> Case {
 
 pub fn in_debt_and_short() -> Case {
   Case { ..twenty_dollars_short(), agency: AgencyRecord { earlier_debt: 1500 } }
+}
+
+pub fn with_agreement(case: Case, per_week: Money = 100, from: Str = "2026-01-25") -> Case {
+  record = case.agency else panic("this case has a record")
+  Case {
+    ..case,
+    agency: AgencyRecord { ..record, agreement: Agreement { per_week, from: day(from) } },
+  }
+}
+
+// The disqualification was reversed, so all that was sent was due.
+pub fn nothing_owed() -> Case {
+  var case = overpaid()
+  case.decisions.push(:reversed(Reversal { id: "quit" }))
+  case
 }
