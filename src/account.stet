@@ -90,17 +90,19 @@ spec fn cents_repaid_in(award: Award, repaid: [Repayment], week: Int) -> Int {
 // Returns the cents that the agency may keep of a payment. A percentage's units are hundredths.
 pub spec fn share_of(paid: Money, percent: Percent) -> Int { paid.units * percent.units / 10_000 }
 
-// Whether each week after the record gives up its whole share, or all that's still owed if that's
-// less.
+// Whether each week after the record gives up the least of its share, what's still owed, and any
+// amount that's agreed for it.
 pub spec fn Account.recovers_the_debt(self, record: AgencyRecord, ledger: Ledger) -> Bool {
   covered = weeks_covered(ledger.award, record)
   covered <= @weeks.size
     and @weeks.size == ledger.weeks.size
+    and @agreement == record.agreement
     and (every entry in @weeks[covered..] { entry == Entry { kept: entry.kept } })
     and is_recovery(
       @overpaid,
       ledger.weeks[covered..],
       ledger.rules.recover_percent,
+      record.agreement,
       @weeks[covered..].map(entry => entry.kept),
       @debt.left,
     )
@@ -110,14 +112,23 @@ spec fn is_recovery(
   owed: Money,
   weeks: [Week],
   percent: Percent,
+  agreement: Agreement?,
   kept: [Money],
   left: Money,
 ) -> Bool {
   kept.size == weeks.size
     and cents_in(kept) + left.units == owed.units
     and every at, week in weeks {
-      kept[at].units == min(share_of(week.paid, percent), owed.units - cents_in(kept[..at]))
+      still_owed = owed.units - cents_in(kept[..at])
+      agreed = cents_agreed_for(week.facts.ending, agreement) else still_owed
+      kept[at].units == min(share_of(week.paid, percent), min(still_owed, agreed))
     }
+}
+
+// Returns none if the week that ends on this date comes before any agreement.
+spec fn cents_agreed_for(ending: Date, agreement: Agreement?) -> Int? {
+  agreed = try agreement
+  if ending.day_number() < agreed.from.day_number() { none } else { agreed.per_week.units }
 }
 
 spec fn cents_in(amounts: [Money]) -> Int { amounts.sum(amount => amount.units) }
@@ -150,7 +161,8 @@ internal fn account_for(record: AgencyRecord, ledger: Ledger) -> Account {
 
   debt -= repaid[covered]
   overpaid: Money = max(debt, 0)
-  (kept_later, debt_now) = recover(Debt { left: overpaid }, ledger.weeks[covered..], percent)
+  (kept_later, debt_now) =
+    recover(Debt { left: overpaid }, ledger.weeks[covered..], percent, record.agreement)
   Account {
     through: record.through,
     sent: sent.sum(),
@@ -204,8 +216,13 @@ fn covered_entry(paid: Money, sent: Money, debt: Money, percent: Percent) -> Ent
 }
 
 // Returns what the agency keeps of each of these weeks after the record, and the debt after them.
-internal fn recover(take debt: Debt, weeks: [Week], percent: Percent) -> (List<Money>, Debt) {
-  claim is_recovery((old debt).left, weeks, percent, result.0, result.1.left)
+internal fn recover(
+  take debt: Debt,
+  weeks: [Week],
+  percent: Percent,
+  agreement: Agreement?,
+) -> (List<Money>, Debt) {
+  claim is_recovery((old debt).left, weeks, percent, agreement, result.0, result.1.left)
 
   // No week gives up more than is owed, or than the rules allow.
   claim every at, kept in result.0 {
@@ -214,11 +231,21 @@ internal fn recover(take debt: Debt, weeks: [Week], percent: Percent) -> (List<M
 
   var amounts = List<Money>()
   for week in weeks {
-    kept = min(debt.left, percent_of(week.paid, percent))
+    kept = min(debt.left, most_to_keep(week, percent, agreement))
     debt.left -= kept
     if kept > 0 and debt.left == 0 { debt.cleared_in = week.facts.ending }
     amounts.push(kept)
   }
 
   (amounts, debt)
+}
+
+// An agreement can lower the share that the rules allow, but never raise it.
+fn most_to_keep(week: Week, percent: Percent, agreement: Agreement?) -> Money {
+  share = percent_of(week.paid, percent)
+  if agreement is some(agreed) and agreed.from <= week.facts.ending {
+    min(share, agreed.per_week)
+  } else {
+    share
+  }
 }

@@ -1,10 +1,11 @@
 import ./benefits { replay }
-import ./history { Case, Repayment }
+import ./history { Case, Earning, Repayment }
 import ./model { model_account }
+import ./money { most_money }
 import ./random_cases { random_case, with_record }
 import ./samples {
-  a_third_recovered, day, one_week_covered, overpaid, owed_back_pay, record_of,
-  sent_beyond_the_award, three_weeks_in, too_much_kept,
+  a_third_recovered, agreed_long_ago, day, one_week_covered, overpaid, owed_back_pay, record_of,
+  sent_beyond_the_award, three_weeks_in, too_much_kept, with_agreement,
 }
 
 fn account_of(case: Case) -> Account { replay(case).account else panic("this case has a record") }
@@ -66,6 +67,54 @@ test "the agency's share drops a fraction of a cent, and may be nothing" {
   case.rules.recover_percent = percent
   expect account_of(case).weeks == List.filled(3, Entry { kept })
   expect account_of(case).debt == Debt { left: 1000 - kept * 3 }
+}
+
+fn kept_in(case: Case) -> List<Money> { account_of(case).weeks.map(entry => entry.kept) }
+
+fn owing(debt: Money) -> Case {
+  Case { ..three_weeks_in(), agency: AgencyRecord { earlier_debt: debt } }
+}
+
+test "an agreement applies to the weeks that have ended since the record, and not to covered ones" {
+  account = account_of(agreed_long_ago())
+  expect account.weeks == [Entry { sent: 0, kept: 400 }, Entry { kept: 100 }, Entry { kept: 100 }]
+  expect account.overpaid == 250 and account.debt == Debt { left: 50 }
+
+  ledger = replay(agreed_long_ago()).ledger
+  expect ledger.weeks.map(week => week.paid) == [400, 300, 400] and ledger.balance == 9300
+}
+
+fn kept_if_agreed_from(date: Str) -> List<Money> {
+  kept_in(with_agreement(owing(2000), from: date))
+}
+
+test kept_if_agreed_from {
+  "0000-01-01" => [100, 100, 100]
+  "2026-01-10" => [100, 100, 100]
+  "2026-01-11" => [400, 100, 100]
+  "2026-01-17" => [400, 100, 100]
+  "2026-01-18" => [400, 400, 100]
+  "9999-12-31" => [400, 400, 400]
+}
+
+test "the week that clears the debt gives up only what's owed, and later weeks nothing" {
+  case = with_agreement(owing(130), from: "2026-01-04")
+  expect kept_in(case) == [100, 30, 0]
+  expect account_of(case).debt == Debt { left: 0, cleared_in: day("2026-01-17") }
+}
+
+test "a week that pays less than is agreed gives up what it pays, and the rest isn't made up" {
+  (earned, paid) = each((Money(390), Money(60)), (Money(450), Money(0)))
+  var case = with_agreement(owing(2000), from: "2026-01-04")
+  case.earnings.push(Earning { date: day("2026-01-14"), amount: earned })
+  expect kept_in(case) == [100, paid, 100]
+}
+
+test "an agreement never takes more of a week than the share that the rules allow" {
+  var case = with_agreement(owing(2000), each(100, 100.01, 150, most_money), "2026-01-04")
+  case.rules.recover_percent = 25
+  expect kept_in(case) == [100, 100, 100]
+  expect kept_in(with_agreement(case, 99.99, "2026-01-04")) == [99.99, 99.99, 99.99]
 }
 
 test "each week's entry and the totals are what a plain model makes them" (seed: u32) {

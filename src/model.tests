@@ -185,7 +185,11 @@ pub fn model_account(case: Case) -> (Int, List<ModelEntry>) {
   debt -= cents_repaid(record, through + 1, case.as_of.day_number())
   var owed = max(debt, 0)
   for week in weeks.filter(week => week.last_day > through) {
-    kept = min(owed, week.paid * case.rules.recover_percent.units / 10_000)
+    var kept = min(owed, week.paid * case.rules.recover_percent.units / 10_000)
+    if record.agreement is some(agreement) and week.last_day >= end_of_week(case, agreement.from) {
+      kept = min(kept, agreement.per_week.units)
+    }
+
     owed -= kept
     entries.push(ModelEntry {
       last_day: week.last_day,

@@ -124,7 +124,8 @@ fn plan_with(ledger: Ledger, timeline: Timeline, account: Account?, effort: Effo
 
   first_paid =
     coming.find_where(week => week.outcome is :paid) else panic("the effort brings a payment")
-  (kept, debt) = recover(account?.debt else Debt {}, coming, ledger.rules.recover_percent)
+  (kept, debt) =
+    recover(account?.debt else Debt {}, coming, ledger.rules.recover_percent, account?.agreement)
   first_money = find_money(coming, kept)
   planned = coming[..(first_money else first_paid) + 1]
 

@@ -3,8 +3,8 @@
 import random { Rng }
 import time { Date }
 import ./history {
-  AgencyRecord, Case, Disqualification, Earning, Lifting, RefusedJob, Remittance, Repayment,
-  Reversal, WeeklyClaim,
+  AgencyRecord, Agreement, Case, Disqualification, Earning, Lifting, RefusedJob, Remittance,
+  Repayment, Reversal, WeeklyClaim,
 }
 import ./money { Money, Percent, Usd }
 import ./payment { Reductions, SeveranceRule }
@@ -104,7 +104,7 @@ pub fn penny_case(seed: u64) -> Case {
   case
 }
 
-// Adds the agency's record to a case.
+// Adds the agency's record to a case. Half of these records have an agreement.
 pub fn with_record(take case: Case, seed: u64) -> Case {
   var rng = random.new(~seed)
   starts = case.award.starts
@@ -122,6 +122,11 @@ pub fn with_record(take case: Case, seed: u64) -> Case {
   }
 
   case.rules.recover_percent = if rng.below(2) == 0 { 100 } else { pick(edit rng, percents) }
+  if rng.below(2) == 0 {
+    from = days_after(past_date(edit rng, case), rng.below(56))
+    record.agreement = Agreement { per_week: pick(edit rng, amounts), from }
+  }
+
   case.agency = record
   case
 }

@@ -211,3 +211,9 @@ pub fn nothing_owed() -> Case {
   case.decisions.push(:reversed(Reversal { id: "quit" }))
   case
 }
+
+// The agreement is older than the award, so it applies to each week after the one that's covered.
+pub fn agreed_long_ago() -> Case {
+  agency = AgencyRecord { through: week_ending(1), earlier_debt: 650 }
+  with_agreement(Case { ..one_week_covered(), agency }, from: "2025-11-01")
+}
