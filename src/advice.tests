@@ -6,7 +6,7 @@ import ./random_cases { penalized_case, random_case, with_record }
 import ./samples {
   a_third_recovered, claimed_through, day, disqualified, disqualify, in_debt_and_short, on_strike,
   one_week_covered, overpaid, owed_back_pay, record_of, repaid_in_week_3, sent_beyond_the_award,
-  short_of_time, three_weeks_in, week_ending,
+  short_of_time, three_weeks_in, week_ending, with_agreement,
 }
 import ./severance { Severance }
 import ./terms { PenaltyRule }
@@ -221,6 +221,19 @@ test "a worker in debt is told what's kept, when money comes and when the debt i
     "Claim the week ending 2026-01-31 to be paid $400.00, if nothing more is earned in it. The agency keeps $133.32 for the debt, so the worker gets $266.68.",
     usual_caution,
     on_this_plan("the week ending 2026-03-28 clears the debt"),
+  ]
+}
+
+test "a worker with an agreement is told what they'll get under it" {
+  expect advice_for(with_agreement(overpaid())) == [
+    "Claim the week ending 2026-01-31 to be paid $400.00, if nothing more is earned in it. The agency keeps $100.00 for the debt, so the worker gets $300.00.",
+    usual_caution,
+    on_this_plan("the week ending 2026-04-18 clears the debt"),
+  ]
+  expect advice_for(with_agreement(overpaid(), 0)) == [
+    "Claim the week ending 2026-01-31 to be paid $400.00, if nothing more is earned in it. The agency keeps none of it, so the worker gets $400.00.",
+    usual_caution,
+    on_this_plan("$1,200.00 of the debt is left when payments end"),
   ]
 }
 

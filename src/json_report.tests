@@ -3,9 +3,9 @@ import ./history { Case }
 import ./model { model_account, model_weeks }
 import ./random_cases { random_case, with_record }
 import ./samples {
-  a_third_recovered, also_late, claimed_through, day, disqualified, in_debt_and_short,
-  one_week_covered, overpaid, overpaid_with_severance, owed_back_pay, sent_beyond_the_award,
-  too_much_kept, two_weeks_paid,
+  a_third_recovered, agreed_long_ago, also_late, claimed_through, day, disqualified,
+  in_debt_and_short, one_week_covered, overpaid, overpaid_with_severance, owed_back_pay,
+  sent_beyond_the_award, too_much_kept, two_weeks_paid, with_agreement,
 }
 
 const example: Str = embed "../examples/penalties.json"
@@ -147,6 +147,16 @@ test "a week's sent is null if the record doesn't cover it" {
   expect List.filled_by(3, at => members(report.at("weeks").item(at), "paid sent kept"))
     == ["400.00 0.00 400.00", "300.00 null 300.00", "400.00 null 250.00"]
   expect report.at("weeks").item(2).at("explanation").text().contains("keeps $250.00")
+}
+
+test "an agreement changes the amounts that are written, and adds no field" {
+  expect written(agreed_long_ago(), totals) == "1100.00 9300.00 0.00 250.00 0.00"
+  expect written(agreed_long_ago(), prospects)
+    == `{"week_ending":"2026-01-31","amount":400.00,"kept":50.00} {"week_ending":"2026-01-31","amount":350.00} 0.00`
+  expect report_on(agreed_long_ago()).weeks.map(row => row.kept) == [400, 100, 100]
+
+  too_late_to_matter = with_agreement(in_debt_and_short(), from: "2027-01-03")
+  expect json_report(replay(too_late_to_matter)) == json_report(replay(in_debt_and_short()))
 }
 
 test "what's written of the account is what the plain model gives" (seed: u64) {

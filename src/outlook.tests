@@ -4,9 +4,9 @@ import ./model { ModelWeek, cents_needed, model_account, model_weeks, room_to_ea
 import ./money { Usd, left_after, most_money }
 import ./random_cases { penalized_case, penny_case, random_case, with_record }
 import ./samples {
-  a_third_recovered, also_late, claimed_through, day, disqualified, disqualify, in_debt_and_short,
-  on_strike, one_week_covered, overpaid, overpaid_with_severance, short_of_time, three_weeks_in,
-  twenty_dollars_short, two_ways_out, week_ending,
+  a_third_recovered, agreed_long_ago, also_late, claimed_through, day, disqualified, disqualify,
+  in_debt_and_short, nothing_owed, on_strike, one_week_covered, overpaid, overpaid_with_severance,
+  short_of_time, three_weeks_in, twenty_dollars_short, two_ways_out, week_ending, with_agreement,
 }
 import ./severance { Severance }
 import ./terms { PenaltyRule }
@@ -278,6 +278,56 @@ test "waiting may bring no money where a sooner way does" {
   expect (way.earn, way.plan.collectable) == (20, 10_400)
   expect way.plan.next_payment() == collect(400, 400, 5, 5)
   expect way.plan.recovery == money_and_clearing(100, 8, 8)
+}
+
+test "under an agreement, the next payment brings money, and an unpaid week isn't made up" {
+  var case = with_agreement(overpaid())
+  expect plan_of(case).steps == [collect(400, 100, 4, 4)]
+  expect plan_of(case).recovery == money_and_clearing(300, 4, 15)
+
+  case.severance.push(Severance { from: day("2026-02-02"), total: 400 })
+  expect plan_of(case).recovery == money_and_clearing(300, 4, 16)
+}
+
+test "the weeks before an agreement are kept in full, and the steps go on to its first" {
+  plan = plan_of(with_agreement(overpaid(), from: "2026-02-10"))
+  expect plan.steps == [collect(400, 400, 4, 4), collect(400, 400, 5, 5), collect(400, 100, 6, 6)]
+  expect plan.recovery == money_and_clearing(300, 6, 9)
+}
+
+test "a small agreement leaves some of the debt, and one for nothing leaves it all" {
+  (per_week, amount, left) =
+    each((Money(25), Money(375), Money(550)), (Money(0), Money(400), Money(1200)))
+  expect plan_of(with_agreement(overpaid(), per_week)).recovery == Recovery {
+    first_money: Receipt { week_ending: week_ending(4), amount },
+    debt: Debt { left },
+  }
+}
+
+test "less than is agreed is kept of the next payment if less is owed" {
+  expect plan_of(agreed_long_ago()).steps == [collect(400, 50, 4, 4)]
+  expect plan_of(agreed_long_ago()).recovery == money_and_clearing(350, 4, 4)
+
+  plan = plan_of(with_agreement(nothing_owed()))
+  expect plan.steps == [collect(400, 0, 4, 4)]
+  expect plan.recovery
+    == Recovery { first_money: Receipt { week_ending: week_ending(4), amount: 400 }, debt: Debt {} }
+}
+
+test "an agreement for more than the agency's share leaves the plan as it was" {
+  case = each(overpaid(), overpaid_with_severance(), a_third_recovered())
+  expect plan_of(with_agreement(case, 500)) == plan_of(case)
+}
+
+test "a sooner way follows the agreement too" {
+  case = with_agreement(in_debt_and_short())
+  expect plan_of(case).recovery == Recovery {
+    first_money: Receipt { week_ending: week_ending(50), amount: 300 },
+    debt: Debt { left: 1200 },
+  }
+
+  way = replay(case).sooner_ways[0]
+  expect way.earn == 20 and way.plan.recovery == money_and_clearing(300, 5, 19)
 }
 
 // Returns the case as it will be at the claim's end, if each week after this date is claimed.
@@ -607,6 +657,69 @@ test "the agency's record changes no week, and no way up to its next payment" (s
       expect plans[at].collectable == usual.collectable and usual.recovery is none
     }
   }
+}
+
+fn without_agreement(case: Case) -> Case {
+  Case { ..case, agency: case.agency.map(record => AgencyRecord { ..record, agreement: none }) }
+}
+
+fn up_to_next_payment(plan: Plan) -> List<Step> {
+  plan.steps
+    .filter(step => step.from <= plan.next_payment().from)
+    .map(step => Step { ..step, kept: 0 })
+}
+
+test "an agreement changes no week, overpayment or way, and never puts off the first money" (
+  seed: u32,
+) {
+  for variation in 0..20 {
+    case = case_with_record(u64(seed) * 20 + u64(variation))
+    without = without_agreement(case)
+    (statement, usual) = (replay(case), replay(without))
+    expect statement.ledger.weeks == usual.ledger.weeks
+    expect statement.account?.overpaid == usual.account?.overpaid
+    expect statement.sooner_ways.map(way => way.earn) == usual.sooner_ways.map(way => way.earn)
+
+    (plans, usual_plans) = (plans_of(case), plans_of(without))
+    expect plans.map(plan => up_to_next_payment(plan))
+      == usual_plans.map(plan => up_to_next_payment(plan))
+    for at, plan in usual_plans {
+      usual_money = plan.recovery?.first_money else continue
+      expect plans[at].recovery?.first_money is some(money)
+        and money.week_ending <= usual_money.week_ending
+    }
+  }
+}
+
+test "on any way, what's kept after the record and the debt left add up to the overpayment" (
+  seed: u32,
+) {
+  for variation in 0..20 {
+    case = case_with_record(u64(seed) * 20 + u64(variation))
+    overpayment = replay(case).account?.overpaid.units
+    for plan in plans_of(case) {
+      at_end = replay(after_following(case, plan)).account else panic("this case has a record")
+      kept = at_end.weeks.filter(entry => entry.sent is none).sum(entry => entry.kept.units)
+      expect plan.recovery.map(recovery => kept + recovery.debt.left.units) == overpayment
+    }
+  }
+}
+
+test "the generated agreements reach sooner ways, and begin part of the way through a plan" {
+  var has_sooner_way = false, begins_midway = false
+  for seed in 0..1000 {
+    case = case_with_record(u64(seed))
+    usual_plans = plans_of(without_agreement(case))
+    for at, plan in plans_of(case) {
+      if plan == usual_plans[at] { continue }
+      if at > 0 { has_sooner_way = true }
+      if plan.steps.last() != plan.next_payment() and plan.steps != usual_plans[at].steps {
+        begins_midway = true
+      }
+    }
+  }
+
+  expect has_sooner_way and begins_midway
 }
 
 test "the generated records reach every way for a plan to go on" {
