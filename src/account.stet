@@ -131,6 +131,11 @@ spec fn cents_agreed_for(ending: Date, agreement: Agreement?) -> Int? {
   if ending.day_number() < agreed.from.day_number() { none } else { agreed.per_week.units }
 }
 
+// Whether keeping this much of the week that ends on this date is within any agreement.
+pub spec fn honors(agreement: Agreement?, ending: Date, kept: Money) -> Bool {
+  if agreement is some(agreed) and ending >= agreed.from { kept <= agreed.per_week }
+}
+
 spec fn cents_in(amounts: [Money]) -> Int { amounts.sum(amount => amount.units) }
 
 // The record has to have been checked, and the ledger has to have each week that it covers.
@@ -228,6 +233,9 @@ internal fn recover(
   claim every at, kept in result.0 {
     kept <= (old debt).left and kept.units * 10_000 <= weeks[at].paid.units * percent.units
   }
+
+  // Nor does it give up more than the worker has agreed to.
+  claim every at, kept in result.0 { honors(agreement, weeks[at].facts.ending, kept) }
 
   var amounts = List<Money>()
   for week in weeks {

@@ -4,7 +4,7 @@
 pub module
 
 import time { Date }
-import ./account { Account, Debt, recover, share_of }
+import ./account { Account, Debt, honors, recover, share_of }
 import ./effort { Effort, efforts_to_offer, forecast }
 import ./ledger { Facts, Ledger, Week }
 import ./money { Money }
@@ -90,14 +90,15 @@ pub spec fn Plan.ends_with_a_payment(self, ledger: Ledger) -> Bool {
     and 0 < amount <= min(ledger.award.weekly_benefit, ledger.balance)
 }
 
-// Whether each payment is one that a week could bring, and no more is kept of it than is owed or
-// allowed.
+// Whether each payment is one that a week could bring, and no more is kept of it than is owed,
+// allowed or agreed.
 pub spec fn Plan.has_fair_payments(self, ledger: Ledger, account: Account?) -> Bool {
   every step in @steps {
     if step.action is :collect(amount) {
       0 < amount <= min(ledger.award.weekly_benefit, ledger.balance)
         and step.kept <= (account?.debt.left else 0)
         and step.kept.units <= share_of(amount, ledger.rules.recover_percent)
+        and honors(account?.agreement, step.through, step.kept)
     }
   }
 }
@@ -215,11 +216,15 @@ fn steps_in(
   steps
 }
 
-// Whether a step promises nothing but what one of these weeks pays, and what's kept of it.
+// Whether a step ends with one of these weeks, and promises nothing but what that week pays and
+// what's kept of it.
 spec fn collects_from(step: Step, weeks: [Week], kept: [Money]) -> Bool {
   if step.action is :collect(amount) {
     any at, week in weeks {
-      week.outcome is :paid and week.paid == amount and kept.get(at) == step.kept
+      week.outcome is :paid
+        and week.paid == amount
+        and kept.get(at) == step.kept
+        and week.facts.ending == step.through
     }
   }
 }
