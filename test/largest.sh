@@ -34,6 +34,14 @@ write_case 0000-01-01 '{ "earlier_debt": 208708400 }' | "$PROGRAM" > out
 grep -qF 'Claim the week ending 9999-12-31 to be paid $400.00' out
 grep -qF 'the week ending 9999-12-24 clears the debt' out
 
+# An agreement takes a cent of every payment, and the last one clears the debt.
+write_case 0000-01-01 '{
+  "earlier_debt": 5217.72,
+  "agreement": { "per_week": 0.01, "from": "0000-01-01" }
+}' | "$PROGRAM" > out
+grep -qF 'The agency keeps $0.01 for the debt, so the worker gets $399.99.' out
+grep -qF 'the week ending 9999-12-31 clears the debt' out
+
 # The agency's record covers all of it.
 write_case 9999-12-31 '{
   "through": "9999-12-31",

@@ -20,8 +20,8 @@ import center/benefits/advice { cautions, next_steps, plan_cautions, plan_steps 
 import center/benefits/decisions { Excuse, Excused }
 import center/benefits/explain { explain_excuse, explain_standing, explain_week }
 import center/benefits/history {
-  AgencyRecord, Case, Decision, Disqualification, Earning, Lifting, Mistake, RefusedJob, Remittance,
-  Repayment, Reversal, WeeklyClaim,
+  AgencyRecord, Agreement, Case, Decision, Disqualification, Earning, Lifting, Mistake, RefusedJob,
+  Remittance, Repayment, Reversal, WeeklyClaim,
 }
 import center/benefits/json_report { json_report }
 import center/benefits/ledger { Facts, Filing, Ledger, Obstacle, Outcome, Week }
@@ -97,6 +97,10 @@ fn main() {
     Console.print("{plan.next_payment().kept} kept, then {money.amount} for {money.week_ending}")
   }
 
+  agreement = Agreement { per_week: 100, from: day("2026-01-11") }
+  agency = AgencyRecord { earlier_debt: 900, agreement }
+  Console.print(next_steps(replay(Case { ..case_built_in_code(), agency }))[0])
+
   Console.print(answer_to(""))
   Console.print(answer_to(example.replace("2026-01-17", "2026-01-10")))
   Console.print(answer_to(example).trim_end())
@@ -115,6 +119,7 @@ $400.00
 4000.00: 2, 2
 1100.00 overpaid, 400.00 of it in week 1
 400.00 kept, then 250.00 for 2026-02-21
+Claim the week ending 2026-01-17 to be paid $400.00, if nothing more is earned in it. The agency keeps $100.00 for the debt, so the worker gets $300.00.
 not a case
 the week ending 2026-01-10 is claimed twice
 END
