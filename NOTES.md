@@ -41,7 +41,7 @@
 - Percentages drop a fraction of a cent. Required earnings are rounded up to a cent.
 - The last payment is all that's left, cents included, even if payments are rounded to a dollar.
 - Penalties, earnings and severance may be dated before the award starts. Claims may not.
-- Only severance and a lifting may be dated after `as_of`.
+- Only severance, a lifting and an agreement may be dated after `as_of`.
 - A case is refused if a week is claimed twice, a claim's date doesn't end a week, an id is refused,
   disqualified or lifted twice, or a decision names an id or a penalty rule that doesn't exist. So is
   one that lifts a penalty from before it began, or needs the rule `refused_job` and doesn't have it.

@@ -669,26 +669,48 @@ fn up_to_next_payment(plan: Plan) -> List<Step> {
     .map(step => Step { ..step, kept: 0 })
 }
 
-test "an agreement changes no week, overpayment or way, and never puts off the first money" (
+// The debt lasts longer under an agreement, so it may still be there to take all of a small
+// payment.
+fn may_be_kept_in_full(case: Case, step: Step) -> Bool {
+  case.rules.recover_percent == 100
+    and case.agency?.agreement is some(agreed)
+    and agreed.from < step.from
+    and step.action is :collect(amount)
+    and amount <= agreed.per_week
+}
+
+fn expect_agreement_changes_no_way(case: Case) {
+  without = without_agreement(case)
+  (statement, usual) = (replay(case), replay(without))
+  expect statement.ledger.weeks == usual.ledger.weeks
+  expect statement.account?.overpaid == usual.account?.overpaid
+  expect statement.sooner_ways.map(way => way.earn) == usual.sooner_ways.map(way => way.earn)
+
+  (plans, usual_plans) = (plans_of(case), plans_of(without))
+  expect plans.map(plan => up_to_next_payment(plan))
+    == usual_plans.map(plan => up_to_next_payment(plan))
+  for at, plan in usual_plans {
+    usual_money = plan.recovery?.first_money else continue
+    if may_be_kept_in_full(case, plan.steps[plan.steps.size - 1]) { continue }
+    expect plans[at].recovery?.first_money is some(money)
+      and money.week_ending <= usual_money.week_ending
+  }
+}
+
+test "an agreement changes no week, overpayment or way, and puts off only a small first payment" (
   seed: u32,
 ) {
   for variation in 0..20 {
-    case = case_with_record(u64(seed) * 20 + u64(variation))
-    without = without_agreement(case)
-    (statement, usual) = (replay(case), replay(without))
-    expect statement.ledger.weeks == usual.ledger.weeks
-    expect statement.account?.overpaid == usual.account?.overpaid
-    expect statement.sooner_ways.map(way => way.earn) == usual.sooner_ways.map(way => way.earn)
-
-    (plans, usual_plans) = (plans_of(case), plans_of(without))
-    expect plans.map(plan => up_to_next_payment(plan))
-      == usual_plans.map(plan => up_to_next_payment(plan))
-    for at, plan in usual_plans {
-      usual_money = plan.recovery?.first_money else continue
-      expect plans[at].recovery?.first_money is some(money)
-        and money.week_ending <= usual_money.week_ending
-    }
+    expect_agreement_changes_no_way(case_with_record(u64(seed) * 20 + u64(variation)))
   }
+}
+
+test "an agreement puts off the first money if the debt lasts until a small payment" {
+  var case = Case { ..overpaid(), as_of: day("2026-02-18"), claims: claimed_through(6).claims }
+  case.earnings.push(Earning { date: day("2026-02-17"), amount: 370 })
+  expect plan_of(case).recovery == money_and_clearing(80, 7, 6)
+  expect plan_of(with_agreement(case)).recovery == money_and_clearing(300, 8, 16)
+  expect_agreement_changes_no_way(with_agreement(case))
 }
 
 test "on any way, what's kept after the record and the debt left add up to the overpayment" (
