@@ -1,12 +1,12 @@
 import ./benefits { replay }
 import ./history { AgencyRecord, Case, Earning, Lifting, WeeklyClaim }
 import ./model { model_account, model_weeks }
-import ./money { Usd }
+import ./money { Money, Usd }
 import ./random_cases { penalized_case, random_case, with_record }
 import ./samples {
   a_third_recovered, claimed_through, day, disqualified, disqualify, in_debt_and_short, on_strike,
-  one_week_covered, overpaid, owed_back_pay, record_of, repaid_in_week_3, sent_beyond_the_award,
-  short_of_time, three_weeks_in, week_ending, with_agreement,
+  one_week_covered, overpaid, owed_back_pay, record_of, repaid_after_the_record, repaid_in_week_3,
+  sent_beyond_the_award, short_of_time, three_weeks_in, week_ending, with_agreement,
 }
 import ./severance { Severance }
 import ./terms { PenaltyRule }
@@ -357,4 +357,33 @@ test "a worker who'd get nothing by making the plan's earnings a week late has b
     if model_weeks(later).any(week => week.paid > 0) { continue }
     expect cautions(statement).any(line => line.contains("lose the payment"))
   }
+}
+
+fn may_have_kept(amount: Money) -> Text {
+  "Before the worker's repayment, the agency may have kept {dollars(amount)} more than is shown. Ask for its record, and for any such money back."
+}
+
+fn cautions_with(case: Case, words: Str) -> List<Text> {
+  cautions(replay(case)).filter(line => line.contains(words))
+}
+
+test "a worker who repaid after the record is told what the agency may have kept before that" {
+  case = repaid_after_the_record(800)
+  account = replay(case).account else panic("this case has a record")
+  expect account.overpaid == 400 and account.weeks[3..].map(entry => entry.kept) == [400, 0, 0]
+  expect cautions(replay(case)).last()
+    == "Before the worker's repayment, the agency may have kept $400.00 more than is shown. Ask for its record, and for any such money back."
+
+  ended = replay(Case { ..case, as_of: day("2027-01-02") })
+  expect ended.outlook == :claim_ended and cautions(ended).last() == may_have_kept(400)
+  expect cautions(replay(repaid_after_the_record(800, "2026-02-16"))).last() == may_have_kept(800)
+  expect cautions_with(repaid_after_the_record(800, "2026-02-07"), "repayment") == []
+}
+
+test "what may have been kept comes on top of any back pay, and follows an agreement" {
+  statement = replay(repaid_after_the_record(1500))
+  expect statement.account?.back_pay == 300 and cautions(statement).last() == may_have_kept(800)
+  expect cautions(replay(with_agreement(repaid_after_the_record(1200)))).last()
+    == may_have_kept(200)
+  expect cautions_with(with_agreement(repaid_after_the_record(800)), "repayment") == []
 }

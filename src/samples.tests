@@ -147,6 +147,17 @@ pub fn repaid_in_week_3(record: AgencyRecord, amount: Money) -> AgencyRecord {
   AgencyRecord { ..record, repaid: [Repayment { date: day("2026-01-20"), amount }] }
 }
 
+// The three weeks after the record are claimed too, and the worker repays some of the $1,200.
+pub fn repaid_after_the_record(amount: Money, date: Str = "2026-02-14") -> Case {
+  repaid: List<Repayment> = [Repayment { date: day(date), amount }]
+  Case {
+    ..overpaid(),
+    as_of: max(week_ending(6), day(date)),
+    claims: claimed_through(6).claims,
+    agency: AgencyRecord { ..record_of([400, 400, 400]), repaid },
+  }
+}
+
 pub fn a_third_recovered() -> Case {
   var case = Case { ..overpaid(), agency: repaid_in_week_3(record_of([400, 400, 400]), 100) }
   case.rules.recover_percent = 33.33
