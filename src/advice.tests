@@ -1,6 +1,7 @@
+import ./account { Account }
 import ./benefits { replay }
-import ./history { AgencyRecord, Case, Earning, Lifting, WeeklyClaim }
-import ./model { model_account, model_weeks }
+import ./history { AgencyRecord, Case, Earning, Lifting, Remittance, WeeklyClaim }
+import ./model { least_cents_sent, model_account, model_weeks }
 import ./money { Money, Usd }
 import ./random_cases { penalized_case, random_case, with_record }
 import ./samples {
@@ -363,13 +364,15 @@ fn may_have_kept(amount: Money) -> Text {
   "Before the worker's repayment, the agency may have kept {dollars(amount)} more than is shown. Ask for its record, and for any such money back."
 }
 
+fn account_of(case: Case) -> Account { replay(case).account else panic("this case has a record") }
+
 fn cautions_with(case: Case, words: Str) -> List<Text> {
   cautions(replay(case)).filter(line => line.contains(words))
 }
 
 test "a worker who repaid after the record is told what the agency may have kept before that" {
   case = repaid_after_the_record(800)
-  account = replay(case).account else panic("this case has a record")
+  account = account_of(case)
   expect account.overpaid == 400 and account.weeks[3..].map(entry => entry.kept) == [400, 0, 0]
   expect cautions(replay(case)).last()
     == "Before the worker's repayment, the agency may have kept $400.00 more than is shown. Ask for its record, and for any such money back."
@@ -386,4 +389,46 @@ test "what may have been kept comes on top of any back pay, and follows an agree
   expect cautions(replay(with_agreement(repaid_after_the_record(1200)))).last()
     == may_have_kept(200)
   expect cautions_with(with_agreement(repaid_after_the_record(800)), "repayment") == []
+}
+
+// Brings the agency's record up to date, with what it sent for each week that has ended since.
+fn with_later_record(case: Case, cents_sent: [Int]) -> Case {
+  var record = case.agency else panic("this case has a record")
+  weeks = replay(case).ledger.weeks
+  for at, week in weeks.last_items(cents_sent.size) {
+    record.through = week.facts.ending
+    record.sent.push(Remittance {
+      week_ending: week.facts.ending,
+      amount: Usd.units(cents_sent[at]),
+    })
+  }
+
+  Case { ..case, agency: record }
+}
+
+// Returns how much more back pay the record will show, if the agency kept all that it could.
+fn hidden_back_pay(case: Case) -> Money {
+  account_of(with_later_record(case, least_cents_sent(case))).back_pay - account_of(case).back_pay
+}
+
+test "a worker is told how much more they're owed if the agency kept all that it could" (
+  seed: u32,
+) {
+  for variation in 0..20 {
+    number = u64(seed) * 20 + u64(variation)
+    case = with_record(random_case(number), number)
+    hidden = hidden_back_pay(case)
+    expected: List<Text> = if hidden > 0 { [may_have_kept(hidden)] } else { [] }
+    expect cautions_with(case, "may have kept") == expected
+  }
+}
+
+test "the generated repayments hide back pay under every outlook, and under an agreement" {
+  cases = List
+    .filled_by(3000, seed => with_record(random_case(u64(seed)), u64(seed)))
+    .filter(case => hidden_back_pay(case) > 0)
+  outlooks = cases.map(case => replay(case).outlook)
+  expect outlooks.any(outlook => outlook is :payable(_))
+  expect outlooks.has(:out_of_time) and outlooks.has(:award_used_up) and outlooks.has(:claim_ended)
+  expect cases.any(case => case.agency?.agreement is not none)
 }

@@ -185,11 +185,7 @@ pub fn model_account(case: Case) -> (Int, List<ModelEntry>) {
   debt -= cents_repaid(record, through + 1, case.as_of.day_number())
   var owed = max(debt, 0)
   for week in weeks.filter(week => week.last_day > through) {
-    var kept = min(owed, week.paid * case.rules.recover_percent.units / 10_000)
-    if record.agreement is some(agreement) and week.last_day >= end_of_week(case, agreement.from) {
-      kept = min(kept, agreement.per_week.units)
-    }
-
+    kept = min(owed, cents_allowed(case, week.last_day, week.paid))
     owed -= kept
     entries.push(ModelEntry {
       last_day: week.last_day,
@@ -201,6 +197,32 @@ pub fn model_account(case: Case) -> (Int, List<ModelEntry>) {
   }
 
   (debt, entries)
+}
+
+// Returns what the agency sends for each week after the record, if it keeps all that it may, and
+// learns of each repayment just before the week it's dated in.
+pub fn least_cents_sent(case: Case) -> List<Int> {
+  record = case.agency else AgencyRecord {}
+  var debt = record.earlier_debt.units, amounts = List<Int>()
+  for entry in model_account(case).1 {
+    debt -= cents_repaid(record, entry.last_day - 6, entry.last_day)
+    sent = entry.sent
+      else entry.paid - min(max(debt, 0), cents_allowed(case, entry.last_day, entry.paid))
+    if entry.sent is none { amounts.push(sent) }
+    debt += sent - entry.paid
+  }
+
+  amounts
+}
+
+fn cents_allowed(case: Case, last_day: Int, paid: Int) -> Int {
+  share = paid * case.rules.recover_percent.units / 10_000
+  agreement = case.agency?.agreement else return share
+  if last_day >= end_of_week(case, agreement.from) {
+    min(share, agreement.per_week.units)
+  } else {
+    share
+  }
 }
 
 fn cents_repaid(record: AgencyRecord, first_day: Int, last_day: Int) -> Int {
