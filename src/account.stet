@@ -10,7 +10,9 @@ import ./money { Money, Percent, Usd, left_after, percent_of }
 import ./record { weeks_covered }
 import ./terms { Award }
 
-// `overpaid` and `back_pay` are as they stood at the end of the record. At most one isn't 0.
+// `overpaid` and `back_pay` are as they stood at the end of the record. At most one isn't 0. Later
+// repayments are taken off then too, though the agency couldn't have known of them yet. So it may
+// have kept more of the weeks after the record than `weeks` shows, by up to `maybe_kept_more`.
 pub data Account {
   through: Date?,
   sent: Money,
@@ -19,6 +21,7 @@ pub data Account {
   agreement: Agreement? = none,
   weeks: List<Entry>,  // one for each of the ledger's weeks
   debt: Debt,          // as it stands after those weeks
+  maybe_kept_more: Money = 0,
 }
 
 // What's still owed of an overpayment. `cleared_in` is the end of the week that took the last of
@@ -146,7 +149,7 @@ internal fn account_for(record: AgencyRecord, ledger: Ledger) -> Account {
 
   covered = weeks_covered(ledger.award, record)
   sent = sent_by_week(ledger.award, record.sent, covered)
-  repaid = repaid_by_week(ledger.award, record.repaid, covered)
+  repaid = repaid_by_week(ledger.award, record.repaid, ledger.weeks.size)
   percent = ledger.rules.recover_percent
   var debt: Usd = record.earlier_debt, weeks = List<Entry>()
   for at, week in ledger.weeks[..covered] {
@@ -164,10 +167,11 @@ internal fn account_for(record: AgencyRecord, ledger: Ledger) -> Account {
     debt += Usd(sent[at]) - week.paid
   }
 
-  debt -= repaid[covered]
+  later = ledger.weeks[covered..]
+  most_kept = kept_at_the_time(debt, later, repaid[covered..], percent, record.agreement)
+  debt -= repaid[covered..].sum()
   overpaid: Money = max(debt, 0)
-  (kept_later, debt_now) =
-    recover(Debt { left: overpaid }, ledger.weeks[covered..], percent, record.agreement)
+  (kept_later, debt_now) = recover(Debt { left: overpaid }, later, percent, record.agreement)
   Account {
     through: record.through,
     sent: sent.sum(),
@@ -176,6 +180,7 @@ internal fn account_for(record: AgencyRecord, ledger: Ledger) -> Account {
     agreement: record.agreement,
     weeks: weeks + kept_later.map(kept => Entry { kept }),
     debt: debt_now,
+    maybe_kept_more: left_after(most_kept, kept_later.sum()),
   }
 }
 
@@ -193,16 +198,16 @@ fn sent_by_week(award: Award, sent: [Remittance], covered: Size) -> List<Money> 
   totals
 }
 
-// Returns a total for each covered week, and then one for all that was repaid later.
-fn repaid_by_week(award: Award, repaid: [Repayment], covered: Size) -> List<Money> {
-  claim result.size == covered + 1 and cents_in(result) == repaid.sum(entry => entry.amount.units)
-  claim every at in 0..covered { result[at].units == cents_repaid_in(award, repaid, at + 1) }
+// Returns a total for each week that has ended, and then one for all that was repaid later.
+fn repaid_by_week(award: Award, repaid: [Repayment], ended: Size) -> List<Money> {
+  claim result.size == ended + 1 and cents_in(result) == repaid.sum(entry => entry.amount.units)
+  claim every at in 0..ended { result[at].units == cents_repaid_in(award, repaid, at + 1) }
 
-  var totals = List.filled(covered + 1, Money(0))
+  var totals = List.filled(ended + 1, Money(0))
   for done, entry in repaid {
     invariant cents_in(totals) == repaid[..done].sum(each => each.amount.units)
 
-    totals[min(award.week_of(entry.date) - 1, covered)] += entry.amount
+    totals[min(award.week_of(entry.date) - 1, ended)] += entry.amount
   }
 
   totals
@@ -246,6 +251,26 @@ internal fn recover(
   }
 
   (amounts, debt)
+}
+
+// Returns what the agency would keep of these weeks in all, if it learned of each week's repayments
+// just before that week.
+fn kept_at_the_time(
+  debt: Usd,
+  weeks: [Week],
+  repaid: [Money],
+  percent: Percent,
+  agreement: Agreement?,
+) -> Money {
+  var owed: Money = max(debt, 0), total: Money = 0
+  for at, week in weeks {
+    owed = left_after(owed, repaid[at])
+    kept = min(owed, most_to_keep(week, percent, agreement))
+    owed -= kept
+    total += kept
+  }
+
+  total
 }
 
 // An agreement can lower the share that the rules allow, but never raise it.

@@ -102,6 +102,23 @@ fn describe_step_and_kept(step: Step) -> Text {
 
 // Returns what the steps depend on, and anything else that the worker should know.
 pub fn cautions(statement: Statement) -> List<Text> {
+  outlook_cautions(statement) + history_warnings(statement)
+}
+
+// These are about what has happened already, so they hold whatever the outlook, and no way repeats
+// them.
+fn history_warnings(statement: Statement) -> List<Text> {
+  var lines = List<Text>()
+  if statement.account is some(account) and account.maybe_kept_more > 0 {
+    lines.push(
+      "Before the worker's repayment, the agency may have kept {dollars(account.maybe_kept_more)} more than is shown. Ask for its record, and for any such money back."
+    )
+  }
+
+  lines
+}
+
+fn outlook_cautions(statement: Statement) -> List<Text> {
   var lines: List<Text> = match statement.outlook {
     :payable(plan) => return plan_cautions(statement, plan)
     :out_of_time => [
