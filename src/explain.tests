@@ -4,7 +4,7 @@ import ./money { Money, Usd }
 import ./random_cases { random_case }
 import ./samples {
   claimed_through, day, disqualified, on_strike, one_week_covered, overpaid, owed_back_pay,
-  three_weeks_in, too_much_kept, week_ending,
+  record_of, three_weeks_in, too_much_kept, week_ending, with_agreement,
 }
 import ./severance { Severance }
 import ./terms { PenaltyRule }
@@ -214,4 +214,44 @@ test "a week after the record says what's kept of it, if anything is" {
   expect explanations(one_week_covered())[2]
     == "Paid in full. The agency keeps $250.00 for the debt, so the worker gets $150.00."
   expect explanations(Case { ..three_weeks_in(), agency: AgencyRecord {} })[2] == "Paid in full."
+}
+
+// The record also covers the first week that pays, for which the agency sent this much.
+fn sent_in_week_4(amount: Money) -> Case {
+  Case {
+    ..overpaid(),
+    as_of: week_ending(4),
+    claims: claimed_through(4).claims,
+    agency: AgencyRecord { ..record_of([400, 400, 400, amount]), through: week_ending(4) },
+  }
+}
+
+test "from the agreement's week on, a covered week says how much more was kept than was agreed" {
+  case = with_agreement(sent_in_week_4(0), from: each("2026-01-25", "2026-01-31"))
+  expect replay(case).account?.overpaid == 800
+  expect explanations(case)[3]
+    == "Paid in full. The agency sent $0.00 and kept $400.00 for the debt, which was $300.00 more than was agreed."
+}
+
+test "an agreement that was kept to, or hadn't begun, isn't mentioned" {
+  expect explanations(with_agreement(sent_in_week_4(0), from: "2026-02-01"))[3]
+    == "Paid in full. The agency sent $0.00 and kept $400.00 for the debt."
+  expect explanations(with_agreement(sent_in_week_4(300)))[3]
+    == "Paid in full. The agency sent $300.00 and kept $100.00 for the debt."
+}
+
+fn week_4_at_half_share(agreed: Money, sent: Money) -> Text {
+  var case = with_agreement(sent_in_week_4(sent), agreed)
+  case.rules.recover_percent = 50
+  explanations(case)[3].trim_prefix("Paid in full. ")
+}
+
+test week_4_at_half_share {
+  100, 0   => "The agency sent $0.00 and kept $400.00 for the debt, which was $200.00 more than the rules allow and $300.00 more than was agreed."
+  250, 150 => "The agency sent $150.00 and kept $250.00 for the debt, which was $50.00 more than the rules allow."
+}
+
+test "what was sent too little comes after both excesses, and isn't counted in them" {
+  expect explanations(with_agreement(too_much_kept(), 0, "2026-01-11"))[1]
+    == "Paid in full. The agency sent $0.00 and kept $300.00 for the debt, which was $100.00 more than the rules allow and $300.00 more than was agreed. Besides that, it sent $100.00 too little."
 }
