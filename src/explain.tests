@@ -1,7 +1,8 @@
 import ./benefits { replay }
 import ./history { AgencyRecord, Case, Earning, Lifting }
+import ./model { model_account }
 import ./money { Money, Usd }
-import ./random_cases { random_case }
+import ./random_cases { random_case, with_record }
 import ./samples {
   claimed_through, day, disqualified, on_strike, one_week_covered, overpaid, owed_back_pay,
   record_of, three_weeks_in, too_much_kept, week_ending, with_agreement,
@@ -254,4 +255,25 @@ test week_4_at_half_share {
 test "what was sent too little comes after both excesses, and isn't counted in them" {
   expect explanations(with_agreement(too_much_kept(), 0, "2026-01-11"))[1]
     == "Paid in full. The agency sent $0.00 and kept $300.00 for the debt, which was $100.00 more than the rules allow and $300.00 more than was agreed. Besides that, it sent $100.00 too little."
+}
+
+test "a week says how much was kept of it beyond each limit, just if any was" (seed: u32) {
+  for variation in 0..20 {
+    number = u64(seed) * 20 + u64(variation)
+    case = with_record(random_case(number), number)
+    texts = explanations(case)
+    for at, entry in model_account(case).1 {
+      share = entry.paid * case.rules.recover_percent.units / 10_000
+      var limits: List<(Text, Int)> = [(" more than the rules allow", share)]
+      if case.agency?.agreement is some(agreed) and agreed.from.day_number() <= entry.last_day {
+        limits.push((" more than was agreed", agreed.per_week.units))
+      }
+
+      broken = limits.filter(((_, most)) => entry.kept > most)
+      expect texts[at].count(" more than ") == broken.size
+      for (words, most) in broken {
+        expect amount_before(texts[at], words)?.units == entry.kept - most
+      }
+    }
+  }
 }
