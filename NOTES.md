@@ -30,6 +30,7 @@
 16. What's kept after the record and the debt that's left add up to what I was overpaid, to the cent.
 17. If the agency kept all that it could before my repayments, and so owes me more than the report
     shows, I'm told how much.
+18. If the record shows that more was kept of a week than I agreed to, I'm told how much.
 
 ## Other rules that a user would notice
 - Waiting and penalty weeks don't use up any of the award, and a penalty doesn't reduce it.

@@ -34,7 +34,8 @@ pub data Entry {
   too_much: Money = 0,
   too_little: Money = 0,
   kept: Money = 0,
-  kept_beyond_share: Money = 0,  // the part of `kept` that the rules didn't allow
+  kept_beyond_share: Money = 0,      // the part of `kept` that the rules didn't allow
+  kept_beyond_agreement: Money = 0,  // and the part that the worker hadn't agreed to
 }
 
 pub fn Account.entry_for(self, week: Week) -> Entry { @weeks[week.number - 1] }
@@ -64,6 +65,7 @@ spec fn is_covered_entry(record: AgencyRecord, ledger: Ledger, at: Int, entry: E
   sent = cents_sent_for(ledger.award, record.sent, at + 1)
   debt = debt_after(record, ledger, at) - cents_repaid_in(ledger.award, record.repaid, at + 1)
   shortfall = max(0, week.paid.units - sent)
+  agreed = cents_agreed_for(week.facts.ending, record.agreement) else entry.kept.units
   entry.sent is some(amount)
     and amount.units == sent
     and entry.too_much.units == max(0, sent - week.paid.units)
@@ -71,6 +73,7 @@ spec fn is_covered_entry(record: AgencyRecord, ledger: Ledger, at: Int, entry: E
     and entry.too_little.units == shortfall - entry.kept.units
     and entry.kept_beyond_share.units
       == max(0, entry.kept.units - share_of(week.paid, ledger.rules.recover_percent))
+    and entry.kept_beyond_agreement.units == max(0, entry.kept.units - agreed)
 }
 
 // Returns the cents that were owed at the end of a covered week.
@@ -163,7 +166,7 @@ internal fn account_for(record: AgencyRecord, ledger: Ledger) -> Account {
       and every earlier in 0..at { is_covered_entry(record, ledger, earlier, weeks[earlier]) }
 
     debt -= repaid[at]
-    weeks.push(covered_entry(week.paid, sent[at], max(debt, 0), percent))
+    weeks.push(covered_entry(week, sent[at], max(debt, 0), percent, record.agreement))
     debt += Usd(sent[at]) - week.paid
   }
 
@@ -213,7 +216,14 @@ fn repaid_by_week(award: Award, repaid: [Repayment], ended: Size) -> List<Money>
   totals
 }
 
-fn covered_entry(paid: Money, sent: Money, debt: Money, percent: Percent) -> Entry {
+fn covered_entry(
+  week: Week,
+  sent: Money,
+  debt: Money,
+  percent: Percent,
+  agreement: Agreement?,
+) -> Entry {
+  paid = week.paid
   shortfall = left_after(paid, sent)
   kept = min(shortfall, debt)
   Entry {
@@ -222,6 +232,7 @@ fn covered_entry(paid: Money, sent: Money, debt: Money, percent: Percent) -> Ent
     too_little: shortfall - kept,
     kept,
     kept_beyond_share: left_after(kept, percent_of(paid, percent)),
+    kept_beyond_agreement: left_after(kept, agreed_for(week, agreement) else kept),
   }
 }
 
@@ -276,9 +287,11 @@ fn kept_at_the_time(
 // An agreement can lower the share that the rules allow, but never raise it.
 fn most_to_keep(week: Week, percent: Percent, agreement: Agreement?) -> Money {
   share = percent_of(week.paid, percent)
-  if agreement is some(agreed) and agreed.from <= week.facts.ending {
-    min(share, agreed.per_week)
-  } else {
-    share
-  }
+  min(share, agreed_for(week, agreement) else share)
+}
+
+// Returns none if the week comes before any agreement.
+fn agreed_for(week: Week, agreement: Agreement?) -> Money? {
+  agreed = try agreement
+  if agreed.from <= week.facts.ending { agreed.per_week } else { none }
 }

@@ -75,9 +75,10 @@ fn owing(debt: Money) -> Case {
   Case { ..three_weeks_in(), agency: AgencyRecord { earlier_debt: debt } }
 }
 
-test "an agreement applies to the weeks that have ended since the record, and not to covered ones" {
+test "an agreement limits what's kept of the weeks since the record, but not of covered ones" {
   account = account_of(agreed_long_ago())
-  expect account.weeks == [Entry { sent: 0, kept: 400 }, Entry { kept: 100 }, Entry { kept: 100 }]
+  covered = Entry { sent: 0, kept: 400, kept_beyond_agreement: 300 }
+  expect account.weeks == [covered, Entry { kept: 100 }, Entry { kept: 100 }]
   expect account.overpaid == 250 and account.debt == Debt { left: 50 }
 
   ledger = replay(agreed_long_ago()).ledger

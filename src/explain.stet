@@ -41,9 +41,8 @@ fn explain_entry(week: Week, entry: Entry) -> Text? {
   var text = "The agency sent {dollars(sent)}"
   if entry.too_much > 0 { text.add(", which was {dollars(entry.too_much)} too much") }
   if entry.kept > 0 { text.add(" and kept {dollars(entry.kept)} for the debt") }
-  if entry.kept_beyond_share > 0 {
-    text.add(", which was {dollars(entry.kept_beyond_share)} more than the rules allow")
-  }
+  excesses = excesses_in(entry)
+  if not excesses.is_empty() { text.add(", which was {excesses.join(" and ")}") }
 
   if entry.too_little == 0 { return "{text}." }
   too_little = "{dollars(entry.too_little)} too little"
@@ -52,6 +51,19 @@ fn explain_entry(week: Week, entry: Entry) -> Text? {
   } else {
     "{text}, which was {too_little}."
   }
+}
+
+fn excesses_in(entry: Entry) -> List<Text> {
+  var parts = List<Text>()
+  if entry.kept_beyond_share > 0 {
+    parts.push("{dollars(entry.kept_beyond_share)} more than the rules allow")
+  }
+
+  if entry.kept_beyond_agreement > 0 {
+    parts.push("{dollars(entry.kept_beyond_agreement)} more than was agreed")
+  }
+
+  parts
 }
 
 // Returns a sentence about a payment that comes after the agency's record.
