@@ -3,6 +3,7 @@ import ./benefits { replay }
 import ./history { AgencyRecord, Case, Earning, Lifting, Remittance, WeeklyClaim }
 import ./model { least_cents_sent, model_account, model_weeks }
 import ./money { Money, Usd }
+import ./outlook { Receipt }
 import ./random_cases { penalized_case, random_case, with_record }
 import ./samples {
   a_third_recovered, claimed_through, day, disqualified, disqualify, in_debt_and_short, on_strike,
@@ -431,4 +432,36 @@ test "the generated repayments hide back pay under every outlook, and under an a
   expect outlooks.any(outlook => outlook is :payable(_))
   expect outlooks.has(:out_of_time) and outlooks.has(:award_used_up) and outlooks.has(:claim_ended)
   expect cases.any(case => case.agency?.agreement is not none)
+}
+
+fn supposes_kept(amount: Money) -> Text {
+  "This supposes that the agency has kept {dollars(amount)} of weeks that its record doesn't cover. If it hasn't, that much more is owed."
+}
+
+fn first_money_in(case: Case) -> Receipt? {
+  :payable(plan) = replay(case).outlook else return none
+  plan.recovery?.first_money
+}
+
+test "a debt that's cleared by weeks outside the record is said to be cleared on a supposition" {
+  guessed = with_agreement(Case { ..three_weeks_in(), agency: AgencyRecord { earlier_debt: 1000 } })
+  expect first_money_in(guessed) == Receipt { week_ending: week_ending(4), amount: 400 }
+  expect cautions(replay(guessed)).last()
+    == "This supposes that the agency has kept $1,000.00 of weeks that its record doesn't cover. If it hasn't, that much more is owed."
+
+  agency = AgencyRecord { ..record_of([400, 400, 400]), earlier_debt: 1000 }
+  known = with_agreement(Case { ..three_weeks_in(), agency })
+  expect first_money_in(known) == Receipt { week_ending: week_ending(4), amount: 300 }
+  expect cautions_with(known, "has kept") == []
+}
+
+test "what's supposed to have been kept comes before what more may have been" {
+  case = Case { ..repaid_after_the_record(800), as_of: day(each("2026-02-14", "2027-01-02")) }
+  expect cautions(replay(case)).last_items(2) == [supposes_kept(400), may_have_kept(400)]
+}
+
+test "either warning about what was kept can come without the other" {
+  expect cautions(replay(repaid_after_the_record(800, "2026-02-07"))).last() == supposes_kept(400)
+  expect cautions(replay(with_agreement(repaid_after_the_record(800)))).last() == supposes_kept(300)
+  expect cautions_with(repaid_after_the_record(1500), "has kept") == []
 }
