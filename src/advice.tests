@@ -465,3 +465,16 @@ test "either warning about what was kept can come without the other" {
   expect cautions(replay(with_agreement(repaid_after_the_record(800)))).last() == supposes_kept(300)
   expect cautions_with(repaid_after_the_record(1500), "has kept") == []
 }
+
+test "a worker is told how much more they owe if the agency has kept nothing since its record" (
+  seed: u32,
+) {
+  for variation in 0..20 {
+    number = u64(seed) * 20 + u64(variation)
+    case = with_record(random_case(number), number)
+    in_full = model_account(case).1.filter(entry => entry.sent is none).map(entry => entry.paid)
+    hidden = account_of(with_later_record(case, in_full)).debt.left - account_of(case).debt.left
+    expected: List<Text> = if hidden > 0 { [supposes_kept(hidden)] } else { [] }
+    expect cautions_with(case, "has kept") == expected
+  }
+}
