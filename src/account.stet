@@ -40,6 +40,9 @@ pub data Entry {
 
 pub fn Account.entry_for(self, week: Week) -> Entry { @weeks[week.number - 1] }
 
+// Returns all that's shown as kept of the ended weeks after the record, which nothing confirms.
+pub fn Account.supposedly_kept(self) -> Money { @overpaid - @debt.left }
+
 // Whether every cent of the record, and of what the rules pay for its weeks, is accounted for.
 pub spec fn Account.adds_up(self, record: AgencyRecord, ledger: Ledger) -> Bool {
   covered = weeks_covered(ledger.award, record)

@@ -109,9 +109,17 @@ pub fn cautions(statement: Statement) -> List<Text> {
 // them.
 fn history_warnings(statement: Statement) -> List<Text> {
   var lines = List<Text>()
-  if statement.account is some(account) and account.maybe_kept_more > 0 {
+  supposed = statement.account?.supposedly_kept() else 0
+  if supposed > 0 {
     lines.push(
-      "Before the worker's repayment, the agency may have kept {dollars(account.maybe_kept_more)} more than is shown. Ask for its record, and for any such money back."
+      "This supposes that the agency has kept {dollars(supposed)} of weeks that its record doesn't cover. If it hasn't, that much more is owed."
+    )
+  }
+
+  more = statement.account?.maybe_kept_more else 0
+  if more > 0 {
+    lines.push(
+      "Before the worker's repayment, the agency may have kept {dollars(more)} more than is shown. Ask for its record, and for any such money back."
     )
   }
 

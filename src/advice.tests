@@ -255,15 +255,18 @@ test "a way that brings no money says so, and a sooner one has its own answer" {
 }
 
 test "a debt that's already cleared is mentioned, but not one that never was" {
-  expect cautions(replay(one_week_covered()))
-    == [usual_caution, "The week ending 2026-01-24 cleared the debt, so none of it is left."]
+  expect cautions(replay(one_week_covered())) == [
+    usual_caution,
+    "The week ending 2026-01-24 cleared the debt, so none of it is left.",
+    supposes_kept(550),
+  ]
   expect cautions(replay(Case { ..three_weeks_in(), agency: AgencyRecord {} })) == [usual_caution]
 }
 
 test "with no plan, a worker is still told what debt is left" {
   expect cautions(replay(sent_beyond_the_award())) == ["$200.00 of the debt is left."]
   expect cautions(replay(Case { ..one_week_covered(), as_of: day("2027-01-02") }))
-    == ["The week ending 2026-01-24 cleared the debt, so none of it is left."]
+    == ["The week ending 2026-01-24 cleared the debt, so none of it is left.", supposes_kept(550)]
   expect cautions(replay(Case { ..on_strike(), agency: AgencyRecord { earlier_debt: 5 } }))[1..]
     == ["$5.00 of the debt is left."]
 }
