@@ -481,3 +481,15 @@ test "a worker is told how much more they owe if the agency has kept nothing sin
     expect cautions_with(case, "has kept") == expected
   }
 }
+
+test "a debt that's entered as README.md says for today is just what's owed, with nothing supposed" (
+  seed: u64,
+  owed_today: u32,
+) {
+  agency = AgencyRecord { earlier_debt: Usd.units(owed_today) }
+  case = Case { ..random_case(seed), agency }
+  entered = with_later_record(case, model_weeks(case).map(week => week.paid))
+  account = account_of(entered)
+  expect account.overpaid == agency.earlier_debt and account.debt.left == agency.earlier_debt
+  expect cautions_with(entered, "kept") == []
+}
