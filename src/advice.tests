@@ -1,3 +1,4 @@
+import time { Date }
 import ./account { Account }
 import ./benefits { replay }
 import ./history { AgencyRecord, Case, Earning, Lifting, Remittance, WeeklyClaim }
@@ -492,4 +493,30 @@ test "a debt that's entered as README.md says for today is just what's owed, wit
   account = account_of(entered)
   expect account.overpaid == agency.earlier_debt and account.debt.left == agency.earlier_debt
   expect cautions_with(entered, "kept") == []
+}
+
+fn earned_too_early(total: Money, earliest: Date) -> Text {
+  "Earnings of {dollars(total)} are dated before the award starts, the earliest on {earliest}, so they reduce no week. Check the dates."
+}
+
+test "earnings from before the award reduce no week, and the worker is told to check their dates" {
+  earnings: List<Earning> = [
+    Earning { date: day("2025-01-14"), amount: 900 },
+    Earning { date: day("2026-01-03"), amount: 50.25 },
+    Earning { date: day("2026-01-04"), amount: 30 },
+    Earning { date: day("2024-06-01"), amount: 0 },
+  ]
+  statement = replay(Case { ..three_weeks_in(), earnings })
+  expect statement.ledger.weeks.map(week => week.paid) == [400, 400, 400]
+  expect cautions(statement).last()
+    == "Earnings of $950.25 are dated before the award starts, the earliest on 2025-01-14, so they reduce no week. Check the dates."
+  expect cautions(replay(Case { ..three_weeks_in(), earnings: earnings[2..] })) == [usual_caution]
+}
+
+test "earnings from before the award are pointed out even if they ended a penalty" {
+  date = day("2025-12-31")
+  var case = Case { ..three_weeks_in(), earnings: [Earning { date, amount: 2000 }] }
+  disqualify(edit case, "quit", PenaltyRule { earn: 2000 }, "2025-12-01")
+  expect replay(case).ledger.total_paid() == 1200
+  expect cautions(replay(case)) == [usual_caution, earned_too_early(2000, date)]
 }
