@@ -520,3 +520,18 @@ test "earnings from before the award are pointed out even if they ended a penalt
   expect replay(case).ledger.total_paid() == 1200
   expect cautions(replay(case)) == [usual_caution, earned_too_early(2000, date)]
 }
+
+test "each cent of earnings is in a week, finished or not, or else the worker is warned of it" (
+  seed: u32,
+) {
+  for variation in 0..20 {
+    case = random_case(u64(seed) * 20 + u64(variation))
+    ledger =
+      replay(Case { ..case, as_of: case.as_of.plus_days(7) else panic("that's a date") }).ledger
+    in_weeks = ledger.weeks.sum(week => week.facts.earnings)
+    lost = case.earnings.sum(earning => earning.amount) - in_weeks
+    dates = case.earnings.filter(earning => earning.amount > 0).map(earning => earning.date)
+    expected: List<Text> = if lost > 0 { [earned_too_early(lost, dates.sorted()[0])] } else { [] }
+    expect cautions_with(case, "Check the dates") == expected
+  }
+}
