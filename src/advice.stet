@@ -123,6 +123,12 @@ fn history_warnings(statement: Statement) -> List<Text> {
     )
   }
 
+  if statement.early_earnings is some(early) {
+    lines.push(
+      "Earnings of {dollars(early.total)} are dated before the award starts, the earliest on {early.earliest}, so they reduce no week. Check the dates."
+    )
+  }
+
   lines
 }
 

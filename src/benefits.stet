@@ -9,6 +9,7 @@ import ./decisions { Excused, are_all_excused, rulings_in }
 import ./history { Case, Mistake }
 import ./imposed { are_penalties_of, has_sound_decisions }
 import ./ledger { Ledger, penalties_in }
+import ./money { Money }
 import ./outlook { Outlook, SoonerWay, outlook_for }
 import ./record { check_record, has_sound_record }
 import ./timeline { Timeline, are_facts_of, has_sound_history }
@@ -22,7 +23,11 @@ pub data Statement {
   outlook: Outlook,
   sooner_ways: List<SoonerWay>,  // each asks for more than the one before, and pays sooner
   account: Account? = none,      // if the case has the agency's record
+  early_earnings: EarlyEarnings? = none,
 }
+
+// The earnings above zero that are dated before the award starts, and so are in no week.
+pub data EarlyEarnings { total: Money, earliest: Date }
 
 // An unknown field is refused, since a misspelled rule would otherwise change the answer unnoticed.
 pub fn read_case(source: [u8]) -> Case fails json.Error { json.decode_strict<Case>(source) }
@@ -148,5 +153,13 @@ pub fn replay(case: Case) -> Statement fails Mistake {
     outlook,
     sooner_ways,
     account,
+    early_earnings: early_earnings_in(case),
   }
+}
+
+// The earnings have to have been checked, so that they can be added up.
+fn early_earnings_in(case: Case) -> EarlyEarnings? {
+  early = case.earnings.filter(earning => earning.amount > 0 and earning.date < case.award.starts)
+  first = try early.min_by(earning => earning.date)
+  EarlyEarnings { total: early.sum(earning => earning.amount), earliest: first.date }
 }
