@@ -535,3 +535,24 @@ test "each cent of earnings is in a week, finished or not, or else the worker is
     expect cautions_with(case, "Check the dates") == expected
   }
 }
+
+test "a worker with severance to wait out isn't told that earning slowly will delay them" {
+  severance: List<Severance> = [Severance { from: day("2026-01-04"), total: 6000, per_week: 500 }]
+  var case = Case { ..three_weeks_in(), severance }
+  disqualify(edit case, "quit", PenaltyRule { earn: 2000 })
+
+  var slowly = with_every_week_claimed(case)
+  for week in 4..12 {
+    slowly.earnings.push(Earning { date: week_ending(week), amount: 250 })
+  }
+
+  expect replay(slowly).ledger.weeks.first_where(week => week.paid > 0)?.facts.ending
+    == day("2026-04-04")
+
+  expect advice_for(case)[..4] == [
+    "Earn $2,000.00 more in new work, from the week ending 2026-01-31 on.",
+    "Wait out the severance, which leaves nothing to pay for the 8 weeks ending 2026-02-07 to 2026-03-28.",
+    "Claim the week ending 2026-04-04 to be paid $400.00, if nothing more is earned in it.",
+    "These dates suppose that it's all earned in that week. Taking longer may move them back, or lose the payment.",
+  ]
+}
