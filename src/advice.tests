@@ -344,6 +344,17 @@ test "nobody's first step is a new claim while claiming any weeks, past or comin
   }
 }
 
+fn earned_a_week_late(case: Case, plan: Plan) -> Case {
+  var later = with_every_week_claimed(case)
+  for step in plan.steps {
+    :earn(amount) = step.action else continue
+    date = step.from.plus_days(7) else panic("a paid week comes after it")
+    later.earnings.push(Earning { date, amount })
+  }
+
+  later
+}
+
 test "a worker who'd get nothing by making the plan's earnings a week late has been warned" (
   seed: u32,
 ) {
@@ -353,15 +364,33 @@ test "a worker who'd get nothing by making the plan's earnings a week late has b
     statement = replay(case)
     :payable(plan) = statement.outlook else continue
 
-    var later = with_every_week_claimed(case)
-    for step in plan.steps {
-      :earn(amount) = step.action else continue
-      date = step.from.plus_days(7) else panic("a paid week comes after it")
-      later.earnings.push(Earning { date, amount })
-    }
-
-    if model_weeks(later).any(week => week.paid > 0) { continue }
+    if model_weeks(earned_a_week_late(case, plan)).any(week => week.paid > 0) { continue }
     expect cautions(statement).any(line => line.contains("lose the payment"))
+  }
+}
+
+// Whether any of these lines has these words with no "may" before them.
+fn says_for_certain(lines: [Text], words: Str) -> Bool {
+  lines.any(line => line.contains(words) and not line.cut_text(words).0.contains(" may "))
+}
+
+test "whatever any way says for certain of earning late comes true" (seed: u32) {
+  for variation in 0..20 {
+    // With the past weeks claimed already, only the earnings differ from the plan.
+    var case = penalized_case(u64(seed) * 20 + u64(variation))
+    case.claims =
+      with_every_week_claimed(case).claims.filter(filed => filed.week_ending <= case.as_of)
+    statement = replay(case)
+    :payable(least) = statement.outlook else continue
+    for plan in statement.sooner_ways.map(way => way.plan) + [least] {
+      lines = plan_cautions(statement, plan)
+      coming = model_weeks(earned_a_week_late(case, plan))[statement.ledger.weeks.size..]
+      paid = coming.first_where(week => week.paid > 0) else continue
+      expect not says_for_certain(lines, "lose")
+      if paid.last_day <= plan.next_payment().from.day_number() {
+        expect not says_for_certain(lines, "move")
+      }
+    }
   }
 }
 
