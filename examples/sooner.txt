@@ -18,12 +18,12 @@ Sooner, with more work
     1. Earn $20.00 more in new work, from the week ending 2026-01-31 on.
     2. Claim the week ending 2026-02-07, unpaid, to serve the penalty "late".
     3. Claim the week ending 2026-02-14 to be paid $400.00, if nothing more is earned in it.
-    These dates suppose that it's all earned in that week. Taking longer moves them back, and may lose the payment.
+    These dates suppose that it's all earned in that week. Taking longer may move them back, or lose the payment.
     A claimed week counts only if the worker is available for work, and earns at most $449.99 in it.
   With $4,000.00 of new earnings, $10,400.00 can be paid in all before the claim ends:
     1. Earn $4,000.00 more in new work, from the week ending 2026-01-31 on.
     2. Claim the week ending 2026-02-07 to be paid $400.00, if nothing more is earned in it.
-    These dates suppose that it's all earned in that week. Taking longer moves them back, and may lose the payment.
+    These dates suppose that it's all earned in that week. Taking longer may move them back, or lose the payment.
     A claimed week counts only if the worker is available for work, and earns at most $449.99 in it.
 
 Penalties

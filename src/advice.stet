@@ -154,7 +154,7 @@ pub fn plan_cautions(statement: Statement, plan: Plan) -> List<Text> {
   earning_steps = plan.steps.filter(step => step.action is :earn(_))
   if earning_steps.size == 1 {
     lines.push(
-      "These dates suppose that it's all earned in that week. Taking longer moves them back, and may lose the payment."
+      "These dates suppose that it's all earned in that week. Taking longer may move them back, or lose the payment."
     )
   } else if earning_steps.size > 1 {
     lines.push(

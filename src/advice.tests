@@ -32,7 +32,7 @@ test "a worker who has to requalify is told how much to earn, and what the claim
   expect advice_for(case) == [
     "Earn $2,000.00 more in new work, from the week ending 2026-12-12 on.",
     "Claim the week ending 2026-12-19 to be paid $400.00, if nothing more is earned in it.",
-    "These dates suppose that it's all earned in that week. Taking longer moves them back, and may lose the payment.",
+    "These dates suppose that it's all earned in that week. Taking longer may move them back, or lose the payment.",
     usual_caution,
     "On this plan, $1,200.00 of the remaining $10,000.00 can be paid before the claim ends.",
   ]
@@ -42,7 +42,7 @@ test "a worker with no week to spare is told that slow earnings may lose the pay
   var case = Case { ..claimed_through(2), decisions: [disqualified("a", "quit", 2)] }
   case.rules.benefit_year_weeks = 4
   expect cautions(replay(case))[0]
-    == "These dates suppose that it's all earned in that week. Taking longer moves them back, and may lose the payment."
+    == "These dates suppose that it's all earned in that week. Taking longer may move them back, or lose the payment."
 }
 
 test "a worker who has to wait is told for what, and how long" {
@@ -66,7 +66,7 @@ test "a worker who has to earn in a week that's served is told to claim it too" 
     "Earn $100.00 more in new work, from the week ending 2026-01-17 on.",
     `Claim the 2 weeks ending 2026-01-17 to 2026-01-24, unpaid, to serve the penalty "a".`,
     "Claim the week ending 2026-01-31 to be paid $400.00, if nothing more is earned in it.",
-    "These dates suppose that it's all earned in that week. Taking longer moves them back, and may lose the payment.",
+    "These dates suppose that it's all earned in that week. Taking longer may move them back, or lose the payment.",
     "A claimed week counts only if the worker is available for work, and earns at most $399.99 in it.",
     "On this plan, $800.00 of the remaining $2,000.00 can be paid before the claim ends.",
   ]

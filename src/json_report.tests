@@ -87,7 +87,7 @@ test "each sooner way has its own amount, payment, total, steps and cautions" {
       "Claim the week ending 2026-02-07 to be paid $400.00, if nothing more is earned in it.",
     ],
     cautions: [
-      "These dates suppose that it's all earned in that week. Taking longer moves them back, and may lose the payment.",
+      "These dates suppose that it's all earned in that week. Taking longer may move them back, or lose the payment.",
       "A claimed week counts only if the worker is available for work, and earns at most $449.99 in it.",
       "On this plan, $19,200.00 of the remaining $20,000.00 can be paid before the claim ends.",
     ],
