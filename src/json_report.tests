@@ -4,8 +4,8 @@ import ./model { model_account, model_weeks }
 import ./random_cases { random_case, with_record }
 import ./samples {
   a_third_recovered, agreed_long_ago, also_late, claimed_through, day, disqualified,
-  in_debt_and_short, one_week_covered, overpaid, overpaid_with_severance, owed_back_pay,
-  sent_beyond_the_award, too_much_kept, two_weeks_paid, with_agreement,
+  doubtful_history, in_debt_and_short, one_week_covered, overpaid, overpaid_with_severance,
+  owed_back_pay, sent_beyond_the_award, too_much_kept, two_weeks_paid, with_agreement,
 }
 
 const example: Str = embed "../examples/penalties.json"
@@ -173,4 +173,23 @@ test "nothing about the agency is written without its record, and nothing is nul
   for word in "sent overpaid back_pay kept first_money debt_left null".words() {
     expect not text.contains(word)
   }
+}
+
+test "the warnings about the history end the cautions, whatever the outlook" {
+  var case = doubtful_history()
+  outlook = each("payable", "out_of_time", "award_used_up", "claim_ended")
+  match outlook {
+    "out_of_time" => case.rules.benefit_year_weeks = 7
+    "award_used_up" => case.award.total = 800
+    "claim_ended" => case.rules.benefit_year_weeks = 6
+    else => {}
+  }
+
+  report = report_on(case)
+  warnings = report.cautions.last_items(3)
+  expect report.outlook == outlook
+  expect warnings[0].contains("has kept $400.00")
+  expect warnings[1].contains("may have kept $400.00")
+  expect warnings[2].starts_with("Earnings of $900.00")
+  expect report.sooner_ways.all(way => not way.cautions.any(line => warnings.has(line)))
 }

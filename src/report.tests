@@ -2,8 +2,8 @@ import ./benefits { replay }
 import ./history { AgencyRecord, Case }
 import ./money { Money }
 import ./samples {
-  claimed_through, nothing_owed, overpaid, owed_back_pay, record_of, three_weeks_in, two_weeks_paid,
-  week_ending, with_agreement,
+  claimed_through, doubtful_history, nothing_owed, overpaid, owed_back_pay, record_of,
+  three_weeks_in, two_weeks_paid, week_ending, with_agreement,
 }
 
 test "after the claim's end, only the weeks that were claimed are listed" {
@@ -92,4 +92,16 @@ test "an unclaimed week after the claim's end is listed if the agency sent somet
        3  2026-01-24    $0.00  $400.00  Not payable: the claim had ended, and no weekly claim was filed. The agency sent $400.00, which was $400.00 too much.
 
     """
+}
+
+test "the warnings about the history end the things to keep in mind, and no sooner way has them" {
+  report = text_report(replay(doubtful_history()))
+  (before, some(after)) =
+    report.cut_text("\nSooner, with more work\n") else panic("it has a sooner way")
+  expect before.lines().last_items(3) == [
+    "  This supposes that the agency has kept $400.00 of weeks that its record doesn't cover. If it hasn't, that much more is owed.",
+    "  Before the worker's repayment, the agency may have kept $400.00 more than is shown. Ask for its record, and for any such money back.",
+    "  Earnings of $900.00 are dated before the award starts, the earliest on 2025-01-14, so they reduce no week. Check the dates.",
+  ]
+  expect not after.contains(each("has kept", "may have kept", "Check the dates"))
 }

@@ -158,6 +158,19 @@ pub fn repaid_after_the_record(amount: Money, date: Str = "2026-02-14") -> Case 
   }
 }
 
+// This has all three warnings about its history, and a penalty that $100 of work would end sooner.
+pub fn doubtful_history() -> Case {
+  var case = repaid_after_the_record(800)
+  case.earnings.push(Earning { date: day("2025-01-14"), amount: 900 })
+  disqualify(
+    edit case,
+    "late",
+    PenaltyRule { weeks: 4, earn: 100, ends_with: :either },
+    "2026-02-08",
+  )
+  case
+}
+
 pub fn a_third_recovered() -> Case {
   var case = Case { ..overpaid(), agency: repaid_in_week_3(record_of([400, 400, 400]), 100) }
   case.rules.recover_percent = 33.33

@@ -49,6 +49,26 @@ write_case 9999-12-31 '{
 }' | "$PROGRAM" > out
 grep -qF 'Overpaid:    $92,233,720,368,547,758.07' out
 
+# Every week is claimed, and the worker repays the largest debt on the last day.
+claims=$(seq -f '0000-01-07 +%.0f weeks' 0 521774 | date -u -f - '+{ "week_ending": "%F" },')
+"$PROGRAM" > out <<END
+{
+  "rules": {
+    "benefit_year_weeks": 521775,
+    "waiting_weeks": 0,
+    "reductions": { "deduct_percent": 100, "severance": "deducted" }
+  },
+  "award": { "starts": "0000-01-01", "weekly_benefit": 400, "total": 92233720368547758.07 },
+  "as_of": "9999-12-31",
+  "claims": [${claims%,}],
+  "agency": {
+    "earlier_debt": 92233720368547758.07,
+    "repaid": [{ "date": "9999-12-31", "amount": 92233720368547758.07 }]
+  }
+}
+END
+grep -qF 'the agency may have kept $208,709,600.00 more' out
+
 # A thousand penalties each need a different amount, and so give a way for nearly every week.
 rules= decisions=
 for n in $(seq 1000 1999); do

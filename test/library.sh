@@ -14,7 +14,7 @@ for name in part-time sooner overpaid; do cp "$project/examples/$name.json" src;
 cat > src/main.stet <<'END'
 import json
 import time { Date }
-import center/benefits { Statement, read_case, replay }
+import center/benefits { EarlyEarnings, Statement, read_case, replay }
 import center/benefits/account { Account, Debt, Entry }
 import center/benefits/advice { cautions, next_steps, plan_cautions, plan_steps }
 import center/benefits/decisions { Excuse, Excused }
@@ -101,6 +101,10 @@ fn main() {
   agency = AgencyRecord { earlier_debt: 900, agreement }
   Console.print(next_steps(replay(Case { ..case_built_in_code(), agency }))[0])
 
+  earnings: List<Earning> = [Earning { date: day("2025-01-05"), amount: 100 }]
+  doubtful = replay(Case { ..case_built_in_code(), agency, earnings })
+  for line in cautions(doubtful).last_items(2) { Console.print(line) }
+
   Console.print(answer_to(""))
   Console.print(answer_to(example.replace("2026-01-17", "2026-01-10")))
   Console.print(answer_to(example).trim_end())
@@ -120,6 +124,8 @@ $400.00
 1100.00 overpaid, 400.00 of it in week 1
 400.00 kept, then 250.00 for 2026-02-21
 Claim the week ending 2026-01-17 to be paid $400.00, if nothing more is earned in it. The agency keeps $100.00 for the debt, so the worker gets $300.00.
+This supposes that the agency has kept $350.00 of weeks that its record doesn't cover. If it hasn't, that much more is owed.
+Earnings of $100.00 are dated before the award starts, the earliest on 2025-01-05, so they reduce no week. Check the dates.
 not a case
 the week ending 2026-01-10 is claimed twice
 END
