@@ -145,6 +145,36 @@ pub spec fn honors(agreement: Agreement?, ending: Date, kept: Money) -> Bool {
   if agreement is some(agreed) and ending >= agreed.from { kept <= agreed.per_week }
 }
 
+// Whether what's shown as kept after the record, and what more may have been, reach the most that
+// the agency could have kept by any week, and go no further.
+pub spec fn Account.allows_for_repayments(self, record: AgencyRecord, ledger: Ledger) -> Bool {
+  covered = weeks_covered(ledger.award, record)
+  most = @overpaid.units - @debt.left.units + @maybe_kept_more.units
+  (every week in covered..=ledger.weeks.size { cents_keepable(record, ledger, week) <= most })
+    and if @maybe_kept_more > 0 {
+      any week in covered..=ledger.weeks.size { cents_keepable(record, ledger, week) == most }
+    }
+}
+
+// From the record's end through a week, the agency could keep all that those weeks allow, unless
+// the repayments by then had left it less to recover.
+spec fn cents_keepable(record: AgencyRecord, ledger: Ledger, week: Int) -> Int {
+  covered = weeks_covered(ledger.award, record)
+  if not (covered <= week <= ledger.weeks.size) { return 0 }
+  repaid = range_list(covered, week).sum(at => cents_repaid_in(ledger.award, record.repaid, at + 1))
+  min(
+    cents_allowed(ledger.weeks[covered..week], ledger.rules.recover_percent, record.agreement),
+    debt_after(record, ledger, covered) - repaid,
+  )
+}
+
+spec fn cents_allowed(weeks: [Week], percent: Percent, agreement: Agreement?) -> Int {
+  weeks.sum(week => {
+    share = share_of(week.paid, percent)
+    min(share, cents_agreed_for(week.facts.ending, agreement) else share)
+  })
+}
+
 spec fn cents_in(amounts: [Money]) -> Int { amounts.sum(amount => amount.units) }
 
 // The record has to have been checked, and the ledger has to have each week that it covers.
@@ -152,6 +182,7 @@ internal fn account_for(record: AgencyRecord, ledger: Ledger) -> Account {
   claim result.adds_up(record, ledger)
   claim result.follows_the_record(record, ledger)
   claim result.recovers_the_debt(record, ledger)
+  claim result.allows_for_repayments(record, ledger)
 
   covered = weeks_covered(ledger.award, record)
   sent = sent_by_week(ledger.award, record.sent, covered)
@@ -173,11 +204,11 @@ internal fn account_for(record: AgencyRecord, ledger: Ledger) -> Account {
     debt += Usd(sent[at]) - week.paid
   }
 
-  later = ledger.weeks[covered..]
-  most_kept = kept_at_the_time(debt, later, repaid[covered..], percent, record.agreement)
+  most_kept = kept_at_the_time(debt, record, ledger, repaid)
   debt -= repaid[covered..].sum()
   overpaid: Money = max(debt, 0)
-  (kept_later, debt_now) = recover(Debt { left: overpaid }, later, percent, record.agreement)
+  (kept_later, debt_now) =
+    recover(Debt { left: overpaid }, ledger.weeks[covered..], percent, record.agreement)
   Account {
     through: record.through,
     sent: sent.sum(),
@@ -267,19 +298,41 @@ internal fn recover(
   (amounts, debt)
 }
 
-// Returns what the agency would keep of these weeks in all, if it learned of each week's repayments
-// just before that week.
-fn kept_at_the_time(
-  debt: Usd,
-  weeks: [Week],
-  repaid: [Money],
-  percent: Percent,
-  agreement: Agreement?,
-) -> Money {
+// Returns what the agency would keep in all of the ended weeks after the record, if it learned of
+// each week's repayments just before that week. `debt` is what it knew to be owed at the record's
+// end.
+fn kept_at_the_time(debt: Usd, record: AgencyRecord, ledger: Ledger, repaid: [Money]) -> Money {
+  spec first = weeks_covered(ledger.award, record)
+  proved require first <= ledger.weeks.size < repaid.size
+    and debt.units == debt_after(record, ledger, first)
+  proved require every at in 0..ledger.weeks.size {
+    repaid[at].units == cents_repaid_in(ledger.award, record.repaid, at + 1)
+  }
+
+  claim every week in first..=ledger.weeks.size {
+    cents_keepable(record, ledger, week) <= result.units
+  }
+
+  claim result == 0 or any week in first..=ledger.weeks.size {
+    cents_keepable(record, ledger, week) == result.units
+  }
+
+  covered = weeks_covered(ledger.award, record)
   var owed: Money = max(debt, 0), total: Money = 0
-  for at, week in weeks {
+  for at in covered..ledger.weeks.size {
+    spec left = debt.units
+      - range_list(covered, at).sum(each => cents_repaid_in(ledger.award, record.repaid, each + 1))
+    spec allowed =
+      cents_allowed(ledger.weeks[covered..at], ledger.rules.recover_percent, record.agreement)
+
+    invariant owed.units == max(0, left - total.units)
+    invariant total.units <= allowed and if owed > 0 { total.units == allowed }
+    invariant every week in covered..=at { cents_keepable(record, ledger, week) <= total.units }
+    invariant total == 0
+      or any week in covered..=at { cents_keepable(record, ledger, week) == total.units }
+
     owed = left_after(owed, repaid[at])
-    kept = min(owed, most_to_keep(week, percent, agreement))
+    kept = min(owed, most_to_keep(ledger.weeks[at], ledger.rules.recover_percent, record.agreement))
     owed -= kept
     total += kept
   }

@@ -130,6 +130,25 @@ pub fn replay(case: Case) -> Statement fails Mistake {
       account.adds_up(record, result.ledger)
         and account.follows_the_record(record, result.ledger)
         and account.recovers_the_debt(record, result.ledger)
+        and account.allows_for_repayments(record, result.ledger)
+    }
+  }
+
+  // No cent that's dated before the first week goes unreported, and no other is said to be.
+  claim if succeeds {
+    (result.early_earnings?.total.units else 0)
+      == case.earnings.sum(earning => if earning.date < case.award.starts {
+        earning.amount.units
+      } else {
+        0
+      })
+  }
+
+  claim if succeeds {
+    if result.early_earnings is some(early) {
+      early.earliest < case.award.starts
+        and (any earning in case.earnings { earning.amount > 0 and earning.date == early.earliest })
+        and every earning in case.earnings { earning.amount == 0 or earning.date >= early.earliest }
     }
   }
 
