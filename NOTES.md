@@ -1,9 +1,7 @@
 # Notes
 
 ## Open questions about the spec
-- **May an agreement have the agency keep more of a week than `recover_percent` allows?** The ticket
-  says that it keeps `per_week`, but rule 12 says never more than the share, and the ticket doesn't
-  lift that. So the share still limits it: at 25%, an agreement for $150 takes $100 of a $400 week.
+None.
 
 ## Rules that must always hold
 1. I'm never paid more than my award, to the cent, or more than my weekly benefit for one week.
@@ -22,7 +20,8 @@
 10. No weeks or earnings end a penalty that lasts until it's lifted.
 11. Every cent is accounted for: what the rules pay for covered weeks, plus what I repaid, less what I
     was sent and my earlier debt, is my back pay less my overpayment.
-12. After the agency's record, nothing is kept beyond what I owe or the share that the rules allow.
+12. After the agency's record, nothing is kept beyond what I owe or the share that the rules allow,
+    even if I agreed to more.
 13. If I follow any way that I'm shown, I first get money in the week and the amount that it says.
 14. The agency's record changes no week's outcome, payment or balance, nor which ways I'm shown.
 15. An agreement never changes what a week pays, my balance, what I was overpaid, or which ways I'm
@@ -94,3 +93,8 @@
   a way's cautions. It isn't mentioned if nothing was overpaid.
 - Back pay isn't `first_money`, and only the next steps ask for it, not each sooner way's. With back
   pay, a worker who's out of time is told that no coming week can be paid.
+- What the agency may have kept before a repayment is only a caution. It isn't in the back pay, and no
+  step asks for it.
+- What a covered week kept beyond the share, and beyond the agreement, are each measured from all that
+  was kept, so they overlap. Anything that was sent too little is in neither.
+- Earnings before the award are warned of even if they're rightly dated, and ended a penalty.
