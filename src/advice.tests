@@ -1,7 +1,7 @@
 import time { Date }
 import ./account { Account }
 import ./benefits { replay }
-import ./history { AgencyRecord, Case, Earning, Lifting, Remittance, WeeklyClaim }
+import ./history { AgencyRecord, Case, Earning, Lifting, Remittance, Repayment, WeeklyClaim }
 import ./model { least_cents_sent, model_account, model_weeks }
 import ./money { Money, Usd }
 import ./outlook { Receipt }
@@ -97,6 +97,18 @@ test "a worker who has to spread earnings is told to keep to each week's amount"
     "A claimed week counts only if the worker is available for work, and earns at most $399.99 in it.",
     "Because of severance, the limit on earnings is $249.99 for the week ending 2026-01-24.",
     "On this plan, $400.00 of the remaining $2,000.00 can be paid before the claim ends.",
+  ]
+}
+
+test "where nothing is deducted for earnings, only a cutoff limits them" {
+  var case = three_weeks_in()
+  case.rules.reductions.deduct_percent = 0
+  expect cautions(replay(case))
+    == ["A claimed week counts only if the worker is available for work."]
+
+  case.rules.reductions.earnings_cutoff = 300
+  expect cautions(replay(case)) == [
+    "A claimed week counts only if the worker is available for work, and earns at most $299.99 in it.",
   ]
 }
 
@@ -301,6 +313,22 @@ test "asking for back pay is the last step, whatever the outlook" {
   expect next_steps(replay(case)) == ["This claim has ended. File a new claim.", ask]
 }
 
+test "only the next steps ask for back pay, and a sooner way doesn't" {
+  var case = Case { ..overpaid(), agency: repaid_in_week_3(record_of([400]), 500) }
+  case.rules.penalties["quit"] = PenaltyRule { weeks: 6, earn: 100, ends_with: :either }
+  statement = replay(case)
+  expect next_steps(statement) == [
+    `Claim the 3 weeks ending 2026-01-31 to 2026-02-14, unpaid, to serve the penalty "quit".`,
+    "Claim the week ending 2026-02-21 to be paid $400.00, if nothing more is earned in it. The agency keeps none of it, so the worker gets $400.00.",
+    "Ask the agency for $100.00 of back pay.",
+  ]
+
+  [way] = statement.sooner_ways else panic("this case has one sooner way")
+  expect way.earn == 100 and way.plan.next_payment().from == day("2026-02-07")
+  lines = plan_steps(way.plan) + plan_cautions(statement, way.plan)
+  expect not lines.any(line => line.contains("back pay"))
+}
+
 test "a worker is told to ask for back pay just when it's owed, and never then that nothing is" (
   seed: u32,
 ) {
@@ -491,6 +519,24 @@ test "a debt that's cleared by weeks outside the record is said to be cleared on
 test "what's supposed to have been kept comes before what more may have been" {
   case = Case { ..repaid_after_the_record(800), as_of: day(each("2026-02-14", "2027-01-02")) }
   expect cautions(replay(case)).last_items(2) == [supposes_kept(400), may_have_kept(400)]
+}
+
+test "at half a share, each of two repayments lowers what may have been kept from its own week on" {
+  repaid: List<Repayment> = [
+    Repayment { date: day("2026-02-01"), amount: 300 },
+    Repayment { date: day("2026-02-10"), amount: 700 },
+  ]
+  var case = Case {
+    ..overpaid(),
+    as_of: day("2026-02-14"),
+    claims: claimed_through(6).claims,
+    agency: AgencyRecord { ..record_of([400, 400, 400]), repaid },
+  }
+
+  case.rules.recover_percent = 50
+  account = account_of(case)
+  expect account.overpaid == 200 and account.weeks[3..].map(entry => entry.kept) == [200, 0, 0]
+  expect cautions(replay(case)).last_items(2) == [supposes_kept(200), may_have_kept(200)]
 }
 
 test "either warning about what was kept can come without the other" {

@@ -1,3 +1,4 @@
+import ./advice { next_steps }
 import ./benefits { replay }
 import ./history { AgencyRecord, Case, Earning, Lifting }
 import ./model { model_account }
@@ -119,6 +120,18 @@ test "a week that's lost to the cutoff names it, and any deduction for severance
   case.severance[0].total = 900
   expect explanations(case)[0]
     == "Not payable: nothing was left after deducting $400.00 for severance of $900.00."
+}
+
+test "severance that blocks a week takes all of it, even with its last cent" {
+  var case = three_weeks_in()
+  case.rules.reductions.severance = :blocks_week
+  case.severance.push(Severance { from: day("2026-01-04"), total: 1000, per_week: 333.33 })
+  blocked = "Not payable: nothing was left after deducting $400.00 for severance of $333.33."
+  expect explanations(case) == [blocked, blocked, blocked]
+  expect next_steps(replay(case)) == [
+    "Wait out the severance, which leaves nothing to pay for the week ending 2026-01-31.",
+    "Claim the week ending 2026-02-07 to be paid $400.00, if nothing more is earned in it.",
+  ]
 }
 
 // Returns the amount that comes just before these words, if there is one.

@@ -142,6 +142,18 @@ test "the first money and the debt left are written beside each next payment, nu
     == `10400.00 {"week_ending":"2026-02-07","amount":400.00,"kept":400.00} {"week_ending":"2026-02-28","amount":100.00} 0.00`
 }
 
+test "with no plan, the debt left is what the weeks after the record leave of the overpayment" {
+  var case = with_agreement(overpaid())
+  case.rules.benefit_year_weeks = 4
+  case.as_of = day("2026-01-31")
+  case.claims = claimed_through(4).claims
+  expect written(case, "outlook overpaid {prospects}") == `"claim_ended" 1200.00 null null 1100.00`
+  expect report_on(case).cautions == [
+    "$1,100.00 of the debt is left.",
+    "This supposes that the agency has kept $100.00 of weeks that its record doesn't cover. If it hasn't, that much more is owed.",
+  ]
+}
+
 test "a week's sent is null if the record doesn't cover it" {
   report = json.parse(json_report(replay(one_week_covered())))
   expect List.filled_by(3, at => members(report.at("weeks").item(at), "paid sent kept"))

@@ -1,8 +1,9 @@
 import ./benefits { replay }
 import ./history { AgencyRecord, Case }
 import ./money { Money }
+import ./outlook { Receipt }
 import ./samples {
-  claimed_through, doubtful_history, nothing_owed, overpaid, owed_back_pay, record_of,
+  claimed_through, day, doubtful_history, nothing_owed, overpaid, owed_back_pay, record_of,
   three_weeks_in, two_weeks_paid, week_ending, with_agreement,
 }
 
@@ -79,6 +80,36 @@ test "an agreement comes just above what remains, as it was entered, whatever is
   expect lines_under_paid(with_agreement(nothing_owed())) == [sent, agreed]
   expect lines_under_paid(with_agreement(owed_back_pay(), 0, "2026-02-10"))[1..]
     == ["Back pay:    $1,200.00", "Agreed:      $0.00 a week, from 2026-02-10"]
+}
+
+test "on the award's first day, an earlier debt is reported with no weeks and nothing supposed" {
+  case = Case {
+    ..three_weeks_in(),
+    as_of: day("2026-01-04"),
+    claims: [],
+    agency: AgencyRecord { earlier_debt: 500 },
+  }
+
+  expect text_report(replay(case)) == """
+    As of:       2026-01-04
+    Award:       $10,400.00, at $400.00 a week
+    Paid:        $0.00
+    Sent:        $0.00
+    Overpaid:    $500.00
+    Remaining:   $10,400.00, which is 26 full weeks
+    Claim ends:  2027-01-02
+
+    Next steps
+      1. Claim the week ending 2026-01-10 to be paid $400.00, if nothing more is earned in it. The agency keeps $400.00 for the debt, so the worker gets $0.00.
+      2. Claim the week ending 2026-01-17 to be paid $400.00, if nothing more is earned in it. The agency keeps $100.00 for the debt, so the worker gets $300.00.
+
+    Keep in mind
+      A claimed week counts only if the worker is available for work, and earns at most $449.99 in it.
+      On this plan, the week ending 2026-01-17 clears the debt, if later weeks are claimed with no more earnings.
+
+    """
+  :payable(plan) = replay(case).outlook else panic("this case has a plan")
+  expect plan.recovery?.first_money == Receipt { week_ending: day("2026-01-17"), amount: 300 }
 }
 
 test "an unclaimed week after the claim's end is listed if the agency sent something for it" {
