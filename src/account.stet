@@ -40,10 +40,28 @@ pub data Entry {
   kept_beyond_agreement: Money = 0,  // and the part that the worker hadn't agreed to
 }
 
+// The limit on what the agency may keep of a week's payment: the share that the rules allow, and
+// any amount that the worker has agreed to.
+internal data KeepLimit { percent: Percent, agreement: Agreement? }
+
 pub fn Account.entry_for(self, week: Week) -> Entry { @weeks[week.number - 1] }
 
 // Returns all that's shown as kept of the ended weeks after the record, which nothing confirms.
 pub fn Account.supposedly_kept(self) -> Money { @overpaid - @debt.left }
+
+// An agreement can lower the share that the rules allow, but never raise it.
+fn KeepLimit.most_of(self, week: Week) -> Money {
+  share = @share_of(week)
+  min(share, @agreed_for(week) else share)
+}
+
+fn KeepLimit.share_of(self, week: Week) -> Money { percent_of(week.paid, @percent) }
+
+// Returns none if the week comes before any agreement.
+fn KeepLimit.agreed_for(self, week: Week) -> Money? {
+  agreed = try @agreement
+  if agreed.from <= week.facts.ending { agreed.per_week } else { none }
+}
 
 // The record has to have been checked, and the ledger has to have each week that it covers.
 internal fn account_for(record: AgencyRecord, ledger: Ledger) -> Account {
@@ -55,7 +73,7 @@ internal fn account_for(record: AgencyRecord, ledger: Ledger) -> Account {
   covered = weeks_covered(ledger.award, record)
   sent = sent_by_week(ledger.award, record.sent, covered)
   repaid = repaid_by_week(ledger.award, record.repaid, ledger.weeks.size)
-  percent = ledger.rules.recover_percent
+  limit = KeepLimit { percent: ledger.rules.recover_percent, agreement: record.agreement }
   var debt: Usd = record.earlier_debt, weeks = List<Entry>()
   for at, week in ledger.weeks[..covered] {
     invariant debt.units == debt_after(record, ledger, at)
@@ -68,15 +86,14 @@ internal fn account_for(record: AgencyRecord, ledger: Ledger) -> Account {
       and every earlier in 0..at { is_covered_entry(record, ledger, earlier, weeks[earlier]) }
 
     debt -= repaid[at]
-    weeks.push(covered_entry(week, sent[at], max(debt, 0), percent, record.agreement))
+    weeks.push(covered_entry(week, sent[at], max(debt, 0), limit))
     debt += Usd(sent[at]) - week.paid
   }
 
-  most_kept = kept_at_the_time(debt, record, ledger, repaid)
+  most_kept = kept_at_the_time(debt, record, ledger, repaid, limit)
   debt -= repaid[covered..].sum()
   overpaid: Money = max(debt, 0)
-  (kept_later, debt_now) =
-    recover(Debt { left: overpaid }, ledger.weeks[covered..], percent, record.agreement)
+  (kept_later, debt_now) = recover(Debt { left: overpaid }, ledger.weeks[covered..], limit)
   Account {
     through: record.through,
     sent: sent.sum(),
@@ -118,13 +135,7 @@ fn repaid_by_week(award: Award, repaid: [Repayment], ended: Size) -> List<Money>
   totals
 }
 
-fn covered_entry(
-  week: Week,
-  sent: Money,
-  debt: Money,
-  percent: Percent,
-  agreement: Agreement?,
-) -> Entry {
+fn covered_entry(week: Week, sent: Money, debt: Money, limit: KeepLimit) -> Entry {
   paid = week.paid
   shortfall = left_after(paid, sent)
   kept = min(shortfall, debt)
@@ -133,31 +144,26 @@ fn covered_entry(
     too_much: left_after(sent, paid),
     too_little: shortfall - kept,
     kept,
-    kept_beyond_share: left_after(kept, percent_of(paid, percent)),
-    kept_beyond_agreement: left_after(kept, agreed_for(week, agreement) else kept),
+    kept_beyond_share: left_after(kept, limit.share_of(week)),
+    kept_beyond_agreement: left_after(kept, limit.agreed_for(week) else kept),
   }
 }
 
 // Returns what the agency keeps of each of these weeks after the record, and the debt after them.
-internal fn recover(
-  take debt: Debt,
-  weeks: [Week],
-  percent: Percent,
-  agreement: Agreement?,
-) -> (List<Money>, Debt) {
-  claim is_recovery((old debt).left, weeks, percent, agreement, result.0, result.1.left)
+internal fn recover(take debt: Debt, weeks: [Week], limit: KeepLimit) -> (List<Money>, Debt) {
+  claim is_recovery((old debt).left, weeks, limit, result.0, result.1.left)
 
   // No week gives up more than is owed, or than the rules allow.
   claim every at, kept in result.0 {
-    kept <= (old debt).left and kept.units * 10_000 <= weeks[at].paid.units * percent.units
+    kept <= (old debt).left and kept.units * 10_000 <= weeks[at].paid.units * limit.percent.units
   }
 
   // Nor does it give up more than the worker has agreed to.
-  claim every at, kept in result.0 { honors(agreement, weeks[at].facts.ending, kept) }
+  claim every at, kept in result.0 { honors(limit.agreement, weeks[at].facts.ending, kept) }
 
   var amounts = List<Money>()
   for week in weeks {
-    kept = min(debt.left, most_to_keep(week, percent, agreement))
+    kept = min(debt.left, limit.most_of(week))
     debt.left -= kept
     if kept > 0 and debt.left == 0 { debt.cleared_in = week.facts.ending }
     amounts.push(kept)
@@ -169,7 +175,14 @@ internal fn recover(
 // Returns what the agency would keep in all of the ended weeks after the record, if it learned of
 // each week's repayments just before that week. `debt` is what it knew to be owed at the record's
 // end.
-fn kept_at_the_time(debt: Usd, record: AgencyRecord, ledger: Ledger, repaid: [Money]) -> Money {
+fn kept_at_the_time(
+  debt: Usd,
+  record: AgencyRecord,
+  ledger: Ledger,
+  repaid: [Money],
+  limit: KeepLimit,
+) -> Money {
+  proved require limit == keep_limit_of(record, ledger)
   spec first = weeks_covered(ledger.award, record)
   proved require first <= ledger.weeks.size < repaid.size
     and debt.units == debt_after(record, ledger, first)
@@ -190,8 +203,7 @@ fn kept_at_the_time(debt: Usd, record: AgencyRecord, ledger: Ledger, repaid: [Mo
   for at in covered..ledger.weeks.size {
     spec left = debt.units
       - range_list(covered, at).sum(each => cents_repaid_in(ledger.award, record.repaid, each + 1))
-    spec allowed =
-      cents_allowed(ledger.weeks[covered..at], ledger.rules.recover_percent, record.agreement)
+    spec allowed = cents_allowed(ledger.weeks[covered..at], limit)
 
     invariant owed.units == max(0, left - total.units)
     invariant total.units <= allowed and if owed > 0 { total.units == allowed }
@@ -200,22 +212,10 @@ fn kept_at_the_time(debt: Usd, record: AgencyRecord, ledger: Ledger, repaid: [Mo
       or any week in covered..=at { cents_keepable(record, ledger, week) == total.units }
 
     owed = left_after(owed, repaid[at])
-    kept = min(owed, most_to_keep(ledger.weeks[at], ledger.rules.recover_percent, record.agreement))
+    kept = min(owed, limit.most_of(ledger.weeks[at]))
     owed -= kept
     total += kept
   }
 
   total
-}
-
-// An agreement can lower the share that the rules allow, but never raise it.
-fn most_to_keep(week: Week, percent: Percent, agreement: Agreement?) -> Money {
-  share = percent_of(week.paid, percent)
-  min(share, agreed_for(week, agreement) else share)
-}
-
-// Returns none if the week comes before any agreement.
-fn agreed_for(week: Week, agreement: Agreement?) -> Money? {
-  agreed = try agreement
-  if agreed.from <= week.facts.ending { agreed.per_week } else { none }
 }

@@ -69,18 +69,20 @@ pub spec fn Account.recovers_the_debt(self, record: AgencyRecord, ledger: Ledger
     and is_recovery(
       @overpaid,
       ledger.weeks[covered..],
-      ledger.rules.recover_percent,
-      record.agreement,
+      keep_limit_of(record, ledger),
       @weeks[covered..].map(entry => entry.kept),
       @debt.left,
     )
 }
 
+spec fn keep_limit_of(record: AgencyRecord, ledger: Ledger) -> KeepLimit {
+  KeepLimit { percent: ledger.rules.recover_percent, agreement: record.agreement }
+}
+
 spec fn is_recovery(
   owed: Money,
   weeks: [Week],
-  percent: Percent,
-  agreement: Agreement?,
+  limit: KeepLimit,
   kept: [Money],
   left: Money,
 ) -> Bool {
@@ -88,8 +90,8 @@ spec fn is_recovery(
     and cents_in(kept) + left.units == owed.units
     and every at, week in weeks {
       still_owed = owed.units - cents_in(kept[..at])
-      agreed = cents_agreed_for(week.facts.ending, agreement) else still_owed
-      kept[at].units == min(share_of(week.paid, percent), min(still_owed, agreed))
+      agreed = cents_agreed_for(week.facts.ending, limit.agreement) else still_owed
+      kept[at].units == min(share_of(week.paid, limit.percent), min(still_owed, agreed))
     }
 }
 
@@ -122,15 +124,15 @@ spec fn cents_keepable(record: AgencyRecord, ledger: Ledger, week: Int) -> Int {
   if not (covered <= week <= ledger.weeks.size) { return 0 }
   repaid = range_list(covered, week).sum(at => cents_repaid_in(ledger.award, record.repaid, at + 1))
   min(
-    cents_allowed(ledger.weeks[covered..week], ledger.rules.recover_percent, record.agreement),
+    cents_allowed(ledger.weeks[covered..week], keep_limit_of(record, ledger)),
     debt_after(record, ledger, covered) - repaid,
   )
 }
 
-spec fn cents_allowed(weeks: [Week], percent: Percent, agreement: Agreement?) -> Int {
+spec fn cents_allowed(weeks: [Week], limit: KeepLimit) -> Int {
   weeks.sum(week => {
-    share = share_of(week.paid, percent)
-    min(share, cents_agreed_for(week.facts.ending, agreement) else share)
+    share = share_of(week.paid, limit.percent)
+    min(share, cents_agreed_for(week.facts.ending, limit.agreement) else share)
   })
 }
 

@@ -4,7 +4,7 @@
 pub module
 
 import time { Date }
-import ./account { Account, Debt, honors, recover, share_of }
+import ./account { Account, Debt, KeepLimit, honors, recover, share_of }
 import ./effort { Effort, efforts_to_offer, forecast }
 import ./ledger { Facts, Ledger, Week }
 import ./money { Money }
@@ -125,8 +125,8 @@ fn plan_with(ledger: Ledger, timeline: Timeline, account: Account?, effort: Effo
 
   first_paid =
     coming.find_where(week => week.outcome is :paid) else panic("the effort brings a payment")
-  (kept, debt) =
-    recover(account?.debt else Debt {}, coming, ledger.rules.recover_percent, account?.agreement)
+  keep_limit = KeepLimit { percent: ledger.rules.recover_percent, agreement: account?.agreement }
+  (kept, debt) = recover(account?.debt else Debt {}, coming, keep_limit)
   first_money = find_money(coming, kept)
   planned = coming[..(first_money else first_paid) + 1]
 
