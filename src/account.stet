@@ -71,10 +71,43 @@ internal fn account_for(record: AgencyRecord, ledger: Ledger) -> Account {
   claim result.allows_for_repayments(record, ledger)
 
   covered = weeks_covered(ledger.award, record)
-  sent = sent_by_week(ledger.award, record.sent, covered)
   repaid = repaid_by_week(ledger.award, record.repaid, ledger.weeks.size)
   limit = KeepLimit { percent: ledger.rules.recover_percent, agreement: record.agreement }
-  var debt: Usd = record.earlier_debt, weeks = List<Entry>()
+  on_record = reconcile(record, ledger, repaid, limit)
+
+  net_debt = on_record.debt - repaid[covered..].sum()
+  overpaid: Money = max(net_debt, 0)
+  (kept_later, debt_now) = recover(Debt { left: overpaid }, ledger.weeks[covered..], limit)
+  most_kept = kept_at_the_time(on_record.debt, record, ledger, repaid, limit)
+  Account {
+    through: record.through,
+    sent: on_record.sent,
+    overpaid,
+    back_pay: max(-net_debt, 0),
+    agreement: record.agreement,
+    weeks: on_record.entries + kept_later.map(kept => Entry { kept }),
+    debt: debt_now,
+    maybe_kept_more: left_after(most_kept, kept_later.sum()),
+  }
+}
+
+// What the covered weeks come to. `debt` is as it stood at their end, before any later repayment,
+// and is negative if the worker was owed money.
+data Reconciled { entries: List<Entry>, sent: Money, debt: Usd }
+
+// Sets each covered week against what was sent for it.
+fn reconcile(
+  record: AgencyRecord,
+  ledger: Ledger,
+  repaid: [Money],
+  limit: KeepLimit,
+) -> Reconciled {
+  proved require are_repaid_by_week(record, ledger, repaid)
+    and limit == keep_limit_of(record, ledger)
+
+  covered = weeks_covered(ledger.award, record)
+  sent = sent_by_week(ledger.award, record.sent, covered)
+  var debt: Usd = record.earlier_debt, entries = List<Entry>()
   for at, week in ledger.weeks[..covered] {
     invariant debt.units == debt_after(record, ledger, at)
     invariant debt.units
@@ -82,57 +115,15 @@ internal fn account_for(record: AgencyRecord, ledger: Ledger) -> Account {
         + cents_in(sent[..at])
         - cents_in(repaid[..at])
         - cents_paid(ledger.weeks[..at])
-    invariant weeks.size == at
-      and every earlier in 0..at { is_covered_entry(record, ledger, earlier, weeks[earlier]) }
+    invariant entries.size == at
+      and every earlier in 0..at { is_covered_entry(record, ledger, earlier, entries[earlier]) }
 
     debt -= repaid[at]
-    weeks.push(covered_entry(week, sent[at], max(debt, 0), limit))
+    entries.push(covered_entry(week, sent[at], max(debt, 0), limit))
     debt += Usd(sent[at]) - week.paid
   }
 
-  most_kept = kept_at_the_time(debt, record, ledger, repaid, limit)
-  debt -= repaid[covered..].sum()
-  overpaid: Money = max(debt, 0)
-  (kept_later, debt_now) = recover(Debt { left: overpaid }, ledger.weeks[covered..], limit)
-  Account {
-    through: record.through,
-    sent: sent.sum(),
-    overpaid,
-    back_pay: max(-debt, 0),
-    agreement: record.agreement,
-    weeks: weeks + kept_later.map(kept => Entry { kept }),
-    debt: debt_now,
-    maybe_kept_more: left_after(most_kept, kept_later.sum()),
-  }
-}
-
-fn sent_by_week(award: Award, sent: [Remittance], covered: Size) -> List<Money> {
-  claim result.size == covered and cents_in(result) == sent.sum(entry => entry.amount.units)
-  claim every at, total in result { total.units == cents_sent_for(award, sent, at + 1) }
-
-  var totals = List.filled(covered, Money(0))
-  for done, entry in sent {
-    invariant cents_in(totals) == sent[..done].sum(each => each.amount.units)
-
-    totals[award.week_of(entry.week_ending) - 1] += entry.amount
-  }
-
-  totals
-}
-
-// Returns a total for each week that has ended, and then one for all that was repaid later.
-fn repaid_by_week(award: Award, repaid: [Repayment], ended: Size) -> List<Money> {
-  claim result.size == ended + 1 and cents_in(result) == repaid.sum(entry => entry.amount.units)
-  claim every at in 0..ended { result[at].units == cents_repaid_in(award, repaid, at + 1) }
-
-  var totals = List.filled(ended + 1, Money(0))
-  for done, entry in repaid {
-    invariant cents_in(totals) == repaid[..done].sum(each => each.amount.units)
-
-    totals[min(award.week_of(entry.date) - 1, ended)] += entry.amount
-  }
-
-  totals
+  Reconciled { entries, sent: sent.sum(), debt }
 }
 
 fn covered_entry(week: Week, sent: Money, debt: Money, limit: KeepLimit) -> Entry {
@@ -182,13 +173,10 @@ fn kept_at_the_time(
   repaid: [Money],
   limit: KeepLimit,
 ) -> Money {
-  proved require limit == keep_limit_of(record, ledger)
+  proved require are_repaid_by_week(record, ledger, repaid)
+    and limit == keep_limit_of(record, ledger)
   spec first = weeks_covered(ledger.award, record)
-  proved require first <= ledger.weeks.size < repaid.size
-    and debt.units == debt_after(record, ledger, first)
-  proved require every at in 0..ledger.weeks.size {
-    repaid[at].units == cents_repaid_in(ledger.award, record.repaid, at + 1)
-  }
+  proved require first <= ledger.weeks.size and debt.units == debt_after(record, ledger, first)
 
   claim every week in first..=ledger.weeks.size {
     cents_keepable(record, ledger, week) <= result.units
@@ -218,4 +206,33 @@ fn kept_at_the_time(
   }
 
   total
+}
+
+fn sent_by_week(award: Award, sent: [Remittance], covered: Size) -> List<Money> {
+  claim result.size == covered and cents_in(result) == sent.sum(entry => entry.amount.units)
+  claim every at, total in result { total.units == cents_sent_for(award, sent, at + 1) }
+
+  var totals = List.filled(covered, Money(0))
+  for done, entry in sent {
+    invariant cents_in(totals) == sent[..done].sum(each => each.amount.units)
+
+    totals[award.week_of(entry.week_ending) - 1] += entry.amount
+  }
+
+  totals
+}
+
+// Returns a total for each week that has ended, and then one for all that was repaid later.
+fn repaid_by_week(award: Award, repaid: [Repayment], ended: Size) -> List<Money> {
+  claim result.size == ended + 1 and cents_in(result) == repaid.sum(entry => entry.amount.units)
+  claim every at in 0..ended { result[at].units == cents_repaid_in(award, repaid, at + 1) }
+
+  var totals = List.filled(ended + 1, Money(0))
+  for done, entry in repaid {
+    invariant cents_in(totals) == repaid[..done].sum(each => each.amount.units)
+
+    totals[min(award.week_of(entry.date) - 1, ended)] += entry.amount
+  }
+
+  totals
 }

@@ -55,6 +55,13 @@ spec fn cents_repaid_in(award: Award, repaid: [Repayment], week: Int) -> Int {
   repaid.sum(entry => if award.is_in_week(entry.date, week) { entry.amount.units } else { 0 })
 }
 
+// Whether these begin with what was repaid in each of the ledger's weeks.
+spec fn are_repaid_by_week(record: AgencyRecord, ledger: Ledger, totals: [Money]) -> Bool {
+  ledger.weeks.size < totals.size and every at in 0..ledger.weeks.size {
+    totals[at].units == cents_repaid_in(ledger.award, record.repaid, at + 1)
+  }
+}
+
 // Returns the cents that the agency may keep of a payment. A percentage's units are hundredths.
 pub spec fn share_of(paid: Money, percent: Percent) -> Int { paid.units * percent.units / 10_000 }
 
