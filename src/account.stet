@@ -78,7 +78,7 @@ internal fn account_for(record: AgencyRecord, ledger: Ledger) -> Account {
   net_debt = on_record.debt - repaid[covered..].sum()
   overpaid: Money = max(net_debt, 0)
   (kept_later, debt_now) = recover(Debt { left: overpaid }, ledger.weeks[covered..], limit)
-  most_kept = kept_at_the_time(on_record.debt, record, ledger, repaid, limit)
+  most_kept = kept_at_the_time(max(on_record.debt, 0), record, ledger, repaid, limit)
   Account {
     through: record.through,
     sent: on_record.sent,
@@ -153,21 +153,24 @@ internal fn recover(take debt: Debt, weeks: [Week], limit: KeepLimit) -> (List<M
   claim every at, kept in result.0 { honors(limit.agreement, weeks[at].facts.ending, kept) }
 
   var amounts = List<Money>()
-  for week in weeks {
-    kept = min(debt.left, limit.most_of(week))
-    debt.left -= kept
-    if kept > 0 and debt.left == 0 { debt.cleared_in = week.facts.ending }
-    amounts.push(kept)
-  }
+  for week in weeks { amounts.push(debt.recover_from(week, limit)) }
 
   (amounts, debt)
 }
 
+// Keeps all that may be kept of a week after the record, and returns that amount.
+fn Debt.recover_from(edit self, week: Week, limit: KeepLimit) -> Money {
+  kept = min(@left, limit.most_of(week))
+  @left -= kept
+  if kept > 0 and @left == 0 { @cleared_in = week.facts.ending }
+  kept
+}
+
 // Returns what the agency would keep in all of the ended weeks after the record, if it learned of
-// each week's repayments just before that week. `debt` is what it knew to be owed at the record's
+// each week's repayments just before that week. `owed` is the debt as it knew it at the record's
 // end.
 fn kept_at_the_time(
-  debt: Usd,
+  owed: Money,
   record: AgencyRecord,
   ledger: Ledger,
   repaid: [Money],
@@ -175,34 +178,19 @@ fn kept_at_the_time(
 ) -> Money {
   proved require are_repaid_by_week(record, ledger, repaid)
     and limit == keep_limit_of(record, ledger)
-  spec first = weeks_covered(ledger.award, record)
-  proved require first <= ledger.weeks.size and debt.units == debt_after(record, ledger, first)
+  proved require is_owed_at_the_time(record, ledger, weeks_covered(ledger.award, record), 0, owed)
 
-  claim every week in first..=ledger.weeks.size {
-    cents_keepable(record, ledger, week) <= result.units
-  }
+  claim is_most_keepable(record, ledger, ledger.weeks.size, result)
 
-  claim result == 0 or any week in first..=ledger.weeks.size {
-    cents_keepable(record, ledger, week) == result.units
-  }
+  var debt = Debt { left: owed }, total: Money = 0
+  for at in weeks_covered(ledger.award, record)..ledger.weeks.size {
+    invariant is_most_keepable(record, ledger, at, total)
+    invariant is_owed_at_the_time(record, ledger, at, total, debt.left)
 
-  covered = weeks_covered(ledger.award, record)
-  var owed: Money = max(debt, 0), total: Money = 0
-  for at in covered..ledger.weeks.size {
-    spec left = debt.units
-      - range_list(covered, at).sum(each => cents_repaid_in(ledger.award, record.repaid, each + 1))
-    spec allowed = cents_allowed(ledger.weeks[covered..at], limit)
-
-    invariant owed.units == max(0, left - total.units)
-    invariant total.units <= allowed and if owed > 0 { total.units == allowed }
-    invariant every week in covered..=at { cents_keepable(record, ledger, week) <= total.units }
-    invariant total == 0
-      or any week in covered..=at { cents_keepable(record, ledger, week) == total.units }
-
-    owed = left_after(owed, repaid[at])
-    kept = min(owed, limit.most_of(ledger.weeks[at]))
-    owed -= kept
+    debt.left = left_after(debt.left, repaid[at])
+    kept = debt.recover_from(ledger.weeks[at], limit)
     total += kept
+    prove if kept > 0 { cents_keepable(record, ledger, at + 1) == total.units }
   }
 
   total

@@ -124,16 +124,48 @@ pub spec fn Account.allows_for_repayments(self, record: AgencyRecord, ledger: Le
     }
 }
 
+// Whether this is the most that the agency could have kept by any week up to the last one given.
+spec fn is_most_keepable(record: AgencyRecord, ledger: Ledger, last: Int, kept: Money) -> Bool {
+  covered = weeks_covered(ledger.award, record)
+  (every week in covered..=last { cents_keepable(record, ledger, week) <= kept.units })
+    and if kept > 0 {
+      any week in covered..=last { cents_keepable(record, ledger, week) == kept.units }
+    }
+}
+
+// Whether `owed` is what's left after a week, if the agency has kept `kept` since its record. As
+// long as anything is left, it has kept all that those weeks allow.
+spec fn is_owed_at_the_time(
+  record: AgencyRecord,
+  ledger: Ledger,
+  week: Int,
+  kept: Money,
+  owed: Money,
+) -> Bool {
+  covered = weeks_covered(ledger.award, record)
+  if not (covered <= week <= ledger.weeks.size) { return false }
+  allowed = cents_allowed(ledger.weeks[covered..week], keep_limit_of(record, ledger))
+  owed.units == max(0, cents_to_recover(record, ledger, week) - kept.units)
+    and kept.units <= allowed
+    and if owed > 0 { kept.units == allowed }
+}
+
 // From the record's end through a week, the agency could keep all that those weeks allow, unless
 // the repayments by then had left it less to recover.
 spec fn cents_keepable(record: AgencyRecord, ledger: Ledger, week: Int) -> Int {
   covered = weeks_covered(ledger.award, record)
   if not (covered <= week <= ledger.weeks.size) { return 0 }
-  repaid = range_list(covered, week).sum(at => cents_repaid_in(ledger.award, record.repaid, at + 1))
   min(
     cents_allowed(ledger.weeks[covered..week], keep_limit_of(record, ledger)),
-    debt_after(record, ledger, covered) - repaid,
+    cents_to_recover(record, ledger, week),
   )
+}
+
+// Returns the debt at the record's end, less what was repaid from then through a later week.
+spec fn cents_to_recover(record: AgencyRecord, ledger: Ledger, week: Int) -> Int {
+  covered = weeks_covered(ledger.award, record)
+  repaid = range_list(covered, week).sum(at => cents_repaid_in(ledger.award, record.repaid, at + 1))
+  debt_after(record, ledger, covered) - repaid
 }
 
 spec fn cents_allowed(weeks: [Week], limit: KeepLimit) -> Int {
