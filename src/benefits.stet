@@ -10,7 +10,7 @@ import ./history { Case, Mistake }
 import ./imposed { are_penalties_of, has_sound_decisions }
 import ./ledger { Ledger, penalties_in }
 import ./money { Money }
-import ./outlook { Outlook, SoonerWay, outlook_for }
+import ./outlook { Outlook, SoonerWay, are_sound_ways, outlook_for }
 import ./record { check_record, has_sound_record }
 import ./timeline { Timeline, are_facts_of, has_sound_history }
 
@@ -105,22 +105,7 @@ pub fn replay(case: Case) -> Statement fails Mistake {
   }
 
   claim if succeeds {
-    if result.outlook is :payable(plan) {
-      plan.collectable <= result.ledger.balance and plan.ends_with_a_payment(result.ledger)
-    }
-  }
-
-  claim if succeeds {
-    every way in result.sooner_ways {
-      way.plan.collectable <= result.ledger.balance and way.plan.ends_with_a_payment(result.ledger)
-    }
-  }
-
-  claim if succeeds {
-    (if result.outlook is :payable(plan) { plan.has_fair_payments(result.ledger, result.account) })
-      and every way in result.sooner_ways {
-        way.plan.has_fair_payments(result.ledger, result.account)
-      }
+    are_sound_ways(result.outlook, result.sooner_ways, result.ledger, result.account)
   }
 
   // There's an account just if the case has the agency's record, and it's that record's.

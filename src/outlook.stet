@@ -3,6 +3,8 @@
 
 pub module
 
+part outlook_spec
+
 import time { Date }
 import ./account { Account, Debt, KeepLimit, honors, recover, share_of }
 import ./effort { Effort, efforts_to_offer, forecast }
@@ -54,21 +56,7 @@ internal fn outlook_for(
   claim (result.0 is :claim_ended) == (ledger.weeks.size >= ledger.rules.benefit_year_weeks)
   claim (result.0 is :award_used_up) == (result.0 is not :claim_ended and ledger.balance == 0)
 
-  // Nobody is promised more than they have left.
-  claim if result.0 is :payable(plan) { plan.collectable <= ledger.balance }
-
-  // A plan ends with a payment that one week could bring.
-  claim if result.0 is :payable(plan) { plan.ends_with_a_payment(ledger) }
-
-  // One week could bring each of its other payments too, and no more is kept than may be.
-  claim if result.0 is :payable(plan) { plan.has_fair_payments(ledger, account) }
-
-  // All of that goes for each sooner way too.
-  claim every way in result.1 {
-    way.plan.collectable <= ledger.balance
-      and way.plan.ends_with_a_payment(ledger)
-      and way.plan.has_fair_payments(ledger, account)
-  }
+  claim are_sound_ways(result.0, result.1, ledger, account)
 
   if ledger.next_week() > ledger.rules.benefit_year_weeks { return (:claim_ended, []) }
   if ledger.balance == 0 { return (:award_used_up, []) }
@@ -84,33 +72,13 @@ internal fn outlook_for(
   (:payable(plan_with(ledger, timeline, account, least)), sooner_ways)
 }
 
-pub spec fn Plan.ends_with_a_payment(self, ledger: Ledger) -> Bool {
-  @steps.last() is some(step)
-    and step.action is :collect(amount)
-    and 0 < amount <= min(ledger.award.weekly_benefit, ledger.balance)
-}
-
-// Whether each payment is one that a week could bring, and no more is kept of it than is owed,
-// allowed or agreed.
-pub spec fn Plan.has_fair_payments(self, ledger: Ledger, account: Account?) -> Bool {
-  every step in @steps {
-    if step.action is :collect(amount) {
-      0 < amount <= min(ledger.award.weekly_benefit, ledger.balance)
-        and step.kept <= (account?.debt.left else 0)
-        and step.kept.units <= share_of(amount, ledger.rules.recover_percent)
-        and honors(account?.agreement, step.through, step.kept)
-    }
-  }
-}
-
 // Returns the step that collects the next payment, which is for one week.
 pub fn Plan.next_payment(self) -> Step {
   @steps.first_where(step => step.action is :collect(_)) else panic("a plan brings a payment")
 }
 
 fn plan_with(ledger: Ledger, timeline: Timeline, account: Account?, effort: Effort) -> Plan {
-  claim result.ends_with_a_payment(ledger) and result.collectable <= ledger.balance
-  claim result.has_fair_payments(ledger, account)
+  claim result.is_sound(ledger, account)
 
   to_next_payment = forecast(ledger, timeline, effort, ledger.rules.benefit_year_weeks)
   future = claimed_to_the_end(to_next_payment, timeline)
@@ -214,19 +182,6 @@ fn steps_in(
   }
 
   steps
-}
-
-// Whether a step ends with one of these weeks, and promises nothing but what that week pays and
-// what's kept of it.
-spec fn collects_from(step: Step, weeks: [Week], kept: [Money]) -> Bool {
-  if step.action is :collect(amount) {
-    any at, week in weeks {
-      week.outcome is :paid
-        and week.paid == amount
-        and kept.get(at) == step.kept
-        and week.facts.ending == step.through
-    }
-  }
 }
 
 // Returns none for the current week if it's already lost, to its earnings or to a new penalty.
