@@ -80,10 +80,27 @@ pub fn Plan.next_payment(self) -> Step {
 fn plan_with(ledger: Ledger, timeline: Timeline, account: Account?, effort: Effort) -> Plan {
   claim result.is_sound(ledger, account)
 
-  to_next_payment = forecast(ledger, timeline, effort, ledger.rules.benefit_year_weeks)
-  future = claimed_to_the_end(to_next_payment, timeline)
+  future = forecast_to_the_end(ledger, timeline, effort)
   coming = future.weeks[ledger.weeks.size..]
-  prove every week in coming {
+  (kept, debt) = recover_in(coming, ledger, account)
+  planned = weeks_to_plan(coming, kept)
+  steps = steps_for(future, timeline, planned, kept)
+  prove every step in steps { collects_from(step, coming, kept) }
+
+  usual_limit = ledger.rules.reductions.earnings_limit(ledger.award.weekly_benefit, 0)
+  Plan {
+    steps,
+    usual_limit,
+    lower_limits: limits_below(usual_limit, ledger, planned),
+    collectable: ledger.balance - future.balance,
+    recovery: account.map(_ => Recovery { first_money: first_money_in(planned, kept), debt }),
+  }
+}
+
+// Runs the ledger on to the claim's end, with this effort made and every week claimed.
+fn forecast_to_the_end(ledger: Ledger, timeline: Timeline, effort: Effort) -> Ledger {
+  claim result.weeks.size >= ledger.weeks.size
+  claim every week in result.weeks[ledger.weeks.size..] {
     if week.outcome is :paid {
       0 < week.paid <= min(ledger.award.weekly_benefit, ledger.balance)
     } else {
@@ -91,33 +108,7 @@ fn plan_with(ledger: Ledger, timeline: Timeline, account: Account?, effort: Effo
     }
   }
 
-  first_paid =
-    coming.find_where(week => week.outcome is :paid) else panic("the effort brings a payment")
-  keep_limit = KeepLimit { percent: ledger.rules.recover_percent, agreement: account?.agreement }
-  (kept, debt) = recover(account?.debt else Debt {}, coming, keep_limit)
-  first_money = find_money(coming, kept)
-  planned = coming[..(first_money else first_paid) + 1]
-
-  // The weeks after the next payment are listed apart, so that it has a step of its own.
-  paid_in = coming[first_paid].number
-  split = first_paid + 1
-  steps = steps_in(future, timeline, planned[..split], kept[..split], paid_in)
-    + steps_in(future, timeline, planned[split..], kept[split..], paid_in)
-  prove every step in steps { collects_from(step, coming, kept) }
-
-  usual_limit = ledger.rules.reductions.earnings_limit(ledger.award.weekly_benefit, 0)
-  receipt = first_money.map(at => Receipt {
-    week_ending: coming[at].facts.ending,
-    amount: coming[at].paid - kept[at],
-  })
-
-  Plan {
-    steps,
-    usual_limit,
-    lower_limits: limits_below(usual_limit, ledger, planned),
-    collectable: ledger.balance - future.balance,
-    recovery: if account is none { none } else { Recovery { first_money: receipt, debt } },
-  }
+  claimed_to_the_end(forecast(ledger, timeline, effort, ledger.rules.benefit_year_weeks), timeline)
 }
 
 // Runs the ledger on to the claim's end, with each week from here on claimed.
@@ -135,8 +126,27 @@ fn claimed_to_the_end(take ledger: Ledger, timeline: Timeline) -> Ledger {
   ledger
 }
 
-// Returns the position of the first week that pays more than is kept of it.
-fn find_money(weeks: [Week], kept: [Money]) -> Size? {
+// Returns what the agency keeps of each coming week, and the debt after them. Without its record,
+// nothing is owed.
+fn recover_in(coming: [Week], ledger: Ledger, account: Account?) -> (List<Money>, Debt) {
+  limit = KeepLimit { percent: ledger.rules.recover_percent, agreement: account?.agreement }
+  recover(account?.debt else Debt {}, coming, limit)
+}
+
+// Returns the coming weeks up to the first money, or up to the next payment if none will come.
+fn weeks_to_plan(coming: [Week], kept: [Money]) -> [Week] {
+  last_at = position_of_money(coming, kept) else position_of_payment(coming)
+  coming[..last_at + 1]
+}
+
+fn first_money_in(weeks: [Week], kept: [Money]) -> Receipt? {
+  at = try position_of_money(weeks, kept)
+  Receipt { week_ending: weeks[at].facts.ending, amount: weeks[at].paid - kept[at] }
+}
+
+// Finds the first week that pays more than is kept of it. Here and below, `kept` begins with an
+// amount for each of the weeks.
+fn position_of_money(weeks: [Week], kept: [Money]) -> Size? {
   claim if result is some(at) { at < weeks.size and weeks[at].paid > 0 }
 
   for at, week in weeks {
@@ -146,19 +156,31 @@ fn find_money(weeks: [Week], kept: [Money]) -> Size? {
   none
 }
 
-// `kept` begins with an amount for each of the weeks, and `paid_in` is the week of the next
-// payment.
+fn position_of_payment(weeks: [Week]) -> Size {
+  weeks.find_where(week => week.outcome is :paid) else panic("the effort brings a payment")
+}
+
+// The weeks after the next payment are listed apart, so that it has a step of its own.
+fn steps_for(future: Ledger, timeline: Timeline, planned: [Week], kept: [Money]) -> List<Step> {
+  claim collects_the_last_week(result, planned)
+  claim every step in result { collects_from(step, planned, kept) }
+
+  payment_at = position_of_payment(planned)
+  payment_week = planned[payment_at].number
+  rest_at = payment_at + 1
+  steps_in(future, timeline, planned[..rest_at], kept[..rest_at], payment_week)
+    + steps_in(future, timeline, planned[rest_at..], kept[rest_at..], payment_week)
+}
+
+// `payment_week` is the number of the week that brings the next payment.
 fn steps_in(
   future: Ledger,
   timeline: Timeline,
   weeks: [Week],
   kept: [Money],
-  paid_in: Int,
+  payment_week: Int,
 ) -> List<Step> {
-  claim if weeks.last() is some(week) and week.outcome is :paid {
-    result.last() is some(step) and step.action == :collect(week.paid)
-  }
-
+  claim collects_the_last_week(result, weeks)
   claim if weeks.is_empty() { result.is_empty() }
   claim every step in result { collects_from(step, weeks, kept) }
 
@@ -176,7 +198,7 @@ fn steps_in(
       if week.outcome is :unpayable(_) { continue }
     }
 
-    if action_in(future, week, paid_in) is some(action) {
+    if action_in(future, week, payment_week) is some(action) {
       add_step(edit steps, action, week, kept[at])
     }
   }
@@ -185,12 +207,12 @@ fn steps_in(
 }
 
 // Returns none for the current week if it's already lost, to its earnings or to a new penalty.
-fn action_in(future: Ledger, week: Week, paid_in: Int) -> Action? {
+fn action_in(future: Ledger, week: Week, payment_week: Int) -> Action? {
   match week.outcome {
     :paid => :collect(week.paid)
     :waiting_week => :serve_waiting
     :penalty_week(position) => :serve_penalty(future.standings[position].penalty.id)
-    :unpayable(:disqualified) => if awaits_lifting(week, paid_in) {
+    :unpayable(:disqualified) => if awaits_lifting(week, payment_week) {
       :wait_for_lifting
     } else {
       none
@@ -206,9 +228,9 @@ fn action_in(future: Ledger, week: Week, paid_in: Int) -> Action? {
 }
 
 // A lifting that comes after the week of the payment isn't what ends its penalty.
-fn awaits_lifting(week: Week, paid_in: Int) -> Bool {
+fn awaits_lifting(week: Week, payment_week: Int) -> Bool {
   week.standings.any(
-    standing => standing.disqualifies(week.number) and standing.penalty.is_lifted_by(paid_in)
+    standing => standing.disqualifies(week.number) and standing.penalty.is_lifted_by(payment_week)
   )
 }
 

@@ -40,6 +40,13 @@ pub spec fn Plan.has_fair_payments(self, ledger: Ledger, account: Account?) -> B
   }
 }
 
+// Whether the last step collects the last week's payment, if that week is paid.
+spec fn collects_the_last_week(steps: [Step], weeks: [Week]) -> Bool {
+  if weeks.last() is some(week) and week.outcome is :paid {
+    steps.last() is some(step) and step.action == :collect(week.paid)
+  }
+}
+
 // Whether a step ends with one of these weeks, and promises nothing but what that week pays and
 // what's kept of it.
 spec fn collects_from(step: Step, weeks: [Week], kept: [Money]) -> Bool {
