@@ -2,6 +2,8 @@
 
 pub module
 
+part benefits_spec
+
 import json
 import time { Date }
 import ./account { Account, account_for }
@@ -32,110 +34,20 @@ pub data EarlyEarnings { total: Money, earliest: Date }
 // An unknown field is refused, since a misspelled rule would otherwise change the answer unnoticed.
 pub fn read_case(source: [u8]) -> Case fails json.Error { json.decode_strict<Case>(source) }
 
-// Fails if the case contradicts itself.
+// Fails if the case contradicts itself. benefits_spec.stet spells out what each promise means.
 pub fn replay(case: Case) -> Statement fails Mistake {
   claim succeeds
     == (has_sound_history(case) and has_sound_decisions(case) and has_sound_record(case))
 
-  // So all that's proved of a ledger is about this case's award and rules.
-  claim if succeeds {
-    result.ledger.award == case.award and identical(result.ledger.rules, case.rules)
-  }
-
-  // No week that has ended is left out.
-  claim if succeeds {
-    result.ledger.weeks.size == case.award.weeks_ended_by(case.as_of)
-  }
-
-  // Each week has the claim, the earnings and the severance that the case dates in it.
-  claim if succeeds {
-    every at, week in result.ledger.weeks { are_facts_of(case, at + 1, week.facts) }
-  }
-
-  // The penalties are the ones that its refused jobs and decisions leave standing.
-  claim if succeeds {
-    are_penalties_of(case, penalties_in(result.ledger.standings))
-  }
-
-  claim if succeeds {
-    every excused in result.excused { excused.is_right_for(case) }
-  }
-
-  claim if succeeds { are_all_excused(case, result.excused) }
-
-  claim if succeeds {
-    result.as_of == case.as_of
-      and result.claim_ends.day_number() == case.award.end_of(case.rules.benefit_year_weeks)
-  }
-
-  // Nobody is paid for a week that they didn't claim, or one after the end date that they're given.
-  claim if succeeds {
-    every week in result.ledger.weeks {
-      if week.paid > 0 {
-        week.facts.ending <= result.claim_ends and any filed in case.claims {
-          filed.week_ending == week.facts.ending and filed.available
-        }
-      }
-    }
-  }
-
-  // Whatever is claimed or earned, nothing is paid or served under a penalty that lasts until it's
-  // lifted.
-  claim if succeeds {
-    every standing in result.ledger.standings {
-      every week in result.ledger.weeks {
-        if standing.penalty.until_lifted
-            and standing.penalty.first_week <= week.number
-            and not standing.penalty.is_lifted_by(week.number) {
-          week.outcome is :unpayable(_) and week.paid == 0
-        }
-      }
-    }
-  }
-
-  // The outlook is this ledger's, so it neither ends the claim early nor promises more than is
-  // left.
-  claim if succeeds {
-    (result.outlook is :claim_ended) == (case.as_of >= result.claim_ends)
-  }
-
-  claim if succeeds {
-    (result.outlook is :award_used_up)
-      == (case.as_of < result.claim_ends and result.ledger.balance == 0)
-  }
-
-  claim if succeeds {
-    are_sound_ways(result.outlook, result.sooner_ways, result.ledger, result.account)
-  }
-
-  // There's an account just if the case has the agency's record, and it's that record's.
-  claim if succeeds { (result.account is none) == (case.agency is none) }
-  claim if succeeds {
-    if result.account is some(account) and case.agency is some(record) {
-      account.adds_up(record, result.ledger)
-        and account.follows_the_record(record, result.ledger)
-        and account.recovers_the_debt(record, result.ledger)
-        and account.allows_for_repayments(record, result.ledger)
-    }
-  }
-
-  // No cent that's dated before the first week goes unreported, and no other is said to be.
-  claim if succeeds {
-    (result.early_earnings?.total.units else 0)
-      == case.earnings.sum(earning => if earning.date < case.award.starts {
-        earning.amount.units
-      } else {
-        0
-      })
-  }
-
-  claim if succeeds {
-    if result.early_earnings is some(early) {
-      early.earliest < case.award.starts
-        and (any earning in case.earnings { earning.amount > 0 and earning.date == early.earliest })
-        and every earning in case.earnings { earning.amount == 0 or earning.date >= early.earliest }
-    }
-  }
+  claim if succeeds { result.has_the_terms_of(case) }
+  claim if succeeds { result.has_the_weeks_of(case) }
+  claim if succeeds { result.has_the_penalties_of(case) }
+  claim if succeeds { result.has_the_account_of(case) }
+  claim if succeeds { result.has_the_early_earnings_of(case) }
+  claim if succeeds { result.pays_only_claimed_weeks(case) }
+  claim if succeeds { result.counts_no_week_that_awaits_a_lifting() }
+  claim if succeeds { result.says_just_when_it_is_over(case) }
+  claim if succeeds { result.offers_only_sound_ways() }
 
   timeline = Timeline(case)
   rulings = rulings_in(case)
