@@ -7,50 +7,57 @@ import ./account { Debt }
 import ./benefits { Statement }
 import ./explain { explain_kept }
 import ./ledger { Ledger }
-import ./money { dollars }
+import ./money { Money, dollars }
 import ./outlook { Plan, Step }
 
 // Returns at least one step. The first is the one to take now.
 pub fn next_steps(statement: Statement) -> List<Text> {
-  back_pay = statement.account?.back_pay else 0
-  steps = outlook_steps(statement, has_back_pay: back_pay > 0)
-  if back_pay == 0 {
-    steps
-  } else {
-    steps + ["Ask the agency for {dollars(back_pay)} of back pay."]
+  var steps: List<Text> = match statement.outlook {
+    :payable(plan) => plan_steps(plan)
+    :out_of_time => out_of_time_steps(statement)
+    :claim_ended => claim_ended_steps(statement)
+    :award_used_up => [
+      "The award is used up. Ask about an extension, or file a new claim after {statement.claim_ends}.",
+    ]
   }
+
+  back_pay = back_pay_in(statement)
+  if back_pay > 0 {
+    steps.push("Ask the agency for {dollars(back_pay)} of back pay.")
+  }
+
+  steps
 }
 
-// A worker who's owed back pay mustn't be told that nothing more can be paid.
-fn outlook_steps(statement: Statement, has_back_pay: Bool) -> List<Text> {
-  ends = statement.claim_ends
+fn back_pay_in(statement: Statement) -> Money { statement.account?.back_pay else 0 }
 
-  // The outlook is only about the coming weeks, and a missed one may still bring a payment.
-  missed = missed_week_advice(statement.ledger)
-  match statement.outlook {
-    :payable(plan) => plan_steps(plan)
-    :award_used_up => [
-      "The award is used up. Ask about an extension, or file a new claim after {ends}.",
-    ]
-    :claim_ended if has_back_pay =>
-      [missed, "This claim has ended. File a new claim."].filter_map(step => step)
-    :claim_ended if missed is some(ask) => [
-      ask,
-      "Without that, nothing more can be paid on this claim, which has ended. File a new claim.",
-    ]
-    :claim_ended => ["This claim has ended, so nothing more can be paid on it. File a new claim."]
-    :out_of_time => {
-      asks = [lifting_advice(statement.ledger), missed].filter_map(ask => ask)
-      opening = match asks.size {
-        0 => "No"
-        1 => "Without that, no"
-        else => "Without either, no"
-      }
-
-      week = if has_back_pay { "coming week" } else { "week" }
-      asks + ["{opening} {week} can be paid before this claim ends. File a new claim after {ends}."]
-    }
+// The outlook is only about the coming weeks. A missed week or back pay may still bring money, so
+// neither this nor `claim_ended_steps` tells a worker who has one that nothing more can be paid.
+fn out_of_time_steps(statement: Statement) -> List<Text> {
+  ledger = statement.ledger
+  asks = [lifting_advice(ledger), missed_week_advice(ledger)].filter_map(ask => ask)
+  opening = match asks.size {
+    0 => "No"
+    1 => "Without that, no"
+    else => "Without either, no"
   }
+
+  week = if back_pay_in(statement) > 0 { "coming week" } else { "week" }
+  ends = statement.claim_ends
+  asks + ["{opening} {week} can be paid before this claim ends. File a new claim after {ends}."]
+}
+
+fn claim_ended_steps(statement: Statement) -> List<Text> {
+  asks = [missed_week_advice(statement.ledger)].filter_map(ask => ask)
+  verdict = if back_pay_in(statement) > 0 {
+    "This claim has ended."
+  } else if asks.is_empty() {
+    "This claim has ended, so nothing more can be paid on it."
+  } else {
+    "Without that, nothing more can be paid on this claim, which has ended."
+  }
+
+  asks + ["{verdict} File a new claim."]
 }
 
 fn lifting_advice(ledger: Ledger) -> Text? {
@@ -63,9 +70,8 @@ fn lifting_advice(ledger: Ledger) -> Text? {
 
 // Returns the steps of any plan, such as a sooner way's.
 pub fn plan_steps(plan: Plan) -> List<Text> {
-  recovery = plan.recovery else return plan.steps.map(step => describe_step(step))
-  var lines = plan.steps.map(step => describe_step_and_kept(step))
-  if recovery.first_money is none {
+  var lines = plan.steps.map(step => describe_step(plan, step))
+  if plan.recovery is some(recovery) and recovery.first_money is none {
     lines.push("No week will bring money on this plan, since the agency keeps every payment.")
   }
 
@@ -76,7 +82,7 @@ fn describe_weeks(count: Int, from: Date, through: Date) -> Text {
   if count == 1 { "the week ending {from}" } else { "the {count} weeks ending {from} to {through}" }
 }
 
-fn describe_step(step: Step) -> Text {
+fn describe_step(plan: Plan, step: Step) -> Text {
   weeks = describe_weeks(step.weeks, step.from, step.through)
   match step.action {
     :earn(amount) => "Earn {dollars(amount)} more in new work, from {weeks} on."
@@ -84,20 +90,25 @@ fn describe_step(step: Step) -> Text {
     :wait_for_severance => "Wait out the severance, which leaves nothing to pay for {weeks}."
     :serve_penalty(id) => "Claim {weeks}, unpaid, to serve the penalty \"{id}\"."
     :serve_waiting => "Claim {weeks}, unpaid, to serve the waiting period."
-    :collect(amount) if step.weeks > 1 =>
-      "Claim {weeks} to be paid {dollars(amount)} each, if nothing more is earned in them."
-    :collect(amount) =>
-      "Claim {weeks} to be paid {dollars(amount)}, if nothing more is earned in it."
+    :collect(amount) => describe_payment(plan, step, amount, weeks)
   }
 }
 
-fn describe_step_and_kept(step: Step) -> Text {
-  text = describe_step(step)
-  :collect(amount) = step.action else return text
+// What's kept is mentioned only if the case has the agency's record.
+fn describe_payment(plan: Plan, step: Step, amount: Money, weeks: Str) -> Text {
+  has_record = plan.recovery is not none
+  var text = "Claim {weeks} to be paid {dollars(amount)}"
+  if step.weeks > 1 {
+    text.add(" each, if nothing more is earned in them.")
 
-  // The steps stop at the first money, so none of a run's weeks brings any.
-  if step.weeks > 1 { return "{text} The agency keeps all of that for the debt." }
-  "{text} {explain_kept(amount, step.kept)}"
+    // The steps stop at the first money, so none of a run's weeks brings any.
+    if has_record { text.add(" The agency keeps all of that for the debt.") }
+  } else {
+    text.add(", if nothing more is earned in it.")
+    if has_record { text.add(" {explain_kept(amount, step.kept)}") }
+  }
+
+  text
 }
 
 // Returns what the steps depend on, and anything else that the worker should know.
