@@ -3,7 +3,6 @@
 pub module
 
 import time { Date }
-import ./account { Debt }
 import ./benefits { Statement }
 import ./explain { explain_kept }
 import ./ledger { Ledger }
@@ -116,46 +115,15 @@ pub fn cautions(statement: Statement) -> List<Text> {
   outlook_cautions(statement) + history_warnings(statement)
 }
 
-// These are about what has happened already, so they hold whatever the outlook, and no way repeats
-// them.
-fn history_warnings(statement: Statement) -> List<Text> {
-  var lines = List<Text>()
-  supposed = statement.account?.supposedly_kept() else 0
-  if supposed > 0 {
-    lines.push(
-      "This supposes that the agency has kept {dollars(supposed)} of weeks that its record doesn't cover. If it hasn't, that much more is owed."
-    )
-  }
-
-  more = statement.account?.maybe_kept_more else 0
-  if more > 0 {
-    lines.push(
-      "Before the worker's repayment, the agency may have kept {dollars(more)} more than is shown. Ask for its record, and for any such money back."
-    )
-  }
-
-  if statement.early_earnings is some(early) {
-    lines.push(
-      "Earnings of {dollars(early.total)} are dated before the award starts, the earliest on {early.earliest}, so they reduce no week. Check the dates."
-    )
-  }
-
-  lines
-}
-
 fn outlook_cautions(statement: Statement) -> List<Text> {
-  var lines: List<Text> = match statement.outlook {
-    :payable(plan) => return plan_cautions(statement, plan)
-    :out_of_time => [
-      "That's so even if each coming week is claimed, whatever new earnings are made.",
-    ]
-    :claim_ended | :award_used_up => []
+  if statement.outlook is :payable(plan) { return plan_cautions(statement, plan) }
+
+  var lines = List<Text>()
+  if statement.outlook is :out_of_time {
+    lines.push("That's so even if each coming week is claimed, whatever new earnings are made.")
   }
 
-  if statement.account is some(account) and describe_debt(account.debt) is some(line) {
-    lines.push(line)
-  }
-
+  if debt_caution(statement, plan: none) is some(line) { lines.push(line) }
   lines
 }
 
@@ -190,23 +158,24 @@ pub fn plan_cautions(statement: Statement, plan: Plan) -> List<Text> {
     )
   }
 
-  if debt_advice(statement, plan) is some(line) { lines.push(line) }
+  if debt_caution(statement, plan) is some(line) { lines.push(line) }
   if missed_week_advice(statement.ledger) is some(ask) { lines.push(ask) }
   lines
 }
 
-// Says where a debt stands after the weeks that have ended, or returns none if nothing was
-// overpaid.
-fn describe_debt(debt: Debt) -> Text? {
-  if debt.left > 0 { return "{dollars(debt.left)} of the debt is left." }
-  debt.cleared_in.map(date => "The week ending {date} cleared the debt, so none of it is left.")
-}
-
-fn debt_advice(statement: Statement, plan: Plan) -> Text? {
+// Says what becomes of the debt on a plan. If there's no plan, or the weeks that have ended cleared
+// the debt, it says where it stands now. Returns none if nothing was overpaid.
+fn debt_caution(statement: Statement, plan: read Plan?) -> Text? {
   now = try statement.account?.debt
-  if now.left == 0 { return describe_debt(now) }
+  if now.left == 0 {
+    return now.cleared_in.map(
+      date => "The week ending {date} cleared the debt, so none of it is left."
+    )
+  }
 
-  at_end = try plan.recovery?.debt
+  if plan is none { return "{dollars(now.left)} of the debt is left." }
+
+  at_end = try plan?.recovery?.debt
   result = if at_end.cleared_in is some(date) {
     "the week ending {date} clears the debt"
   } else {
@@ -226,4 +195,31 @@ fn missed_week_advice(ledger: Ledger) -> Text? {
   }
 
   "{missed.size} weeks lack only a claim, the latest ending {latest}. Ask whether they can still be filed."
+}
+
+// These are about what has happened already, so they hold whatever the outlook, and no way repeats
+// them.
+fn history_warnings(statement: Statement) -> List<Text> {
+  var lines = List<Text>()
+  supposed = statement.account?.supposedly_kept() else 0
+  if supposed > 0 {
+    lines.push(
+      "This supposes that the agency has kept {dollars(supposed)} of weeks that its record doesn't cover. If it hasn't, that much more is owed."
+    )
+  }
+
+  more = statement.account?.maybe_kept_more else 0
+  if more > 0 {
+    lines.push(
+      "Before the worker's repayment, the agency may have kept {dollars(more)} more than is shown. Ask for its record, and for any such money back."
+    )
+  }
+
+  if statement.early_earnings is some(early) {
+    lines.push(
+      "Earnings of {dollars(early.total)} are dated before the award starts, the earliest on {early.earliest}, so they reduce no week. Check the dates."
+    )
+  }
+
+  lines
 }
