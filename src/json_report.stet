@@ -5,7 +5,6 @@ pub module
 
 import json { Json }
 import time { Date }
-import ./account { Account }
 import ./advice { cautions, next_steps, plan_cautions, plan_steps }
 import ./benefits { Statement }
 import ./decisions { Excused }
@@ -15,8 +14,8 @@ import ./money { Money }
 import ./outlook { Plan, Recovery, SoonerWay }
 import ./penalty { Standing }
 
-// A field that's none is left out, as all that come from the agency's record are if there isn't
-// one. A `T??` that's `some(none)` is written as null.
+// A `T?` field is left out when it's none, as those that come from the agency's record are if there
+// isn't one. A `T??` field may be null instead, and `nullable` decides which.
 data Report {
   as_of: Date,
   claim_ends: Date,
@@ -73,8 +72,6 @@ pub fn json_report(statement: Statement) -> Text {
   ledger = statement.ledger
   account = statement.account
   plan = if statement.outlook is :payable(found) { found } else { none }
-  recovery =
-    plan?.recovery else account.map(each => Recovery { first_money: none, debt: each.debt })
   report = Report {
     as_of: statement.as_of,
     claim_ends: statement.claim_ends,
@@ -86,22 +83,23 @@ pub fn json_report(statement: Statement) -> Text {
     remaining: ledger.balance,
     full_weeks_remaining: ledger.weeks_remaining().0,
     outlook: outlook_name(statement),
-    next_payment: if plan is none and account is none {
-      none
-    } else {
-      some(plan.map(each => next_payment(each)))
-    },
-    first_money: recovery.map(each => first_money(each)),
-    debt_left: recovery?.debt.left,
+    next_payment: nullable(statement, plan.map(each => next_payment(each))),
+    first_money: nullable(statement, first_money(plan?.recovery)),
+    debt_left: plan?.recovery?.debt.left else account?.debt.left,
     next_steps: next_steps(statement),
     cautions: cautions(statement),
     sooner_ways: statement.sooner_ways.map(way => way_row(statement, way)),
     penalties: ledger.standings.map(standing => penalty_row(ledger, standing)),
     excused: statement.excused,
-    weeks: ledger.weeks.map(week => week_row(ledger, account, week)),
+    weeks: ledger.weeks.map(week => week_row(statement, week)),
   }
 
   "{json.pretty(json.encode(report))}\n"
+}
+
+// A field with no value is null if the case has the agency's record, and is left out otherwise.
+fn nullable<T>(statement: Statement, take value: T?) -> T?? {
+  if value is none and statement.account is none { none } else { some(value) }
 }
 
 fn outlook_name(statement: Statement) -> Str {
@@ -123,8 +121,8 @@ fn next_payment(plan: Plan) -> NextPayment {
   }
 }
 
-fn first_money(recovery: Recovery) -> FirstMoney? {
-  receipt = try recovery.first_money
+fn first_money(recovery: Recovery?) -> FirstMoney? {
+  receipt = try recovery?.first_money
   FirstMoney { week_ending: receipt.week_ending, amount: receipt.amount }
 }
 
@@ -132,7 +130,7 @@ fn way_row(statement: Statement, way: SoonerWay) -> WayRow {
   WayRow {
     earn: way.earn,
     next_payment: next_payment(way.plan),
-    first_money: way.plan.recovery.map(each => first_money(each)),
+    first_money: nullable(statement, first_money(way.plan.recovery)),
     debt_left: way.plan.recovery?.debt.left,
     collectable: way.plan.collectable,
     next_steps: plan_steps(way.plan),
@@ -148,7 +146,7 @@ fn penalty_row(ledger: Ledger, standing: Standing) -> PenaltyRow {
   }
 }
 
-fn week_row(ledger: Ledger, account: Account?, week: Week) -> WeekRow {
+fn week_row(statement: Statement, week: Week) -> WeekRow {
   outcome = match week.outcome {
     :paid => "paid"
     :waiting_week => "waiting_week"
@@ -156,7 +154,7 @@ fn week_row(ledger: Ledger, account: Account?, week: Week) -> WeekRow {
     :unpayable(obstacle) => obstacle.name
   }
 
-  entry = account?.entry_for(week)
+  entry = statement.account?.entry_for(week)
   WeekRow {
     week: week.number,
     ending: week.facts.ending,
@@ -164,9 +162,9 @@ fn week_row(ledger: Ledger, account: Account?, week: Week) -> WeekRow {
     earnings: week.facts.earnings,
     severance: week.facts.severance,
     paid: week.paid,
-    sent: entry.map(each => each.sent),
+    sent: nullable(statement, entry?.sent),
     kept: entry?.kept,
     balance: week.balance,
-    explanation: explain_week(ledger, week, account),
+    explanation: explain_week(statement.ledger, week, statement.account),
   }
 }
