@@ -28,25 +28,24 @@ pub fn text_report(statement: Statement) -> Text {
 fn summary(statement: Statement) -> Text {
   ledger = statement.ledger
   award = ledger.award
-  under_paid = statement.account.map(account => account_lines(account)) else ""
-  """
-    As of:       {statement.as_of}
-    Award:       {dollars(award.total)}, at {dollars(award.weekly_benefit)} a week
-    Paid:        {dollars(ledger.total_paid())}{under_paid}
-    Remaining:   {balance_in_weeks(ledger)}
-    Claim ends:  {statement.claim_ends}
-
-    """
+  var lines: List<Text> = [
+    "As of:       {statement.as_of}",
+    "Award:       {dollars(award.total)}, at {dollars(award.weekly_benefit)} a week",
+    "Paid:        {dollars(ledger.total_paid())}",
+  ]
+  if statement.account is some(account) { lines += account_lines(account) }
+  lines.push("Remaining:   {balance_in_weeks(ledger)}")
+  lines.push("Claim ends:  {statement.claim_ends}")
+  "{lines.join("\n")}\n"
 }
 
-// Each of these lines begins with its line break.
-fn account_lines(account: Account) -> Text {
-  var lines = "\nSent:        {dollars(account.sent)}"
-  if account.through is some(date) { lines.add(", through {date}") }
-  if account.overpaid > 0 { lines.add("\nOverpaid:    {dollars(account.overpaid)}") }
-  if account.back_pay > 0 { lines.add("\nBack pay:    {dollars(account.back_pay)}") }
+fn account_lines(account: Account) -> List<Text> {
+  through = account.through.map(date => ", through {date}") else ""
+  var lines: List<Text> = ["Sent:        {dollars(account.sent)}{through}"]
+  if account.overpaid > 0 { lines.push("Overpaid:    {dollars(account.overpaid)}") }
+  if account.back_pay > 0 { lines.push("Back pay:    {dollars(account.back_pay)}") }
   if account.agreement is some(agreed) {
-    lines.add("\nAgreed:      {dollars(agreed.per_week)} a week, from {agreed.from}")
+    lines.push("Agreed:      {dollars(agreed.per_week)} a week, from {agreed.from}")
   }
 
   lines
@@ -87,7 +86,7 @@ fn section(title: Str, lines: [Text]) -> Text {
   if lines.is_empty() { "" } else { "{title}\n  {lines.join("\n  ")}\n" }
 }
 
-fn week_table(ledger: Ledger, account: Account? = none) -> Text {
+fn week_table(ledger: Ledger, account: Account?) -> Text {
   if ledger.weeks.is_empty() { return "" }
   width = max(dollars(ledger.award.total).size, "Balance".size)
   var lines = "Week  Ending      {"Paid".pad_start(width)}  {"Balance".pad_start(width)}  Why\n"

@@ -12,7 +12,7 @@ test "after the claim's end, only the weeks that were claimed are listed" {
   case.rules.benefit_year_weeks = 3
   case.award.total = 400
   case.claims.remove_range(2, 4)
-  expect week_table(replay(case).ledger) == """
+  expect week_table(replay(case).ledger, account: none) == """
     Week  Ending         Paid  Balance  Why
        1  2026-01-10    $0.00  $400.00  Served as a waiting week, with none left to serve.
        2  2026-01-17  $400.00    $0.00  Paid in full.
