@@ -2,7 +2,7 @@ import ./benefits { replay }
 import ./history { Case, Earning, Repayment }
 import ./model { model_account }
 import ./money { most_money }
-import ./random_cases { random_case, with_record }
+import ./random_cases { batch, case_with_record }
 import ./samples {
   a_third_recovered, agreed_long_ago, day, one_week_covered, overpaid, owed_back_pay, record_of,
   sent_beyond_the_award, three_weeks_in, too_much_kept, with_agreement,
@@ -119,9 +119,7 @@ test "an agreement never takes more of a week than the share that the rules allo
 }
 
 test "each week's entry and the totals are what a plain model makes them" (seed: u32) {
-  for variation in 0..20 {
-    number = u64(seed) * 20 + u64(variation)
-    case = with_record(random_case(number), number)
+  for case in batch(case_with_record, seed) {
     account = account_of(case)
     (debt, entries) = model_account(case)
     expect (account.overpaid.units, account.back_pay.units) == (max(debt, 0), max(-debt, 0))

@@ -5,7 +5,7 @@ import ./history { AgencyRecord, Case, Earning, Lifting, Remittance, Repayment, 
 import ./model { least_cents_sent, model_account, model_weeks }
 import ./money { Money, Usd }
 import ./outlook { Receipt }
-import ./random_cases { penalized_case, random_case, with_record }
+import ./random_cases { batch, case_with_record, penalized_case, random_case }
 import ./samples {
   a_third_recovered, claimed_through, day, disqualified, disqualify, in_debt_and_short, on_strike,
   one_week_covered, overpaid, owed_back_pay, record_of, repaid_after_the_record, repaid_in_week_3,
@@ -332,9 +332,7 @@ test "only the next steps ask for back pay, and a sooner way doesn't" {
 test "a worker is told to ask for back pay just when it's owed, and never then that nothing is" (
   seed: u32,
 ) {
-  for variation in 0..20 {
-    number = u64(seed) * 20 + u64(variation)
-    case = with_record(random_case(number), number)
+  for case in batch(case_with_record, seed) {
     steps = next_steps(replay(case))
     (debt, _) = model_account(case)
     expect steps.any(step => step.contains("back pay")) == (debt < 0)
@@ -363,8 +361,7 @@ fn with_every_week_claimed(case: Case) -> Case {
 test "nobody's first step is a new claim while claiming any weeks, past or coming, would pay more" (
   seed: u32,
 ) {
-  for variation in 0..20 {
-    case = random_case(u64(seed) * 20 + u64(variation))
+  for case in batch(random_case, seed) {
     statement = replay(case)
     if not next_steps(statement)[0].contains("new claim") { continue }
     expect model_weeks(with_every_week_claimed(case)).sum(week => week.paid)
@@ -386,9 +383,9 @@ fn earned_a_week_late(case: Case, plan: Plan) -> Case {
 test "a worker who'd get nothing by making the plan's earnings a week late has been warned" (
   seed: u32,
 ) {
-  for variation in 0..20 {
-    var case = penalized_case(u64(seed) * 20 + u64(variation))
-    case.rules.benefit_year_weeks = 2 + variation % 5
+  for at, penalized in batch(penalized_case, seed) {
+    var case = copy penalized
+    case.rules.benefit_year_weeks = 2 + at % 5
     statement = replay(case)
     :payable(plan) = statement.outlook else continue
 
@@ -403,9 +400,9 @@ fn says_for_certain(lines: [Text], words: Str) -> Bool {
 }
 
 test "whatever any way says for certain of earning late comes true" (seed: u32) {
-  for variation in 0..20 {
+  for penalized in batch(penalized_case, seed) {
     // With the past weeks claimed already, only the earnings differ from the plan.
-    var case = penalized_case(u64(seed) * 20 + u64(variation))
+    var case = copy penalized
     case.claims =
       with_every_week_claimed(case).claims.filter(filed => filed.week_ending <= case.as_of)
     statement = replay(case)
@@ -476,9 +473,7 @@ fn hidden_back_pay(case: Case) -> Money {
 test "a worker is told how much more they're owed if the agency kept all that it could" (
   seed: u32,
 ) {
-  for variation in 0..20 {
-    number = u64(seed) * 20 + u64(variation)
-    case = with_record(random_case(number), number)
+  for case in batch(case_with_record, seed) {
     hidden = hidden_back_pay(case)
     expected: List<Text> = if hidden > 0 { [may_have_kept(hidden)] } else { [] }
     expect cautions_with(case, "may have kept") == expected
@@ -486,9 +481,7 @@ test "a worker is told how much more they're owed if the agency kept all that it
 }
 
 test "the generated repayments hide back pay under every outlook, and under an agreement" {
-  cases = List
-    .filled_by(3000, seed => with_record(random_case(u64(seed)), u64(seed)))
-    .filter(case => hidden_back_pay(case) > 0)
+  cases = batch(case_with_record, seed: 0, size: 3000).filter(case => hidden_back_pay(case) > 0)
   outlooks = cases.map(case => replay(case).outlook)
   expect outlooks.any(outlook => outlook is :payable(_))
   expect outlooks.has(:out_of_time) and outlooks.has(:award_used_up) and outlooks.has(:claim_ended)
@@ -548,9 +541,7 @@ test "either warning about what was kept can come without the other" {
 test "a worker is told how much more they owe if the agency has kept nothing since its record" (
   seed: u32,
 ) {
-  for variation in 0..20 {
-    number = u64(seed) * 20 + u64(variation)
-    case = with_record(random_case(number), number)
+  for case in batch(case_with_record, seed) {
     in_full = model_account(case).1.filter(entry => entry.sent is none).map(entry => entry.paid)
     hidden = account_of(with_later_record(case, in_full)).debt.left - account_of(case).debt.left
     expected: List<Text> = if hidden > 0 { [supposes_kept(hidden)] } else { [] }
@@ -599,8 +590,7 @@ test "earnings from before the award are pointed out even if they ended a penalt
 test "each cent of earnings is in a week, finished or not, or else the worker is warned of it" (
   seed: u32,
 ) {
-  for variation in 0..20 {
-    case = random_case(u64(seed) * 20 + u64(variation))
+  for case in batch(random_case, seed) {
     ledger =
       replay(Case { ..case, as_of: case.as_of.plus_days(7) else panic("that's a date") }).ledger
     in_weeks = ledger.weeks.sum(week => week.facts.earnings)

@@ -3,7 +3,7 @@ import ./ledger { Outcome }
 import ./model { ModelWeek, model_weeks }
 import ./money { Money, PositiveMoney, Usd }
 import ./payment { Reductions }
-import ./random_cases { random_case }
+import ./random_cases { batch, random_case }
 import ./report { text_report }
 import ./samples { claimed_through, day, disqualified, disqualify, on_strike, week_ending }
 import ./severance { Severance }
@@ -113,9 +113,7 @@ fn expect_model_agrees(case: Case) {
 }
 
 test "every week is decided as a plain model decides it" (seed: u32) {
-  for variation in 0..20 {
-    expect_model_agrees(random_case(u64(seed) * 20 + u64(variation)))
-  }
+  for case in batch(random_case, seed) { expect_model_agrees(case) }
 }
 
 test "amounts of any size are replayed, or refused as too large" (

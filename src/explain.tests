@@ -3,7 +3,7 @@ import ./benefits { replay }
 import ./history { AgencyRecord, Case, Earning, Lifting }
 import ./model { model_account }
 import ./money { Money, Usd }
-import ./random_cases { random_case, with_record }
+import ./random_cases { batch, case_with_record, random_case }
 import ./samples {
   claimed_through, day, disqualified, on_strike, one_week_covered, overpaid, owed_back_pay,
   record_of, three_weeks_in, too_much_kept, week_ending, with_agreement,
@@ -146,8 +146,7 @@ fn amount_before(text: Str, words: Str) -> Usd? {
 test "a week's stated deductions fit its income, and explain its loss unless the cutoff is named" (
   seed: u32,
 ) {
-  for variation in 0..20 {
-    case = random_case(u64(seed) * 20 + u64(variation))
+  for case in batch(random_case, seed) {
     ledger = replay(case).ledger
     for week in ledger.weeks {
       if week.outcome is not (:paid | :unpayable(:other_income)) { continue }
@@ -193,8 +192,7 @@ test "a disregard of the whole benefit still leaves higher earnings to be deduct
 test "a full week's earnings are called too low just when higher ones would be deducted from" (
   seed: u32,
 ) {
-  for variation in 0..20 {
-    case = random_case(u64(seed) * 20 + u64(variation))
+  for case in batch(random_case, seed) {
     ledger = replay(case).ledger
     without_cutoff = Reductions { ..case.rules.reductions, earnings_cutoff: none }
     would_deduct = without_cutoff.apply(case.award.weekly_benefit, 1_000_000, 0).for_earnings > 0
@@ -271,9 +269,7 @@ test "what was sent too little comes after both excesses, and isn't counted in t
 }
 
 test "a week says how much was kept of it beyond each limit, just if any was" (seed: u32) {
-  for variation in 0..20 {
-    number = u64(seed) * 20 + u64(variation)
-    case = with_record(random_case(number), number)
+  for case in batch(case_with_record, seed) {
     texts = explanations(case)
     for at, entry in model_account(case).1 {
       share = entry.paid * case.rules.recover_percent.units / 10_000

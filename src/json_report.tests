@@ -1,7 +1,7 @@
 import ./benefits { read_case, replay }
 import ./history { Case }
 import ./model { model_account, model_weeks }
-import ./random_cases { random_case, with_record }
+import ./random_cases { case_with_record, random_case }
 import ./samples {
   a_third_recovered, agreed_long_ago, also_late, claimed_through, day, disqualified,
   doubtful_history, in_debt_and_short, one_week_covered, overpaid, overpaid_with_severance,
@@ -172,7 +172,7 @@ test "an agreement changes the amounts that are written, and adds no field" {
 }
 
 test "what's written of the account is what the plain model gives" (seed: u64) {
-  case = with_record(random_case(seed), seed)
+  case = case_with_record(seed)
   report = report_on(case)
   (debt, entries) = model_account(case)
   expect (report.overpaid?.units, report.back_pay?.units) == (max(debt, 0), max(-debt, 0))

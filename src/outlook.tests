@@ -2,7 +2,7 @@ import ./benefits { replay }
 import ./history { AgencyRecord, Case, Disqualification, Earning, Lifting, RefusedJob, WeeklyClaim }
 import ./model { ModelWeek, cents_needed, model_account, model_weeks, room_to_earn }
 import ./money { Usd, left_after, most_money }
-import ./random_cases { penalized_case, penny_case, random_case, with_record }
+import ./random_cases { batch, mixed_case_with_record, penalized_case, penny_case, random_case }
 import ./samples {
   a_third_recovered, agreed_long_ago, also_late, claimed_through, day, disqualified, disqualify,
   in_debt_and_short, nothing_owed, on_strike, one_week_covered, overpaid, overpaid_with_severance,
@@ -486,16 +486,13 @@ fn with_weeks_left(case: Case, weeks: Int) -> Case {
 test "a worker who follows the plan is paid as promised, and one with no plan misses nothing" (
   seed: u32,
 ) {
-  for variation in 0..20 {
-    expect_outlook_holds(random_case(u64(seed) * 20 + u64(variation)))
-  }
+  for case in batch(random_case, seed) { expect_outlook_holds(case) }
 }
 
 test "however few weeks are left, there's a plan if any earnings would bring a payment" (
   seed: u32,
 ) {
-  for variation in 0..20 {
-    case = penalized_case(u64(seed) * 20 + u64(variation))
+  for case in batch(penalized_case, seed) {
     for weeks in 1..=5 { expect_outlook_holds(with_weeks_left(case, weeks)) }
   }
 }
@@ -505,8 +502,8 @@ test "a worker who gets paid by earning any amounts at all had been given a plan
   seed: u32,
   weekly_cents: [u16; 6],
 ) {
-  for variation in 0..10 {
-    case = with_weeks_left(penalized_case(u64(seed) * 10 + u64(variation)), 6)
+  for penalized in batch(penalized_case, seed, 10) {
+    case = with_weeks_left(penalized, 6)
     var later = claimed_after(case, case.as_of)
     for index, cents in weekly_cents {
       date = end_of(case, case.award.weeks_ended_by(case.as_of) + index + 1)
@@ -566,8 +563,7 @@ fn as_trial(plan: Plan) -> Trial {
 }
 
 test "the plan and the sooner ways are the best of all the ways to earn each amount" (seed: u32) {
-  for variation in 0..5 {
-    case = penny_case(u64(seed) * 5 + u64(variation))
+  for case in batch(penny_case, seed, 5) {
     expect_outlook_holds(case)
     best = ways_by_trial(case)
     expect replay(case).sooner_ways.size == max(0, best.size - 1)
@@ -588,9 +584,7 @@ test "the plan and the sooner ways are the best of all the ways to earn each amo
 test "a worker who'd be paid by earning what a penalty needs, in any one week, is shown as much" (
   seed: u32,
 ) {
-  for variation in 0..10 {
-    number = u64(seed) * 5 + u64(variation / 2)
-    case = if variation % 2 == 0 { random_case(number) } else { penalized_case(number) }
+  for case in batch(random_case, seed, 5) + batch(penalized_case, seed, 5) {
     shown = plans_of(case).map(plan => as_trial(plan))
     claimed = claimed_after(case, case.as_of)
     for cents in cents_needed(case) {
@@ -626,15 +620,10 @@ fn expect_recovery_comes_true(case: Case, plan: Plan) {
   expect recovery.debt.left.units == entries.last()?.debt
 }
 
-fn case_with_record(number: u64) -> Case {
-  with_record(if number % 2 == 0 { random_case(number) } else { penalized_case(number) }, number)
-}
-
 test "a worker who follows any way first gets money when it says, and owes what it says" (
   seed: u32,
 ) {
-  for variation in 0..20 {
-    case = case_with_record(u64(seed) * 20 + u64(variation))
+  for case in batch(mixed_case_with_record, seed) {
     for plan in plans_of(case) {
       expect_plan_comes_true(case, plan)
       expect_limits_are_exact(case, plan)
@@ -644,8 +633,7 @@ test "a worker who follows any way first gets money when it says, and owes what 
 }
 
 test "the agency's record changes no week, and no way up to its next payment" (seed: u32) {
-  for variation in 0..20 {
-    case = case_with_record(u64(seed) * 20 + u64(variation))
+  for case in batch(mixed_case_with_record, seed) {
     without = Case { ..case, agency: none }
     expect replay(case).ledger.weeks == replay(without).ledger.weeks
 
@@ -700,9 +688,7 @@ fn expect_agreement_changes_no_way(case: Case) {
 test "an agreement changes no week, overpayment or way, and puts off only a small first payment" (
   seed: u32,
 ) {
-  for variation in 0..20 {
-    expect_agreement_changes_no_way(case_with_record(u64(seed) * 20 + u64(variation)))
-  }
+  for case in batch(mixed_case_with_record, seed) { expect_agreement_changes_no_way(case) }
 }
 
 test "an agreement puts off the first money if the debt lasts until a small payment" {
@@ -716,8 +702,7 @@ test "an agreement puts off the first money if the debt lasts until a small paym
 test "on any way, what's kept after the record and the debt left add up to the overpayment" (
   seed: u32,
 ) {
-  for variation in 0..20 {
-    case = case_with_record(u64(seed) * 20 + u64(variation))
+  for case in batch(mixed_case_with_record, seed) {
     overpayment = replay(case).account?.overpaid.units
     for plan in plans_of(case) {
       at_end = replay(after_following(case, plan)).account else panic("this case has a record")
@@ -729,8 +714,7 @@ test "on any way, what's kept after the record and the debt left add up to the o
 
 test "the generated agreements reach sooner ways, and begin part of the way through a plan" {
   var has_sooner_way = false, begins_midway = false
-  for seed in 0..1000 {
-    case = case_with_record(u64(seed))
+  for case in batch(mixed_case_with_record, seed: 0, size: 1000) {
     usual_plans = plans_of(without_agreement(case))
     for at, plan in plans_of(case) {
       if plan == usual_plans[at] { continue }
@@ -745,7 +729,7 @@ test "the generated agreements reach sooner ways, and begin part of the way thro
 }
 
 test "the generated records reach every way for a plan to go on" {
-  plans = List.filled_by(1000, seed => plans_of(case_with_record(u64(seed)))).flat_map(each => each)
+  plans = batch(mixed_case_with_record, seed: 0, size: 1000).flat_map(case => plans_of(case))
   expect plans.any(plan => plan.recovery is some(recovery) and recovery.first_money is none)
   expect plans.any(plan => plan.steps.any(step => step.kept > 0 and step.weeks > 1))
   expect plans.any(
@@ -757,8 +741,8 @@ test "the generated records reach every way for a plan to go on" {
 
 test "the generated cases reach every kind of step" {
   var actions = List<Action>()
-  for seed in 0..1000 {
-    :payable(plan) = replay(random_case(u64(seed))).outlook else continue
+  for case in batch(random_case, seed: 0, size: 1000) {
+    :payable(plan) = replay(case).outlook else continue
     actions += plan.steps.map(step => step.action)
   }
 

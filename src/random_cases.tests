@@ -16,6 +16,13 @@ const amounts: [Money] = [0, 0.01, 50, 100, 170.25, 399.99, 400, 450, 900]
 const percents: [Percent] = [0, 25, 50, 66.67, 100, 100]
 const rule_names: [Str] = ["refused_job", "quit", "misconduct"]
 
+// Makes a batch of cases from one of a test's generated seeds. Stet only tries a test on so many
+// inputs, and a rare mix of rules takes thousands of cases to meet, so each input stands for
+// several. No two seeds' batches overlap.
+pub fn batch(make: fn(u64) -> Case, seed: u32, size: Size = 20) -> List<Case> {
+  List.filled_by(size, at => make(u64(seed) * u64(size) + u64(at)))
+}
+
 pub fn random_case(seed: u64) -> Case {
   var rng = random.new(seed)
   award = Award {
@@ -104,8 +111,15 @@ pub fn penny_case(seed: u64) -> Case {
   case
 }
 
+pub fn case_with_record(seed: u64) -> Case { with_record(random_case(seed), seed) }
+
+// Every other one of these is a penalized case, since those have more sooner ways.
+pub fn mixed_case_with_record(seed: u64) -> Case {
+  with_record(if seed % 2 == 0 { random_case(seed) } else { penalized_case(seed) }, seed)
+}
+
 // Adds the agency's record to a case. Half of these records have an agreement.
-pub fn with_record(take case: Case, seed: u64) -> Case {
+fn with_record(take case: Case, seed: u64) -> Case {
   var rng = random.new(~seed)
   starts = case.award.starts
   covered = rng.below(case.award.weeks_ended_by(case.as_of) + 1)
