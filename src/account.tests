@@ -1,4 +1,5 @@
 import ./benefits { replay }
+import ./helpers { account_of }
 import ./history { Case, Earning, Repayment }
 import ./model { model_account }
 import ./money { most_money }
@@ -7,8 +8,6 @@ import ./samples {
   a_third_recovered, agreed_long_ago, day, one_week_covered, overpaid, owed_back_pay, record_of,
   sent_beyond_the_award, three_weeks_in, too_much_kept, with_agreement,
 }
-
-fn account_of(case: Case) -> Account { replay(case).account else panic("this case has a record") }
 
 fn totals(case: Case) -> (Money, Money, Money) {
   account = account_of(case)

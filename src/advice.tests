@@ -1,7 +1,7 @@
 import time { Date }
-import ./account { Account }
 import ./benefits { replay }
-import ./history { AgencyRecord, Case, Earning, Lifting, Remittance, Repayment, WeeklyClaim }
+import ./helpers { account_of, claimed_after, plan_of }
+import ./history { AgencyRecord, Case, Earning, Lifting, Remittance, Repayment }
 import ./model { least_cents_sent, model_account, model_weeks }
 import ./money { Money, Usd }
 import ./outlook { Receipt }
@@ -345,32 +345,19 @@ test "a worker is told to ask for back pay just when it's owed, and never then t
   }
 }
 
-// Returns the case as it will be at the claim's end, if every week that lacks a claim gets one.
-fn with_every_week_claimed(case: Case) -> Case {
-  var later = case
-  for week in 1..=case.rules.benefit_year_weeks {
-    week_ending = case.award.last_day_of(week) else panic("the year is on the calendar")
-    later.as_of = max(later.as_of, week_ending)
-    if case.claims.any(filed => filed.week_ending == week_ending) { continue }
-    later.claims.push(WeeklyClaim { week_ending })
-  }
-
-  later
-}
-
 test "nobody's first step is a new claim while claiming any weeks, past or coming, would pay more" (
   seed: u32,
 ) {
   for case in batch(random_case, seed) {
     statement = replay(case)
     if not next_steps(statement)[0].contains("new claim") { continue }
-    expect model_weeks(with_every_week_claimed(case)).sum(week => week.paid)
+    expect model_weeks(claimed_after(case, case.award.starts)).sum(week => week.paid)
       == statement.ledger.total_paid().units
   }
 }
 
 fn earned_a_week_late(case: Case, plan: Plan) -> Case {
-  var later = with_every_week_claimed(case)
+  var later = claimed_after(case, case.award.starts)
   for step in plan.steps {
     :earn(amount) = step.action else continue
     date = step.from.plus_days(7) else panic("a paid week comes after it")
@@ -404,7 +391,7 @@ test "whatever any way says for certain of earning late comes true" (seed: u32) 
     // With the past weeks claimed already, only the earnings differ from the plan.
     var case = copy penalized
     case.claims =
-      with_every_week_claimed(case).claims.filter(filed => filed.week_ending <= case.as_of)
+      claimed_after(case, case.award.starts).claims.filter(filed => filed.week_ending <= case.as_of)
     statement = replay(case)
     :payable(least) = statement.outlook else continue
     for plan in statement.sooner_ways.map(way => way.plan) + [least] {
@@ -422,8 +409,6 @@ test "whatever any way says for certain of earning late comes true" (seed: u32) 
 fn may_have_kept(amount: Money) -> Text {
   "Before the worker's repayment, the agency may have kept {dollars(amount)} more than is shown. Ask for its record, and for any such money back."
 }
-
-fn account_of(case: Case) -> Account { replay(case).account else panic("this case has a record") }
 
 fn cautions_with(case: Case, words: Str) -> List<Text> {
   cautions(replay(case)).filter(line => line.contains(words))
@@ -492,20 +477,17 @@ fn supposes_kept(amount: Money) -> Text {
   "This supposes that the agency has kept {dollars(amount)} of weeks that its record doesn't cover. If it hasn't, that much more is owed."
 }
 
-fn first_money_in(case: Case) -> Receipt? {
-  :payable(plan) = replay(case).outlook else return none
-  plan.recovery?.first_money
-}
-
 test "a debt that's cleared by weeks outside the record is said to be cleared on a supposition" {
   guessed = with_agreement(Case { ..three_weeks_in(), agency: AgencyRecord { earlier_debt: 1000 } })
-  expect first_money_in(guessed) == Receipt { week_ending: week_ending(4), amount: 400 }
+  expect plan_of(guessed).recovery?.first_money
+    == Receipt { week_ending: week_ending(4), amount: 400 }
   expect cautions(replay(guessed)).last()
     == "This supposes that the agency has kept $1,000.00 of weeks that its record doesn't cover. If it hasn't, that much more is owed."
 
   agency = AgencyRecord { ..record_of([400, 400, 400]), earlier_debt: 1000 }
   known = with_agreement(Case { ..three_weeks_in(), agency })
-  expect first_money_in(known) == Receipt { week_ending: week_ending(4), amount: 300 }
+  expect plan_of(known).recovery?.first_money
+    == Receipt { week_ending: week_ending(4), amount: 300 }
   expect cautions_with(known, "has kept") == []
 }
 
@@ -606,7 +588,7 @@ test "a worker with severance to wait out isn't told that earning slowly will de
   var case = Case { ..three_weeks_in(), severance }
   disqualify(edit case, "quit", PenaltyRule { earn: 2000 })
 
-  var slowly = with_every_week_claimed(case)
+  var slowly = claimed_after(case, case.award.starts)
   for week in 4..12 {
     slowly.earnings.push(Earning { date: week_ending(week), amount: 250 })
   }

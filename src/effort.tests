@@ -1,12 +1,12 @@
 import ./benefits { replay }
-import ./random_cases { penalized_case }
+import ./helpers { with_weeks_left }
+import ./random_cases { batch, penalized_case }
 
 test "each kind of effort is the one that's chosen in some generated case" {
   var kinds = List<(Bool, Bool, Pace)>(), has_unlimited = false
-  for seed in 0..1000 {
+  for penalized in batch(penalized_case, seed: 0, size: 1000) {
     for weeks in 1..=5 {
-      var case = penalized_case(u64(seed))
-      case.rules.benefit_year_weeks = case.award.weeks_ended_by(case.as_of) + weeks
+      case = with_weeks_left(penalized, weeks)
       effort = efforts_to_offer(replay(case).ledger, Timeline(case)).first() else continue
       kinds.push_unique((effort.now > 0, effort.later > 0, effort.pace))
       if effort.later == most_money { has_unlimited = true }

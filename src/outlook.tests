@@ -1,4 +1,5 @@
 import ./benefits { replay }
+import ./helpers { claimed_after, end_of, plan_of, plans_of, with_earning, with_weeks_left }
 import ./history { AgencyRecord, Case, Disqualification, Earning, Lifting, RefusedJob, WeeklyClaim }
 import ./model { ModelWeek, cents_needed, model_account, model_weeks, room_to_earn }
 import ./money { Usd, left_after, most_money }
@@ -10,11 +11,6 @@ import ./samples {
 }
 import ./severance { Severance }
 import ./terms { PenaltyRule }
-
-fn plan_of(case: Case) -> Plan {
-  :payable(plan) = replay(case).outlook else panic("this case has a plan")
-  plan
-}
 
 fn sooner_ways_of(case: Case) -> List<(Money, List<Step>)> {
   replay(case).sooner_ways.map(way => (way.earn, way.plan.steps))
@@ -330,21 +326,6 @@ test "a sooner way follows the agreement too" {
   expect way.earn == 20 and way.plan.recovery == money_and_clearing(300, 5, 19)
 }
 
-// Returns the case as it will be at the claim's end, if each week after this date is claimed.
-fn claimed_after(case: Case, date: Date) -> Case {
-  var later = case
-  for week in case.award.weeks_ended_by(date) + 1..=case.rules.benefit_year_weeks {
-    later.claims.push(WeeklyClaim { week_ending: end_of(case, week) })
-  }
-
-  later.as_of = max(case.as_of, end_of(case, case.rules.benefit_year_weeks))
-  later
-}
-
-fn end_of(case: Case, week: Int) -> Date {
-  case.award.last_day_of(week) else panic("the year is on the calendar")
-}
-
 // Until the last step, the worker claims and earns nothing that a step doesn't ask for.
 fn after_following(case: Case, plan: Plan) -> Case {
   var later = claimed_after(case, plan.steps[plan.steps.size - 1].through)
@@ -439,13 +420,6 @@ fn expect_earning_the_limit_is_safe(case: Case, plan: Plan) {
   expect coming_weeks(case, later).any(week => week.paid > 0 and week.last_day <= promised)
 }
 
-// Returns the outlook's plan, if it has one, and then each sooner way's.
-fn plans_of(case: Case) -> List<Plan> {
-  statement = replay(case)
-  sooner = statement.sooner_ways.map(way => way.plan)
-  if statement.outlook is :payable(plan) { [plan] + sooner } else { sooner }
-}
-
 fn expect_outlook_holds(case: Case) {
   plans = plans_of(case)
   if plans.is_empty() { expect_no_earnings_help(case) }
@@ -471,16 +445,6 @@ fn expect_no_earnings_help(case: Case) {
   }
 
   for later in futures { expect coming_weeks(case, later).all(week => week.paid == 0) }
-}
-
-fn with_earning(case: Case, date: Date, amount: Money) -> Case {
-  Case { ..case, earnings: case.earnings + [Earning { date, amount }] }
-}
-
-fn with_weeks_left(case: Case, weeks: Int) -> Case {
-  var shorter = case
-  shorter.rules.benefit_year_weeks = case.award.weeks_ended_by(case.as_of) + weeks
-  shorter
 }
 
 test "a worker who follows the plan is paid as promised, and one with no plan misses nothing" (
@@ -632,6 +596,14 @@ test "a worker who follows any way first gets money when it says, and owes what 
   }
 }
 
+// Returns the part of a way that neither the agency's record nor an agreement may change: its steps
+// up to the next payment, without what's kept.
+fn up_to_next_payment(plan: Plan) -> List<Step> {
+  last = plan.steps.find_last_where(step => step.from <= plan.next_payment().from)
+    else panic("the next payment is a step")
+  plan.steps[..last + 1].map(step => Step { ..step, kept: 0 })
+}
+
 test "the agency's record changes no week, and no way up to its next payment" (seed: u32) {
   for case in batch(mixed_case_with_record, seed) {
     without = Case { ..case, agency: none }
@@ -640,8 +612,7 @@ test "the agency's record changes no week, and no way up to its next payment" (s
     (plans, usual_plans) = (plans_of(case), plans_of(without))
     expect plans.size == usual_plans.size
     for at, usual in usual_plans {
-      expect plans[at].steps[..usual.steps.size].map(step => Step { ..step, kept: 0 })
-        == usual.steps
+      expect up_to_next_payment(plans[at]) == usual.steps
       expect plans[at].collectable == usual.collectable and usual.recovery is none
     }
   }
@@ -649,12 +620,6 @@ test "the agency's record changes no week, and no way up to its next payment" (s
 
 fn without_agreement(case: Case) -> Case {
   Case { ..case, agency: case.agency.map(record => AgencyRecord { ..record, agreement: none }) }
-}
-
-fn up_to_next_payment(plan: Plan) -> List<Step> {
-  plan.steps
-    .filter(step => step.from <= plan.next_payment().from)
-    .map(step => Step { ..step, kept: 0 })
 }
 
 // The debt lasts longer under an agreement, so it may still be there to take all of a small

@@ -1,4 +1,5 @@
 import ./benefits { replay }
+import ./helpers { plan_of }
 import ./history { AgencyRecord, Case }
 import ./money { Money }
 import ./outlook { Receipt }
@@ -108,8 +109,8 @@ test "on the award's first day, an earlier debt is reported with no weeks and no
       On this plan, the week ending 2026-01-17 clears the debt, if later weeks are claimed with no more earnings.
 
     """
-  :payable(plan) = replay(case).outlook else panic("this case has a plan")
-  expect plan.recovery?.first_money == Receipt { week_ending: day("2026-01-17"), amount: 300 }
+  expect plan_of(case).recovery?.first_money
+    == Receipt { week_ending: day("2026-01-17"), amount: 300 }
 }
 
 test "an unclaimed week after the claim's end is listed if the agency sent something for it" {
