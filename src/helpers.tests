@@ -1,8 +1,9 @@
-// What several files' tests use to read a statement, and to carry a case on into the coming weeks.
+// What several files' tests use to read a statement, and to vary a case or carry it forward.
 import time { Date }
 import ./account { Account }
 import ./benefits { replay }
-import ./history { Case, Earning, WeeklyClaim }
+import ./history { AgencyRecord, Case, Earning, WeeklyClaim }
+import ./model { ModelWeek, model_weeks }
 import ./money { Money }
 import ./outlook { Plan }
 
@@ -40,6 +41,11 @@ pub fn claimed_after(case: Case, date: Date) -> Case {
   later
 }
 
+// Returns what the model makes of the weeks that hadn't ended in the original case.
+pub fn coming_weeks(case: Case, later: Case) -> List<ModelWeek> {
+  model_weeks(later).filter(week => week.last_day > case.as_of.day_number())
+}
+
 pub fn with_earning(case: Case, date: Date, amount: Money) -> Case {
   Case { ..case, earnings: case.earnings + [Earning { date, amount }] }
 }
@@ -48,4 +54,8 @@ pub fn with_weeks_left(case: Case, weeks: Int) -> Case {
   var shorter = case
   shorter.rules.benefit_year_weeks = case.award.weeks_ended_by(case.as_of) + weeks
   shorter
+}
+
+pub fn without_agreement(case: Case) -> Case {
+  Case { ..case, agency: case.agency.map(record => AgencyRecord { ..record, agreement: none }) }
 }
