@@ -1,26 +1,25 @@
-import time { Date }
+// The wording of the steps and the cautions. The warnings about the history are in warnings.tests.
 import ./benefits { replay }
-import ./helpers { account_of, claimed_after, plan_of }
-import ./history { AgencyRecord, Case, Earning, Lifting, Remittance, Repayment }
-import ./model { least_cents_sent, model_account, model_weeks }
-import ./money { Money, Usd }
-import ./outlook { Receipt }
+import ./helpers { claimed_after, usual_caution }
+import ./history { AgencyRecord, Case, Earning, Lifting }
+import ./model { model_account, model_weeks }
+import ./money { Usd }
 import ./random_cases { batch, case_with_record, penalized_case, random_case }
 import ./samples {
   a_third_recovered, claimed_through, day, disqualified, disqualify, in_debt_and_short, on_strike,
-  one_week_covered, overpaid, owed_back_pay, record_of, repaid_after_the_record, repaid_in_week_3,
-  sent_beyond_the_award, short_of_time, three_weeks_in, week_ending, with_agreement,
+  one_week_covered, overpaid, owed_back_pay, record_of, repaid_in_week_3, sent_beyond_the_award,
+  short_of_time, three_weeks_in, week_ending, with_agreement,
 }
 import ./severance { Severance }
 import ./terms { PenaltyRule }
+import ./warnings { supposes_kept }
 
 fn advice_for(case: Case) -> List<Text> {
   statement = replay(case)
   next_steps(statement) + cautions(statement)
 }
 
-const usual_caution =
-  "A claimed week counts only if the worker is available for work, and earns at most $449.99 in it."
+// The steps of a plan, and what it can pay in all.
 
 test "a worker who has to requalify is told how much to earn, and what the claim's end will cost" {
   case = Case {
@@ -36,13 +35,6 @@ test "a worker who has to requalify is told how much to earn, and what the claim
     usual_caution,
     "On this plan, $1,200.00 of the remaining $10,000.00 can be paid before the claim ends.",
   ]
-}
-
-test "a worker with no week to spare is told that slow earnings may lose the payment" {
-  var case = Case { ..claimed_through(2), decisions: [disqualified("a", "quit", 2)] }
-  case.rules.benefit_year_weeks = 4
-  expect cautions(replay(case))[0]
-    == "These dates suppose that it's all earned in that week. Taking longer may move them back, or lose the payment."
 }
 
 test "a worker who has to wait is told for what, and how long" {
@@ -61,6 +53,12 @@ test "a worker who has to wait is told for what, and how long" {
   ]
 }
 
+test "a run of weeks is one step" {
+  case = Case { ..claimed_through(2), decisions: [disqualified("a", "misconduct", 2)], claims: [] }
+  expect advice_for(case)[0]
+    == `Claim the 2 weeks ending 2026-01-24 to 2026-01-31, unpaid, to serve the penalty "a".`
+}
+
 test "a worker who has to earn in a week that's served is told to claim it too" {
   expect advice_for(short_of_time()) == [
     "Earn $100.00 more in new work, from the week ending 2026-01-17 on.",
@@ -70,16 +68,6 @@ test "a worker who has to earn in a week that's served is told to claim it too" 
     "A claimed week counts only if the worker is available for work, and earns at most $399.99 in it.",
     "On this plan, $800.00 of the remaining $2,000.00 can be paid before the claim ends.",
   ]
-}
-
-test "even a cent that the claim's end puts out of reach is mentioned" {
-  var case = claimed_through(1)
-  case.rules.benefit_year_weeks = 27
-  expect cautions(replay(case)) == [usual_caution]
-
-  case.award.total = 10_400.01
-  expect cautions(replay(case)).last()
-    == "On this plan, $10,400.00 of the remaining $10,400.01 can be paid before the claim ends."
 }
 
 test "a worker who has to spread earnings is told to keep to each week's amount" {
@@ -99,6 +87,18 @@ test "a worker who has to spread earnings is told to keep to each week's amount"
     "On this plan, $400.00 of the remaining $2,000.00 can be paid before the claim ends.",
   ]
 }
+
+test "even a cent that the claim's end puts out of reach is mentioned" {
+  var case = claimed_through(1)
+  case.rules.benefit_year_weeks = 27
+  expect cautions(replay(case)) == [usual_caution]
+
+  case.award.total = 10_400.01
+  expect cautions(replay(case)).last()
+    == "On this plan, $10,400.00 of the remaining $10,400.01 can be paid before the claim ends."
+}
+
+// The limits on earnings in a claimed week.
 
 test "where nothing is deducted for earnings, only a cutoff limits them" {
   var case = three_weeks_in()
@@ -145,11 +145,87 @@ test "weeks in a row with the same lower limit share a caution" {
   ]
 }
 
-test "a run of weeks is one step" {
-  case = Case { ..claimed_through(2), decisions: [disqualified("a", "misconduct", 2)], claims: [] }
-  expect advice_for(case)[0]
-    == `Claim the 2 weeks ending 2026-01-24 to 2026-01-31, unpaid, to serve the penalty "a".`
+// What's said of making new earnings late.
+
+test "a worker with no week to spare is told that slow earnings may lose the payment" {
+  var case = Case { ..claimed_through(2), decisions: [disqualified("a", "quit", 2)] }
+  case.rules.benefit_year_weeks = 4
+  expect cautions(replay(case))[0]
+    == "These dates suppose that it's all earned in that week. Taking longer may move them back, or lose the payment."
 }
+
+test "a worker with severance to wait out isn't told that earning slowly will delay them" {
+  severance: List<Severance> = [Severance { from: day("2026-01-04"), total: 6000, per_week: 500 }]
+  var case = Case { ..three_weeks_in(), severance }
+  disqualify(edit case, "quit", PenaltyRule { earn: 2000 })
+
+  var slowly = claimed_after(case, case.award.starts)
+  for week in 4..12 {
+    slowly.earnings.push(Earning { date: week_ending(week), amount: 250 })
+  }
+
+  expect replay(slowly).ledger.weeks.first_where(week => week.paid > 0)?.facts.ending
+    == day("2026-04-04")
+
+  expect advice_for(case)[..4] == [
+    "Earn $2,000.00 more in new work, from the week ending 2026-01-31 on.",
+    "Wait out the severance, which leaves nothing to pay for the 8 weeks ending 2026-02-07 to 2026-03-28.",
+    "Claim the week ending 2026-04-04 to be paid $400.00, if nothing more is earned in it.",
+    "These dates suppose that it's all earned in that week. Taking longer may move them back, or lose the payment.",
+  ]
+}
+
+fn earned_a_week_late(case: Case, plan: Plan) -> Case {
+  var later = claimed_after(case, case.award.starts)
+  for step in plan.steps {
+    :earn(amount) = step.action else continue
+    date = step.from.plus_days(7) else panic("a paid week comes after it")
+    later.earnings.push(Earning { date, amount })
+  }
+
+  later
+}
+
+test "a worker who'd get nothing by making the plan's earnings a week late has been warned" (
+  seed: u32,
+) {
+  for at, penalized in batch(penalized_case, seed) {
+    var case = copy penalized
+    case.rules.benefit_year_weeks = 2 + at % 5
+    statement = replay(case)
+    :payable(plan) = statement.outlook else continue
+
+    if model_weeks(earned_a_week_late(case, plan)).any(week => week.paid > 0) { continue }
+    expect cautions(statement).any(line => line.contains("lose the payment"))
+  }
+}
+
+// Whether any of these lines has these words with no "may" before them.
+fn says_for_certain(lines: [Text], words: Str) -> Bool {
+  lines.any(line => line.contains(words) and not line.cut_text(words).0.contains(" may "))
+}
+
+test "whatever any way says for certain of earning late comes true" (seed: u32) {
+  for penalized in batch(penalized_case, seed) {
+    // With the past weeks claimed already, only the earnings differ from the plan.
+    var case = copy penalized
+    case.claims =
+      claimed_after(case, case.award.starts).claims.filter(filed => filed.week_ending <= case.as_of)
+    statement = replay(case)
+    :payable(least) = statement.outlook else continue
+    for plan in statement.sooner_ways.map(way => way.plan) + [least] {
+      lines = plan_cautions(statement, plan)
+      coming = model_weeks(earned_a_week_late(case, plan))[statement.ledger.weeks.size..]
+      paid = coming.first_where(week => week.paid > 0) else continue
+      expect not says_for_certain(lines, "lose")
+      if paid.last_day <= plan.next_payment().from.day_number() {
+        expect not says_for_certain(lines, "move")
+      }
+    }
+  }
+}
+
+// What a worker is told when there's no plan, or a week was missed.
 
 test "a worker who can't be paid again is told when to file a new claim" {
   expect advice_for(claimed_through(27))
@@ -220,6 +296,19 @@ test "asking for liftings comes even before asking to file a missed week" {
   ]
 }
 
+test "nobody's first step is a new claim while claiming any weeks, past or coming, would pay more" (
+  seed: u32,
+) {
+  for case in batch(random_case, seed) {
+    statement = replay(case)
+    if not next_steps(statement)[0].contains("new claim") { continue }
+    expect model_weeks(claimed_after(case, case.award.starts)).sum(week => week.paid)
+      == statement.ledger.total_paid().units
+  }
+}
+
+// What's said of a debt.
+
 fn on_this_plan(result: Str) -> Text {
   "On this plan, {result}, if later weeks are claimed with no more earnings."
 }
@@ -284,6 +373,8 @@ test "with no plan, a worker is still told what debt is left" {
     == ["$5.00 of the debt is left."]
 }
 
+// Asking for back pay.
+
 test "asking for back pay is the last step, whatever the outlook" {
   ask = "Ask the agency for $1,200.00 of back pay."
   var case = owed_back_pay()
@@ -343,263 +434,4 @@ test "a worker is told to ask for back pay just when it's owed, and never then t
       step => step.contains("nothing more can") or step.lower_ascii().contains("no week")
     )
   }
-}
-
-test "nobody's first step is a new claim while claiming any weeks, past or coming, would pay more" (
-  seed: u32,
-) {
-  for case in batch(random_case, seed) {
-    statement = replay(case)
-    if not next_steps(statement)[0].contains("new claim") { continue }
-    expect model_weeks(claimed_after(case, case.award.starts)).sum(week => week.paid)
-      == statement.ledger.total_paid().units
-  }
-}
-
-fn earned_a_week_late(case: Case, plan: Plan) -> Case {
-  var later = claimed_after(case, case.award.starts)
-  for step in plan.steps {
-    :earn(amount) = step.action else continue
-    date = step.from.plus_days(7) else panic("a paid week comes after it")
-    later.earnings.push(Earning { date, amount })
-  }
-
-  later
-}
-
-test "a worker who'd get nothing by making the plan's earnings a week late has been warned" (
-  seed: u32,
-) {
-  for at, penalized in batch(penalized_case, seed) {
-    var case = copy penalized
-    case.rules.benefit_year_weeks = 2 + at % 5
-    statement = replay(case)
-    :payable(plan) = statement.outlook else continue
-
-    if model_weeks(earned_a_week_late(case, plan)).any(week => week.paid > 0) { continue }
-    expect cautions(statement).any(line => line.contains("lose the payment"))
-  }
-}
-
-// Whether any of these lines has these words with no "may" before them.
-fn says_for_certain(lines: [Text], words: Str) -> Bool {
-  lines.any(line => line.contains(words) and not line.cut_text(words).0.contains(" may "))
-}
-
-test "whatever any way says for certain of earning late comes true" (seed: u32) {
-  for penalized in batch(penalized_case, seed) {
-    // With the past weeks claimed already, only the earnings differ from the plan.
-    var case = copy penalized
-    case.claims =
-      claimed_after(case, case.award.starts).claims.filter(filed => filed.week_ending <= case.as_of)
-    statement = replay(case)
-    :payable(least) = statement.outlook else continue
-    for plan in statement.sooner_ways.map(way => way.plan) + [least] {
-      lines = plan_cautions(statement, plan)
-      coming = model_weeks(earned_a_week_late(case, plan))[statement.ledger.weeks.size..]
-      paid = coming.first_where(week => week.paid > 0) else continue
-      expect not says_for_certain(lines, "lose")
-      if paid.last_day <= plan.next_payment().from.day_number() {
-        expect not says_for_certain(lines, "move")
-      }
-    }
-  }
-}
-
-fn may_have_kept(amount: Money) -> Text {
-  "Before the worker's repayment, the agency may have kept {dollars(amount)} more than is shown. Ask for its record, and for any such money back."
-}
-
-fn cautions_with(case: Case, words: Str) -> List<Text> {
-  cautions(replay(case)).filter(line => line.contains(words))
-}
-
-test "a worker who repaid after the record is told what the agency may have kept before that" {
-  case = repaid_after_the_record(800)
-  account = account_of(case)
-  expect account.overpaid == 400 and account.weeks[3..].map(entry => entry.kept) == [400, 0, 0]
-  expect cautions(replay(case)).last()
-    == "Before the worker's repayment, the agency may have kept $400.00 more than is shown. Ask for its record, and for any such money back."
-
-  ended = replay(Case { ..case, as_of: day("2027-01-02") })
-  expect ended.outlook == :claim_ended and cautions(ended).last() == may_have_kept(400)
-  expect cautions(replay(repaid_after_the_record(800, "2026-02-16"))).last() == may_have_kept(800)
-  expect cautions_with(repaid_after_the_record(800, "2026-02-07"), "repayment") == []
-}
-
-test "what may have been kept comes on top of any back pay, and follows an agreement" {
-  statement = replay(repaid_after_the_record(1500))
-  expect statement.account?.back_pay == 300 and cautions(statement).last() == may_have_kept(800)
-  expect cautions(replay(with_agreement(repaid_after_the_record(1200)))).last()
-    == may_have_kept(200)
-  expect cautions_with(with_agreement(repaid_after_the_record(800)), "repayment") == []
-}
-
-// Brings the agency's record up to date, with what it sent for each week that has ended since.
-fn with_later_record(case: Case, cents_sent: [Int]) -> Case {
-  var record = case.agency else panic("this case has a record")
-  weeks = replay(case).ledger.weeks
-  for at, week in weeks.last_items(cents_sent.size) {
-    record.through = week.facts.ending
-    record.sent.push(Remittance {
-      week_ending: week.facts.ending,
-      amount: Usd.units(cents_sent[at]),
-    })
-  }
-
-  Case { ..case, agency: record }
-}
-
-// Returns how much more back pay the record will show, if the agency kept all that it could.
-fn hidden_back_pay(case: Case) -> Money {
-  account_of(with_later_record(case, least_cents_sent(case))).back_pay - account_of(case).back_pay
-}
-
-test "a worker is told how much more they're owed if the agency kept all that it could" (
-  seed: u32,
-) {
-  for case in batch(case_with_record, seed) {
-    hidden = hidden_back_pay(case)
-    expected: List<Text> = if hidden > 0 { [may_have_kept(hidden)] } else { [] }
-    expect cautions_with(case, "may have kept") == expected
-  }
-}
-
-test "the generated repayments hide back pay under every outlook, and under an agreement" {
-  cases = batch(case_with_record, seed: 0, size: 3000).filter(case => hidden_back_pay(case) > 0)
-  outlooks = cases.map(case => replay(case).outlook)
-  expect outlooks.any(outlook => outlook is :payable(_))
-  expect outlooks.has(:out_of_time) and outlooks.has(:award_used_up) and outlooks.has(:claim_ended)
-  expect cases.any(case => case.agency?.agreement is not none)
-}
-
-fn supposes_kept(amount: Money) -> Text {
-  "This supposes that the agency has kept {dollars(amount)} of weeks that its record doesn't cover. If it hasn't, that much more is owed."
-}
-
-test "a debt that's cleared by weeks outside the record is said to be cleared on a supposition" {
-  guessed = with_agreement(Case { ..three_weeks_in(), agency: AgencyRecord { earlier_debt: 1000 } })
-  expect plan_of(guessed).recovery?.first_money
-    == Receipt { week_ending: week_ending(4), amount: 400 }
-  expect cautions(replay(guessed)).last()
-    == "This supposes that the agency has kept $1,000.00 of weeks that its record doesn't cover. If it hasn't, that much more is owed."
-
-  agency = AgencyRecord { ..record_of([400, 400, 400]), earlier_debt: 1000 }
-  known = with_agreement(Case { ..three_weeks_in(), agency })
-  expect plan_of(known).recovery?.first_money
-    == Receipt { week_ending: week_ending(4), amount: 300 }
-  expect cautions_with(known, "has kept") == []
-}
-
-test "what's supposed to have been kept comes before what more may have been" {
-  case = Case { ..repaid_after_the_record(800), as_of: day(each("2026-02-14", "2027-01-02")) }
-  expect cautions(replay(case)).last_items(2) == [supposes_kept(400), may_have_kept(400)]
-}
-
-test "at half a share, each of two repayments lowers what may have been kept from its own week on" {
-  repaid: List<Repayment> = [
-    Repayment { date: day("2026-02-01"), amount: 300 },
-    Repayment { date: day("2026-02-10"), amount: 700 },
-  ]
-  var case = Case {
-    ..overpaid(),
-    as_of: day("2026-02-14"),
-    claims: claimed_through(6).claims,
-    agency: AgencyRecord { ..record_of([400, 400, 400]), repaid },
-  }
-
-  case.rules.recover_percent = 50
-  account = account_of(case)
-  expect account.overpaid == 200 and account.weeks[3..].map(entry => entry.kept) == [200, 0, 0]
-  expect cautions(replay(case)).last_items(2) == [supposes_kept(200), may_have_kept(200)]
-}
-
-test "either warning about what was kept can come without the other" {
-  expect cautions(replay(repaid_after_the_record(800, "2026-02-07"))).last() == supposes_kept(400)
-  expect cautions(replay(with_agreement(repaid_after_the_record(800)))).last() == supposes_kept(300)
-  expect cautions_with(repaid_after_the_record(1500), "has kept") == []
-}
-
-test "a worker is told how much more they owe if the agency has kept nothing since its record" (
-  seed: u32,
-) {
-  for case in batch(case_with_record, seed) {
-    in_full = model_account(case).1.filter(entry => entry.sent is none).map(entry => entry.paid)
-    hidden = account_of(with_later_record(case, in_full)).debt.left - account_of(case).debt.left
-    expected: List<Text> = if hidden > 0 { [supposes_kept(hidden)] } else { [] }
-    expect cautions_with(case, "has kept") == expected
-  }
-}
-
-test "a debt that's entered as README.md says for today is just what's owed, with nothing supposed" (
-  seed: u64,
-  owed_today: u32,
-) {
-  agency = AgencyRecord { earlier_debt: Usd.units(owed_today) }
-  case = Case { ..random_case(seed), agency }
-  entered = with_later_record(case, model_weeks(case).map(week => week.paid))
-  account = account_of(entered)
-  expect account.overpaid == agency.earlier_debt and account.debt.left == agency.earlier_debt
-  expect cautions_with(entered, "kept") == []
-}
-
-fn earned_too_early(total: Money, earliest: Date) -> Text {
-  "Earnings of {dollars(total)} are dated before the award starts, the earliest on {earliest}, so they reduce no week. Check the dates."
-}
-
-test "earnings from before the award reduce no week, and the worker is told to check their dates" {
-  earnings: List<Earning> = [
-    Earning { date: day("2025-01-14"), amount: 900 },
-    Earning { date: day("2026-01-03"), amount: 50.25 },
-    Earning { date: day("2026-01-04"), amount: 30 },
-    Earning { date: day("2024-06-01"), amount: 0 },
-  ]
-  statement = replay(Case { ..three_weeks_in(), earnings })
-  expect statement.ledger.weeks.map(week => week.paid) == [400, 400, 400]
-  expect cautions(statement).last()
-    == "Earnings of $950.25 are dated before the award starts, the earliest on 2025-01-14, so they reduce no week. Check the dates."
-  expect cautions(replay(Case { ..three_weeks_in(), earnings: earnings[2..] })) == [usual_caution]
-}
-
-test "earnings from before the award are pointed out even if they ended a penalty" {
-  date = day("2025-12-31")
-  var case = Case { ..three_weeks_in(), earnings: [Earning { date, amount: 2000 }] }
-  disqualify(edit case, "quit", PenaltyRule { earn: 2000 }, "2025-12-01")
-  expect replay(case).ledger.total_paid() == 1200
-  expect cautions(replay(case)) == [usual_caution, earned_too_early(2000, date)]
-}
-
-test "each cent of earnings is in a week, finished or not, or else the worker is warned of it" (
-  seed: u32,
-) {
-  for case in batch(random_case, seed) {
-    ledger =
-      replay(Case { ..case, as_of: case.as_of.plus_days(7) else panic("that's a date") }).ledger
-    in_weeks = ledger.weeks.sum(week => week.facts.earnings)
-    lost = case.earnings.sum(earning => earning.amount) - in_weeks
-    dates = case.earnings.filter(earning => earning.amount > 0).map(earning => earning.date)
-    expected: List<Text> = if lost > 0 { [earned_too_early(lost, dates.sorted()[0])] } else { [] }
-    expect cautions_with(case, "Check the dates") == expected
-  }
-}
-
-test "a worker with severance to wait out isn't told that earning slowly will delay them" {
-  severance: List<Severance> = [Severance { from: day("2026-01-04"), total: 6000, per_week: 500 }]
-  var case = Case { ..three_weeks_in(), severance }
-  disqualify(edit case, "quit", PenaltyRule { earn: 2000 })
-
-  var slowly = claimed_after(case, case.award.starts)
-  for week in 4..12 {
-    slowly.earnings.push(Earning { date: week_ending(week), amount: 250 })
-  }
-
-  expect replay(slowly).ledger.weeks.first_where(week => week.paid > 0)?.facts.ending
-    == day("2026-04-04")
-
-  expect advice_for(case)[..4] == [
-    "Earn $2,000.00 more in new work, from the week ending 2026-01-31 on.",
-    "Wait out the severance, which leaves nothing to pay for the 8 weeks ending 2026-02-07 to 2026-03-28.",
-    "Claim the week ending 2026-04-04 to be paid $400.00, if nothing more is earned in it.",
-    "These dates suppose that it's all earned in that week. Taking longer may move them back, or lose the payment.",
-  ]
 }

@@ -7,6 +7,10 @@ import ./model { ModelWeek, model_weeks }
 import ./money { Money }
 import ./outlook { Plan }
 
+// This is the one caution that every plan has under the usual rules.
+pub const usual_caution =
+  "A claimed week counts only if the worker is available for work, and earns at most $449.99 in it."
+
 pub fn account_of(case: Case) -> Account {
   replay(case).account else panic("this case has a record")
 }
