@@ -5,8 +5,8 @@ import ./model { model_account }
 import ./money { most_money }
 import ./random_cases { batch, case_with_record }
 import ./samples {
-  a_third_recovered, agreed_long_ago, day, one_week_covered, overpaid, owed_back_pay, record_of,
-  sent_beyond_the_award, three_weeks_in, too_much_kept, with_agreement,
+  a_third_recovered, agreed_long_ago, cleared_after_the_record, day, kept_beyond_half_share,
+  overpaid, owed_back_pay, record_of, sent_beyond_the_award, three_weeks_in, with_agreement,
 }
 
 fn totals(case: Case) -> (Money, Money, Money) {
@@ -34,12 +34,12 @@ test "after a reversal, both the weeks that weren't sent and the repayment are b
 }
 
 test "a shortfall counts as kept up to the debt, even beyond the share that the rules allow" {
-  expect account_of(too_much_kept()).weeks == [
+  expect account_of(kept_beyond_half_share()).weeks == [
     Entry { sent: 200, kept: 200 },
     Entry { sent: 0, kept: 300, kept_beyond_share: 100, too_little: 100 },
     Entry { sent: 250, too_little: 150 },
   ]
-  expect totals(too_much_kept()) == (450, 0, 250)
+  expect totals(kept_beyond_half_share()) == (450, 0, 250)
 }
 
 test "a repayment comes off before the week it's dated in, or after the record if it's later" {
@@ -47,15 +47,15 @@ test "a repayment comes off before the week it's dated in, or after the record i
   var record = AgencyRecord { ..record_of([400]), earlier_debt: 100 }
   record.repaid = [Repayment { date: day(date), amount: 100 }]
   expect account_of(Case { ..three_weeks_in(), agency: record }).weeks[1].kept == Money(kept)
-  expect totals(one_week_covered()) == (0, 550, 0)
+  expect totals(cleared_after_the_record()) == (0, 550, 0)
 }
 
 test "after the record, the weeks that have ended are kept from until the debt is cleared" {
-  account = account_of(one_week_covered())
+  account = account_of(cleared_after_the_record())
   expect account.weeks == [Entry { sent: 0, kept: 400 }, Entry { kept: 300 }, Entry { kept: 250 }]
   expect account.debt == Debt { left: 0, cleared_in: day("2026-01-24") }
 
-  ledger = replay(one_week_covered()).ledger
+  ledger = replay(cleared_after_the_record()).ledger
   expect ledger.weeks.map(week => week.paid) == [400, 300, 400] and ledger.balance == 9300
 }
 

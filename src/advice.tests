@@ -6,9 +6,10 @@ import ./model { model_account, model_weeks }
 import ./money { Usd }
 import ./random_cases { batch, case_with_record, penalized_case, random_case }
 import ./samples {
-  a_third_recovered, claimed_through, day, disqualified, disqualify, in_debt_and_short, on_strike,
-  one_week_covered, overpaid, owed_back_pay, record_of, repaid_in_week_3, sent_beyond_the_award,
-  short_of_time, three_weeks_in, week_ending, with_agreement,
+  a_third_recovered, claimed_through, cleared_after_the_record, day, disqualification,
+  disqualify_by_new_rule, no_money_by_waiting, on_strike, overpaid, owed_back_pay, record_of,
+  repaid_in_week_3, sent_beyond_the_award, short_of_time, three_weeks_in, week_ending,
+  with_agreement,
 }
 import ./severance { Severance }
 import ./terms { PenaltyRule }
@@ -25,7 +26,7 @@ test "a worker who has to requalify is told how much to earn, and what the claim
   case = Case {
     ..claimed_through(2),
     as_of: week_ending(48),
-    decisions: [disqualified("a", "quit", 3)],
+    decisions: [disqualification("a", "quit", 3)],
   }
 
   expect advice_for(case) == [
@@ -41,7 +42,10 @@ test "a worker who has to wait is told for what, and how long" {
   case = Case {
     ..claimed_through(1),
     severance: [Severance { from: week_ending(1), total: 2700, per_week: 900 }],
-    decisions: [disqualified("a", "quit", 1), :lifted(Lifting { id: "a", from: week_ending(3) })],
+    decisions: [
+      disqualification("a", "quit", 1),
+      :lifted(Lifting { id: "a", from: week_ending(3) }),
+    ],
   }
 
   expect advice_for(case) == [
@@ -54,7 +58,12 @@ test "a worker who has to wait is told for what, and how long" {
 }
 
 test "a run of weeks is one step" {
-  case = Case { ..claimed_through(2), decisions: [disqualified("a", "misconduct", 2)], claims: [] }
+  case = Case {
+    ..claimed_through(2),
+    decisions: [disqualification("a", "misconduct", 2)],
+    claims: [],
+  }
+
   expect advice_for(case)[0]
     == `Claim the 2 weeks ending 2026-01-24 to 2026-01-31, unpaid, to serve the penalty "a".`
 }
@@ -135,7 +144,7 @@ test "weeks in a row with the same lower limit share a caution" {
       Severance { from: week_ending(2), total: 500, per_week: 100 },
       Severance { from: week_ending(4), total: 900 },
     ],
-    decisions: [disqualified("a", "misconduct", 1), disqualified("b", "misconduct", 1)],
+    decisions: [disqualification("a", "misconduct", 1), disqualification("b", "misconduct", 1)],
   }
 
   expect cautions(replay(case)) == [
@@ -148,7 +157,7 @@ test "weeks in a row with the same lower limit share a caution" {
 // What's said of making new earnings late.
 
 test "a worker with no week to spare is told that slow earnings may lose the payment" {
-  var case = Case { ..claimed_through(2), decisions: [disqualified("a", "quit", 2)] }
+  var case = Case { ..claimed_through(2), decisions: [disqualification("a", "quit", 2)] }
   case.rules.benefit_year_weeks = 4
   expect cautions(replay(case))[0]
     == "These dates suppose that it's all earned in that week. Taking longer may move them back, or lose the payment."
@@ -157,7 +166,7 @@ test "a worker with no week to spare is told that slow earnings may lose the pay
 test "a worker with severance to wait out isn't told that earning slowly will delay them" {
   severance: List<Severance> = [Severance { from: day("2026-01-04"), total: 6000, per_week: 500 }]
   var case = Case { ..three_weeks_in(), severance }
-  disqualify(edit case, "quit", PenaltyRule { earn: 2000 })
+  disqualify_by_new_rule(edit case, "quit", PenaltyRule { earn: 2000 })
 
   var slowly = claimed_after(case, case.award.starts)
   for week in 4..12 {
@@ -232,10 +241,11 @@ test "a worker who can't be paid again is told when to file a new claim" {
     == ["The award is used up. Ask about an extension, or file a new claim after 2027-01-02."]
   expect advice_for(claimed_through(53))
     == ["This claim has ended, so nothing more can be paid on it. File a new claim."]
-  expect advice_for(Case { ..claimed_through(51), decisions: [disqualified("a", "quit", 1)] }) == [
-    "No week can be paid before this claim ends. File a new claim after 2027-01-02.",
-    "That's so even if each coming week is claimed, whatever new earnings are made.",
-  ]
+  expect advice_for(Case { ..claimed_through(51), decisions: [disqualification("a", "quit", 1)] })
+    == [
+      "No week can be paid before this claim ends. File a new claim after 2027-01-02.",
+      "That's so even if each coming week is claimed, whatever new earnings are made.",
+    ]
   expect advice_for(Case { ..claimed_through(51), claims: [] }) == [
     "51 weeks lack only a claim, the latest ending 2026-12-26. Ask whether they can still be filed.",
     "Without that, no week can be paid before this claim ends. File a new claim after 2027-01-02.",
@@ -286,7 +296,7 @@ test "a worker whose disqualification would outlast the claim is told to ask for
 test "asking for liftings comes even before asking to file a missed week" {
   var case = Case { ..claimed_through(3), claims: [] }
   for id in ["a", "b"] {
-    disqualify(edit case, id, PenaltyRule { until_lifted: true }, "2026-01-11")
+    disqualify_by_new_rule(edit case, id, PenaltyRule { until_lifted: true }, "2026-01-11")
   }
 
   expect next_steps(replay(case)) == [
@@ -342,7 +352,7 @@ test "a worker with an agreement is told what they'll get under it" {
 }
 
 test "a way that brings no money says so, and a sooner one has its own answer" {
-  statement = replay(in_debt_and_short())
+  statement = replay(no_money_by_waiting())
   expect next_steps(statement)[1..] == [
     "Claim the week ending 2026-12-19 to be paid $400.00, if nothing more is earned in it. The agency keeps $400.00 for the debt, so the worker gets $0.00.",
     "No week will bring money on this plan, since the agency keeps every payment.",
@@ -357,7 +367,7 @@ test "a way that brings no money says so, and a sooner one has its own answer" {
 }
 
 test "a debt that's already cleared is mentioned, but not one that never was" {
-  expect cautions(replay(one_week_covered())) == [
+  expect cautions(replay(cleared_after_the_record())) == [
     usual_caution,
     "The week ending 2026-01-24 cleared the debt, so none of it is left.",
     supposes_kept(550),
@@ -367,7 +377,7 @@ test "a debt that's already cleared is mentioned, but not one that never was" {
 
 test "with no plan, a worker is still told what debt is left" {
   expect cautions(replay(sent_beyond_the_award())) == ["$200.00 of the debt is left."]
-  expect cautions(replay(Case { ..one_week_covered(), as_of: day("2027-01-02") }))
+  expect cautions(replay(Case { ..cleared_after_the_record(), as_of: day("2027-01-02") }))
     == ["The week ending 2026-01-24 cleared the debt, so none of it is left.", supposes_kept(550)]
   expect cautions(replay(Case { ..on_strike(), agency: AgencyRecord { earlier_debt: 5 } }))[1..]
     == ["$5.00 of the debt is left."]

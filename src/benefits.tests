@@ -5,7 +5,9 @@ import ./money { Money, PositiveMoney, Usd }
 import ./payment { Reductions }
 import ./random_cases { batch, random_case }
 import ./report { text_report }
-import ./samples { claimed_through, day, disqualified, disqualify, on_strike, week_ending }
+import ./samples {
+  claimed_through, day, disqualification, disqualify_by_new_rule, on_strike, week_ending,
+}
 import ./severance { Severance }
 import ./terms { Count, PenaltyRule }
 
@@ -47,7 +49,7 @@ test "severance from before the claim delays the waiting week, and overlapping p
 }
 
 test "a reversal pays the weeks that its penalty took" {
-  var case = Case { ..claimed_through(5), decisions: [disqualified("a", "misconduct", 3)] }
+  var case = Case { ..claimed_through(5), decisions: [disqualification("a", "misconduct", 3)] }
   expect payments(case) == [0, 400, 0, 0, 400]
   case.decisions.push(:reversed(Reversal { id: "a" }))
   expect payments(case) == [0, 400, 400, 400, 400]
@@ -63,7 +65,7 @@ test "only a lifting or a reversal ends a penalty that lasts until it's lifted" 
 
 test "its weeks serve no other penalty, but earnings in them count" {
   var case = on_strike("2026-01-18")
-  disqualify(edit case, "both", PenaltyRule { weeks: 1, earn: 9000, ends_with: :both })
+  disqualify_by_new_rule(edit case, "both", PenaltyRule { weeks: 1, earn: 9000, ends_with: :both })
   expect outcomes(case) == [:unpayable(:disqualified), :unpayable(:disqualified), :penalty_week(0)]
 }
 

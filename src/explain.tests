@@ -5,8 +5,8 @@ import ./model { model_account }
 import ./money { Money, Usd }
 import ./random_cases { batch, case_with_record, random_case }
 import ./samples {
-  claimed_through, day, disqualified, on_strike, one_week_covered, overpaid, owed_back_pay,
-  record_of, three_weeks_in, too_much_kept, week_ending, with_agreement,
+  claimed_through, cleared_after_the_record, day, disqualification, kept_beyond_half_share,
+  on_strike, overpaid, owed_back_pay, record_of, three_weeks_in, week_ending, with_agreement,
 }
 import ./severance { Severance }
 import ./terms { PenaltyRule }
@@ -35,7 +35,7 @@ test "each week of a disqualification says what's still needed, and any fault in
   var case = Case {
     ..claimed_through(4),
     earnings: [Earning { date: week_ending(3), amount: 500 }],
-    decisions: [disqualified("a", "both", 2)],
+    decisions: [disqualification("a", "both", 2)],
   }
 
   case.rules.penalties["both"] = PenaltyRule { weeks: 1, earn: 500, ends_with: :both }
@@ -50,7 +50,11 @@ test "each week of a disqualification says what's still needed, and any fault in
 
 fn standing_if_lifted_in(week: Int) -> Text {
   lifting = Lifting { id: "a", from: week_ending(week) }
-  case = Case { ..claimed_through(2), decisions: [disqualified("a", "quit", -1), :lifted(lifting)] }
+  case = Case {
+    ..claimed_through(2),
+    decisions: [disqualification("a", "quit", -1), :lifted(lifting)],
+  }
+
   ledger = replay(case).ledger
   explain_standing(ledger, ledger.standings[0]).trim_prefix(`"a" (quit, from 2025-12-27) `)
 }
@@ -65,7 +69,7 @@ test "a lifted penalty says from when" {
 test "each served week names its own penalty, and what was left to serve at the time" {
   var case = Case {
     ..claimed_through(7),
-    decisions: [disqualified("b", "misconduct", 1), disqualified("a", "misconduct", 2)],
+    decisions: [disqualification("b", "misconduct", 1), disqualification("a", "misconduct", 2)],
   }
 
   case.rules.waiting_weeks = 2
@@ -82,7 +86,7 @@ test "each served week names its own penalty, and what was left to serve at the 
 
 test "a penalty that was served before its lifting is simply over" {
   lifting = Lifting { id: "a", from: week_ending(9) }
-  decisions = [disqualified("a", "misconduct", 1), :lifted(lifting)]
+  decisions = [disqualification("a", "misconduct", 1), :lifted(lifting)]
   ledger = replay(Case { ..claimed_through(2), decisions }).ledger
   expect explain_standing(ledger, ledger.standings[0])
     == `"a" (misconduct, from 2026-01-10) is over.`
@@ -215,7 +219,7 @@ test "a covered week says what was sent, and whether that was too much or too li
 }
 
 test "a covered week says what was kept, and how much more that was than the rules allow" {
-  expect explanations(too_much_kept()) == [
+  expect explanations(kept_beyond_half_share()) == [
     "Paid in full. The agency sent $200.00 and kept $200.00 for the debt.",
     "Paid in full. The agency sent $0.00 and kept $300.00 for the debt, which was $100.00 more than the rules allow. Besides that, it sent $100.00 too little.",
     "Paid in full. The agency sent $250.00, which was $150.00 too little.",
@@ -223,7 +227,7 @@ test "a covered week says what was kept, and how much more that was than the rul
 }
 
 test "a week after the record says what's kept of it, if anything is" {
-  expect explanations(one_week_covered())[2]
+  expect explanations(cleared_after_the_record())[2]
     == "Paid in full. The agency keeps $250.00 for the debt, so the worker gets $150.00."
   expect explanations(Case { ..three_weeks_in(), agency: AgencyRecord {} })[2] == "Paid in full."
 }
@@ -264,7 +268,7 @@ test week_4_at_half_share {
 }
 
 test "what was sent too little comes after both excesses, and isn't counted in them" {
-  expect explanations(with_agreement(too_much_kept(), 0, "2026-01-11"))[1]
+  expect explanations(with_agreement(kept_beyond_half_share(), 0, "2026-01-11"))[1]
     == "Paid in full. The agency sent $0.00 and kept $300.00 for the debt, which was $100.00 more than the rules allow and $300.00 more than was agreed. Besides that, it sent $100.00 too little."
 }
 

@@ -3,9 +3,10 @@ import ./history { Case }
 import ./model { model_account, model_weeks }
 import ./random_cases { case_with_record, random_case }
 import ./samples {
-  a_third_recovered, agreed_long_ago, also_late, claimed_through, day, disqualified,
-  doubtful_history, in_debt_and_short, one_week_covered, overpaid, overpaid_with_severance,
-  owed_back_pay, sent_beyond_the_award, too_much_kept, two_weeks_paid, with_agreement,
+  a_third_recovered, agreed_long_ago, claimed_through, cleared_after_the_record, day,
+  disqualification, doubtful_history, kept_beyond_half_share, no_money_by_waiting, overpaid,
+  overpaid_with_severance, owed_back_pay, sent_beyond_the_award, two_sooner_ways, two_weeks_paid,
+  with_agreement,
 }
 
 const example: Str = embed "../examples/penalties.json"
@@ -63,7 +64,7 @@ test "a report without a plan says why, and promises no payment" {
 
 test "a penalty isn't in force once its last week has been served" {
   last_week = each(3, 4)
-  case = Case { ..claimed_through(last_week), decisions: [disqualified("a", "misconduct", 3)] }
+  case = Case { ..claimed_through(last_week), decisions: [disqualification("a", "misconduct", 3)] }
   expect report_on(case).penalties[0].in_force == (last_week == 3)
 }
 
@@ -74,7 +75,7 @@ test "the full weeks remaining are no more than the claim has left" {
 }
 
 test "each sooner way has its own amount, payment, total, steps and cautions" {
-  var case = also_late()
+  var case = two_sooner_ways()
   case.award.total = 20_000
   ways = report_on(case).sooner_ways
   expect ways.map(way => way.earn) == [20, 4000]
@@ -115,8 +116,8 @@ test "the account's totals are written beside what was paid" {
   expect written(overpaid(), totals) == "0.00 10400.00 1200.00 1200.00 0.00"
   expect written(a_third_recovered(), totals) == "0.00 10400.00 1200.00 1100.00 0.00"
   expect written(owed_back_pay(), totals) == "1200.00 9200.00 400.00 0.00 1200.00"
-  expect written(too_much_kept(), totals) == "1200.00 9200.00 450.00 0.00 250.00"
-  expect written(one_week_covered(), totals) == "1100.00 9300.00 0.00 550.00 0.00"
+  expect written(kept_beyond_half_share(), totals) == "1200.00 9200.00 450.00 0.00 250.00"
+  expect written(cleared_after_the_record(), totals) == "1100.00 9300.00 0.00 550.00 0.00"
   expect written(sent_beyond_the_award(), totals) == "1000.00 0.00 1200.00 200.00 0.00"
 }
 
@@ -128,14 +129,14 @@ test "the first money and the debt left are written beside each next payment, nu
     == all_kept + ` {"week_ending":"2026-02-21","amount":150.00} 0.00`
   expect written(a_third_recovered(), prospects)
     == `{"week_ending":"2026-01-31","amount":400.00,"kept":133.32} {"week_ending":"2026-01-31","amount":266.68} 0.00`
-  expect written(one_week_covered(), prospects)
+  expect written(cleared_after_the_record(), prospects)
     == `{"week_ending":"2026-01-31","amount":400.00,"kept":0.00} {"week_ending":"2026-01-31","amount":400.00} 0.00`
   expect written(sent_beyond_the_award(), "outlook {prospects}")
     == `"award_used_up" null null 200.00`
   expect written(Case { ..owed_back_pay(), as_of: day("2027-01-02") }, "outlook {prospects}")
     == `"claim_ended" null null 0.00`
 
-  report = json.parse(json_report(replay(in_debt_and_short())))
+  report = json.parse(json_report(replay(no_money_by_waiting())))
   expect members(report.root(), prospects)
     == `{"week_ending":"2026-12-19","amount":400.00,"kept":400.00} null 300.00`
   expect members(report.at("sooner_ways").item(0), "collectable {prospects}")
@@ -155,7 +156,7 @@ test "with no plan, the debt left is what the weeks after the record leave of th
 }
 
 test "a week's sent is null if the record doesn't cover it" {
-  report = json.parse(json_report(replay(one_week_covered())))
+  report = json.parse(json_report(replay(cleared_after_the_record())))
   expect List.filled_by(3, at => members(report.at("weeks").item(at), "paid sent kept"))
     == ["400.00 0.00 400.00", "300.00 null 300.00", "400.00 null 250.00"]
   expect report.at("weeks").item(2).at("explanation").text().contains("keeps $250.00")
@@ -167,8 +168,8 @@ test "an agreement changes the amounts that are written, and adds no field" {
     == `{"week_ending":"2026-01-31","amount":400.00,"kept":50.00} {"week_ending":"2026-01-31","amount":350.00} 0.00`
   expect report_on(agreed_long_ago()).weeks.map(row => row.kept) == [400, 100, 100]
 
-  too_late_to_matter = with_agreement(in_debt_and_short(), from: "2027-01-03")
-  expect json_report(replay(too_late_to_matter)) == json_report(replay(in_debt_and_short()))
+  too_late_to_matter = with_agreement(no_money_by_waiting(), from: "2027-01-03")
+  expect json_report(replay(too_late_to_matter)) == json_report(replay(no_money_by_waiting()))
 }
 
 test "what's written of the account is what the plain model gives" (seed: u64) {

@@ -8,9 +8,10 @@ import ./history { Case, Disqualification, Earning, Lifting, RefusedJob }
 import ./money { most_money }
 import ./same_ways { expect_agreement_changes_no_way }
 import ./samples {
-  a_third_recovered, agreed_long_ago, also_late, claimed_through, day, disqualified, disqualify,
-  in_debt_and_short, nothing_owed, on_strike, one_week_covered, overpaid, overpaid_with_severance,
-  short_of_time, three_weeks_in, twenty_dollars_short, two_ways_out, week_ending, with_agreement,
+  a_third_recovered, agreed_long_ago, claimed_through, cleared_after_the_record, day,
+  disqualification, disqualify_by_new_rule, no_money_by_waiting, nothing_owed, on_strike, overpaid,
+  overpaid_with_severance, short_of_time, three_weeks_in, twenty_dollars_short, two_sooner_ways,
+  two_ways_out, week_ending, with_agreement,
 }
 import ./severance { Severance }
 import ./terms { PenaltyRule }
@@ -46,7 +47,7 @@ test "severance is waited out, then penalties are served, and then the waiting w
   case = Case {
     ..claimed_through(1),
     severance: [Severance { from: week_ending(1), total: 2850, per_week: 900 }],
-    decisions: [disqualified("a", "misconduct", 1)],
+    decisions: [disqualification("a", "misconduct", 1)],
   }
 
   plan = plan_of(case)
@@ -66,7 +67,7 @@ test "what was earned in the unfinished week comes off the earnings still to mak
     ..claimed_through(2),
     as_of: day("2026-01-20"),
     earnings: [Earning { date: day("2026-01-19"), amount: 500 }],
-    decisions: [disqualified("a", "quit", 1)],
+    decisions: [disqualification("a", "quit", 1)],
   }
 
   expect plan_of(case).steps
@@ -85,13 +86,17 @@ test "one lot of earnings ends both an old penalty and one from the unfinished w
   quit = Disqualification { id: "b", penalty: "quit", from: case.as_of }
   expect plan_of(Case {
     ..case,
-    decisions: [disqualified("a", "quit", 2), :disqualified(quit)],
+    decisions: [disqualification("a", "quit", 2), :disqualified(quit)],
   }).steps == [step(:earn(2000), 4, 4), step(:collect(400), 5, 5)]
 }
 
 test "a disqualification that will be lifted is waited out" {
   lifting = Lifting { id: "a", from: week_ending(6) }
-  case = Case { ..claimed_through(2), decisions: [disqualified("a", "quit", 2), :lifted(lifting)] }
+  case = Case {
+    ..claimed_through(2),
+    decisions: [disqualification("a", "quit", 2), :lifted(lifting)],
+  }
+
   expect plan_of(case).steps == [step(:wait_for_lifting, 3, 5), step(:collect(400), 6, 6)]
 }
 
@@ -195,8 +200,8 @@ test "a worker who's told to wait is also shown what a little more work would br
 }
 
 test "each larger amount that pays sooner than every smaller one is a sooner way" {
-  expect plan_of(also_late()).steps.last() == step(:collect(400), 51, 51)
-  expect sooner_ways_of(also_late()) == [
+  expect plan_of(two_sooner_ways()).steps.last() == step(:collect(400), 51, 51)
+  expect sooner_ways_of(two_sooner_ways()) == [
     (20, [step(:earn(20), 4, 4), step(:serve_penalty("late"), 5, 5), step(:collect(400), 6, 6)]),
     (4000, [step(:earn(4000), 4, 4), step(:collect(400), 5, 5)]),
   ]
@@ -205,17 +210,23 @@ test "each larger amount that pays sooner than every smaller one is a sooner way
 test "a sooner way doesn't ask for the part of its amount that no penalty would count" {
   var case = Case { ..three_weeks_in(), as_of: day("2026-01-25") }
   short = PenaltyRule { weeks: 9, earn: 100, ends_with: :either }
-  disqualify(edit case, "a", short)
-  disqualify(edit case, "b", PenaltyRule { weeks: 1 })
-  disqualify(edit case, "c", PenaltyRule { ..short, earn: 600 }, lifted: "2026-02-01")
-  disqualify(edit case, "d", short, "2026-01-25")
+  disqualify_by_new_rule(edit case, "a", short)
+  disqualify_by_new_rule(edit case, "b", PenaltyRule { weeks: 1 })
+  disqualify_by_new_rule(edit case, "c", PenaltyRule { ..short, earn: 600 }, lifted: "2026-02-01")
+  disqualify_by_new_rule(edit case, "d", short, "2026-01-25")
   expect replay(case).sooner_ways.map(way => way.earn) == [100, 549.99]
   expect_outlook_holds(case)
 }
 
 test "the largest amount can be needed on top of the unfinished week's earnings" {
   var case = Case { ..three_weeks_in(), as_of: day("2026-01-25") }
-  disqualify(edit case, "a", PenaltyRule { earn: most_money }, "2026-01-25", lifted: "2026-06-01")
+  disqualify_by_new_rule(
+    edit case,
+    "a",
+    PenaltyRule { earn: most_money },
+    "2026-01-25",
+    lifted: "2026-06-01",
+  )
   expect replay(with_earning(case, case.as_of, 1)).sooner_ways.map(way => way.earn) == [most_money]
 }
 
@@ -264,16 +275,16 @@ test "if only a share of the next payment is kept, the rest is the first money" 
 }
 
 test "nothing is kept of the next payment if a week that has ended cleared the debt" {
-  plan = plan_of(one_week_covered())
+  plan = plan_of(cleared_after_the_record())
   expect plan.steps == [collect(400, 0, 4, 4)] and plan.recovery == money_and_clearing(400, 4, 3)
 }
 
 test "waiting may bring no money where a sooner way does" {
-  plan = plan_of(in_debt_and_short())
+  plan = plan_of(no_money_by_waiting())
   expect plan.steps == [step(:wait_for_lifting, 4, 49), collect(400, 400, 50, 50)]
   expect plan.recovery == Recovery { first_money: none, debt: Debt { left: 300 } }
 
-  way = replay(in_debt_and_short()).sooner_ways[0]
+  way = replay(no_money_by_waiting()).sooner_ways[0]
   expect (way.earn, way.plan.collectable) == (20, 10_400)
   expect way.plan.next_payment() == collect(400, 400, 5, 5)
   expect way.plan.recovery == money_and_clearing(100, 8, 8)
@@ -319,7 +330,7 @@ test "an agreement for more than the agency's share leaves the plan as it was" {
 }
 
 test "a sooner way follows the agreement too" {
-  case = with_agreement(in_debt_and_short())
+  case = with_agreement(no_money_by_waiting())
   expect plan_of(case).recovery == Recovery {
     first_money: Receipt { week_ending: week_ending(50), amount: 300 },
     debt: Debt { left: 1200 },

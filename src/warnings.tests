@@ -9,8 +9,8 @@ import ./money { Money, Usd, dollars }
 import ./outlook { Receipt }
 import ./random_cases { batch, case_with_record, random_case }
 import ./samples {
-  claimed_through, day, disqualify, overpaid, record_of, repaid_after_the_record, three_weeks_in,
-  week_ending, with_agreement,
+  claimed_through, day, disqualify_by_new_rule, overpaid, record_of, repaid_after_the_record,
+  three_weeks_in, week_ending, with_agreement,
 }
 import ./terms { PenaltyRule }
 
@@ -178,7 +178,7 @@ test "earnings from before the award reduce no week, and the worker is told to c
 test "earnings from before the award are pointed out even if they ended a penalty" {
   date = day("2025-12-31")
   var case = Case { ..three_weeks_in(), earnings: [Earning { date, amount: 2000 }] }
-  disqualify(edit case, "quit", PenaltyRule { earn: 2000 }, "2025-12-01")
+  disqualify_by_new_rule(edit case, "quit", PenaltyRule { earn: 2000 }, "2025-12-01")
   expect replay(case).ledger.total_paid() == 1200
   expect cautions(replay(case)) == [usual_caution, earned_too_early(2000, date)]
 }
