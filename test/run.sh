@@ -25,6 +25,14 @@ for case in "$examples"/*.json; do
   diff "${case%.json}.txt" out
 done
 
+# README.md shows the first example's case and its report, each in the one block of its kind.
+expect_shown() {
+  sed -n "/^\`\`\`$1\$/,/^\`\`\`\$/p" "$examples/../README.md" | sed '1d;$d' | diff "$examples/$2" -
+}
+
+expect_shown json first.json
+expect_shown text first.txt
+
 echo '{}' > empty.json
 expect_exit 1 "$PROGRAM" empty.json
 expect_text err 'is needed'
