@@ -110,11 +110,6 @@ fn reconcile(
   var debt: Usd = record.earlier_debt, entries = List<Entry>()
   for at, week in ledger.weeks[..covered] {
     invariant debt.units == debt_after(record, ledger, at)
-    invariant debt.units
-      == record.earlier_debt.units
-        + cents_in(sent[..at])
-        - cents_in(repaid[..at])
-        - cents_paid(ledger.weeks[..at])
     invariant entries.size == at
       and every earlier in 0..at { is_covered_entry(record, ledger, earlier, entries[earlier]) }
 

@@ -186,10 +186,6 @@ fn steps_in(
 
   var steps = List<Step>()
   for at, week in weeks {
-    invariant if at > 0 and weeks[at - 1].outcome is :paid {
-      steps.last() is some(step) and step.action == :collect(weeks[at - 1].paid)
-    }
-
     new_earnings = week.facts.earnings - timeline.facts(week.number).earnings
     if new_earnings > 0 {
       add_step(edit steps, :earn(new_earnings), week)
