@@ -83,8 +83,10 @@ fn plan_with(ledger: Ledger, timeline: Timeline, account: Account?, effort: Effo
   future = forecast_to_the_end(ledger, timeline, effort)
   coming = future.weeks[ledger.weeks.size..]
   (kept, debt) = recover_in(coming, ledger, account)
-  planned = weeks_to_plan(coming, kept)
-  steps = steps_for(future, timeline, planned, kept)
+  payment_at = position_of_payment(coming)
+  last_step_at = position_of_money(coming, kept) else payment_at
+  planned = coming[..last_step_at + 1]
+  steps = steps_for(future, timeline, planned, kept, payment_at)
   prove every step in steps { collects_from(step, coming, kept) }
 
   usual_limit = ledger.rules.reductions.earnings_limit(ledger.award.weekly_benefit, 0)
@@ -133,15 +135,8 @@ fn recover_in(coming: [Week], ledger: Ledger, account: Account?) -> (List<Money>
   recover(account?.debt else Debt {}, coming, limit)
 }
 
-// Returns the coming weeks up to the first money, or up to the next payment if none will come.
-fn weeks_to_plan(coming: [Week], kept: [Money]) -> [Week] {
-  last_at = position_of_money(coming, kept) else position_of_payment(coming)
-  coming[..last_at + 1]
-}
-
-fn first_money_in(weeks: [Week], kept: [Money]) -> Receipt? {
-  at = try position_of_money(weeks, kept)
-  Receipt { week_ending: weeks[at].facts.ending, amount: weeks[at].paid - kept[at] }
+fn position_of_payment(weeks: [Week]) -> Size {
+  weeks.find_where(week => week.outcome is :paid) else panic("the effort brings a payment")
 }
 
 // Finds the first week that pays more than is kept of it. Here and below, `kept` begins with an
@@ -156,16 +151,28 @@ fn position_of_money(weeks: [Week], kept: [Money]) -> Size? {
   none
 }
 
-fn position_of_payment(weeks: [Week]) -> Size {
-  weeks.find_where(week => week.outcome is :paid) else panic("the effort brings a payment")
+// The planned weeks stop at the first money, so only the last of them can bring any.
+fn first_money_in(planned: [Week], kept: [Money]) -> Receipt? {
+  last_at = planned.size - 1
+  amount = planned[last_at].paid - kept[last_at]
+  if amount > 0 {
+    Receipt { week_ending: planned[last_at].facts.ending, amount }
+  } else {
+    none
+  }
 }
 
 // The weeks after the next payment are listed apart, so that it has a step of its own.
-fn steps_for(future: Ledger, timeline: Timeline, planned: [Week], kept: [Money]) -> List<Step> {
+fn steps_for(
+  future: Ledger,
+  timeline: Timeline,
+  planned: [Week],
+  kept: [Money],
+  payment_at: Size,
+) -> List<Step> {
   claim collects_the_last_week(result, planned)
   claim every step in result { collects_from(step, planned, kept) }
 
-  payment_at = position_of_payment(planned)
   payment_week = planned[payment_at].number
   rest_at = payment_at + 1
   steps_in(future, timeline, planned[..rest_at], kept[..rest_at], payment_week)
